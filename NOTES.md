@@ -1,0 +1,26 @@
+# Notes
+
+## Open questions about the spec
+The spec is a brief, so these were decided here. Each changes what a customer gets.
+
+- **Does an extended midnight bundle still end at a midnight?** Yes. It runs to the first midnight
+  by which it has had its minutes, so a short outage, or a delay in its queue, can add a whole day.
+- **How much allowance is restored?** A full daily allowance for each day that the extension adds
+  and that has any service, however short that day is. There's no usage data, so nothing is prorated.
+- **When is night?** 22:00 to 06:00, unless `--night` says otherwise.
+- **May a daytime outage move a night bundle?** Only by delaying the bundle ahead of it. It then
+  ends later, with the same minutes and allowances as before.
+- **Does a bundle behind a night bundle wait through the day?** Yes. If the night bundle's extension
+  reaches into the next night, the queue waits for it, and neither bundle works on the day between.
+
+## Rules that must always hold
+1. A minute without service counts once, however many reports cover it.
+2. My bundle ends up with at least the usable minutes that it was sold with, even if another outage
+   hits its extension.
+3. A night bundle gains nothing from a daytime outage.
+4. A queued bundle starts just when the one ahead of it ends, and loses nothing by waiting.
+5. My bundle never ends earlier than I was told, and is extended no further than its minutes need.
+6. Every added day on which I have service comes with my daily allowance, and no day gets two.
+
+## Other rules
+- An outage or a bundle includes its first minute, and not the minute at which it ends.
