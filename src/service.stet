@@ -1,0 +1,84 @@
+// Counts the minutes in which a bundle can be used: its window is open and the town has service.
+import ./downtime { Downtime, Span, covers }
+import ./window { Window, rank_counts_open_minutes }
+
+pub spec fn is_usable(window: Window, outages: [Span], minute: Int) -> Bool {
+  window.is_open(minute) and not covers(outages, minute)
+}
+
+// The definition that the claims go by, which looks at each minute in turn.
+pub spec fn usable_minutes(window: Window, outages: [Span], from: Int, to: Int) -> Int {
+  claim result >= 0
+  decreases max(to - from, 0)
+
+  if to <= from { return 0 }
+  last = if is_usable(window, outages, to - 1) { 1 } else { 0 }
+  usable_minutes(window, outages, from, to - 1) + last
+}
+
+// The earliest time by which a bundle that starts at `from` has had this many usable minutes.
+pub fn time_after_using(window: Window, downtime: Downtime, from: Int, minutes: Int) -> Int {
+  require minutes > 0
+  claim usable_minutes(window, downtime.spans, from, result) == minutes
+  claim result > from and is_usable(window, downtime.spans, result - 1)
+
+  outages = downtime.spans
+  var now = from, left = minutes
+  var next = outages.partition_point(outage => outage.end <= from)
+  while next < outages.size {
+    invariant now >= from and left > 0
+    invariant usable_minutes(window, outages, from, now) == minutes - left
+    invariant every i in 0..next { outages[i].end <= now }
+    invariant every i in next..outages.size { now < outages[i].end }
+
+    outage = outages[next]
+    if now < outage.start {
+      before_outage = window.open_minutes(now, outage.start)
+      if before_outage >= left { break }
+      proof count_with_service(window, outages, from, now, outage.start)
+      left -= before_outage
+      now = outage.start
+    }
+
+    proof count_without_service(window, outages, from, now, outage.end)
+    now = outage.end
+    next += 1
+  }
+
+  end = window.time_after(now, left)
+  proof rank_is_ordered(window, end, now)
+  prove if next < outages.size { end <= outages[next].start } by {
+    rank_is_ordered(window, outages[next].start, end - 1)
+    rank_counts_open_minutes(window, end - 1)
+  }
+
+  proof count_with_service(window, outages, from, now, end)
+  end
+}
+
+pub proof fn rank_is_ordered(window: Window, earlier: Int, later: Int) {
+  claim if earlier <= later { window.rank(earlier) <= window.rank(later) }
+}
+
+// While there's service, every open minute is usable.
+pub proof fn count_with_service(window: Window, outages: [Span], from: Int, now: Int, to: Int) {
+  require from <= now <= to
+  require every minute in now..to { not window.is_open(minute) or not covers(outages, minute) }
+  claim usable_minutes(window, outages, from, to)
+    == usable_minutes(window, outages, from, now) + window.rank(to) - window.rank(now)
+  decreases to - now
+
+  if now < to {
+    count_with_service(window, outages, from, now, to - 1)
+    rank_counts_open_minutes(window, to - 1)
+  }
+}
+
+proof fn count_without_service(window: Window, outages: [Span], from: Int, now: Int, to: Int) {
+  require from <= now <= to
+  require every minute in now..to { covers(outages, minute) }
+  claim usable_minutes(window, outages, from, to) == usable_minutes(window, outages, from, now)
+  decreases to - now
+
+  if now < to { count_without_service(window, outages, from, now, to - 1) }
+}
