@@ -24,3 +24,7 @@ The spec is a brief, so these were decided here. Each changes what a customer ge
 
 ## Other rules
 - An outage or a bundle includes its first minute, and not the minute at which it ends.
+- A night bundle of N nights is sold with N whole nights' minutes. One that starts at 23:00 has the
+  hour that it missed on one more night, and so ends at 23:00.
+- A bundle's lost minutes are counted from its new start until it has had its sold minutes. Waiting
+  in a queue isn't a loss, and nor is an outage in the spare part of a midnight bundle's last day.

@@ -1,0 +1,109 @@
+// Extends one bundle by the usable time that it lost.
+import ./calendar { minutes_per_day }
+import ./downtime { Downtime, Span, covers }
+import ./plan { Plan }
+import ./service { count_with_service, rank_is_ordered, time_after_using, usable_minutes }
+import ./window { Window, rank_counts_open_minutes }
+
+pub data Extension {
+  sold: Span,
+  extended: Span,
+  sold_minutes: Int,
+  // The minutes that it would have worked but for an outage, until it had had its sold minutes.
+  lost_minutes: Int,
+}
+
+// It has the usable minutes that it would have had with no outage, and wouldn't if it ended one
+// step sooner. A midnight bundle's step is a day, so only it can end up with more.
+pub spec fn Extension.is_fair(self, plan: Plan, window: Window, outages: [Span]) -> Bool {
+  promised = usable_minutes(window, [], @sold.start, @sold.end)
+  usable = usable_minutes(window, outages, @extended.start, @extended.end)
+  step = if plan.kind == :midnight { 1440 } else { 1 }
+
+  @sold_minutes == promised
+    and usable >= promised
+    and (usable == promised or plan.kind == :midnight)
+    and @extended.end.floor_mod(step) == 0
+    and usable_minutes(window, outages, @extended.start, @extended.end - step) < promised
+}
+
+// No outage falls on a minute of the period in which the bundle works.
+pub spec fn is_spared(window: Window, outages: [Span], period: Span) -> Bool {
+  every minute in period.start..period.end {
+    not (window.is_open(minute) and covers(outages, minute))
+  }
+}
+
+// The bundle was to start at `sold_start`. `start` is later if its queue has been delayed.
+pub fn extend(
+  plan: Plan,
+  night: Window,
+  downtime: Downtime,
+  sold_start: Int,
+  start: Int,
+) -> Extension {
+  require sold_start <= start
+  claim result.sold == plan.period(night, sold_start) and result.extended.start == start
+  claim result.is_fair(plan, plan.window(night), downtime.spans)
+  claim result.extended.end >= result.sold.end
+
+  // Outages outside its hours give it nothing, as daytime ones do a night bundle.
+  claim if start == sold_start and is_spared(plan.window(night), downtime.spans, result.sold) {
+    result.extended == result.sold and result.lost_minutes == 0
+  }
+
+  window = plan.window(night)
+  sold = plan.period(night, sold_start)
+  sold_minutes = plan.minutes(night, sold_start)
+  made_whole = time_after_using(window, downtime, start, sold_minutes)
+  end = match plan.kind {
+    :hours | :night => made_whole
+    :midnight => made_whole.ceil_div(minutes_per_day) * minutes_per_day
+  }
+
+  spec outages = downtime.spans
+  proof count_with_service(window, [], sold.start, sold.start, sold.end)
+  proof usable_minutes_grow(window, outages, start, made_whole, end)
+  proof usable_minutes_grow(window, outages, start, end - 1440, made_whole - 1)
+  prove made_whole >= sold.end by {
+    usable_minutes_are_open(window, outages, start, made_whole)
+    rank_is_ordered(window, sold_start, start)
+    rank_is_ordered(window, made_whole, sold.end - 1)
+    rank_counts_open_minutes(window, sold.end - 1)
+  }
+
+  prove if start == sold_start and is_spared(window, outages, sold) { made_whole == sold.end } by {
+    count_with_service(window, outages, start, start, sold.end)
+    usable_minutes_grow(window, outages, start, sold.end, made_whole - 1)
+  }
+
+  Extension {
+    sold,
+    extended: Span { start, end },
+    sold_minutes,
+    lost_minutes: window.open_minutes(start, made_whole) - sold_minutes,
+  }
+}
+
+proof fn usable_minutes_grow(window: Window, outages: [Span], from: Int, earlier: Int, later: Int) {
+  claim if earlier <= later {
+    usable_minutes(window, outages, from, earlier) <= usable_minutes(window, outages, from, later)
+  }
+
+  decreases max(later - earlier, 0)
+
+  if earlier < later {
+    usable_minutes_grow(window, outages, from, earlier, later - 1)
+  }
+}
+
+proof fn usable_minutes_are_open(window: Window, outages: [Span], from: Int, to: Int) {
+  require from <= to
+  claim usable_minutes(window, outages, from, to) <= window.rank(to) - window.rank(from)
+  decreases to - from
+
+  if from < to {
+    usable_minutes_are_open(window, outages, from, to - 1)
+    rank_counts_open_minutes(window, to - 1)
+  }
+}
