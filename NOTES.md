@@ -28,3 +28,5 @@ The spec is a brief, so these were decided here. Each changes what a customer ge
   hour that it missed on one more night, and so ends at 23:00.
 - A bundle's lost minutes are counted from its new start until it has had its sold minutes. Waiting
   in a queue isn't a loss, and nor is an outage in the spare part of a midnight bundle's last day.
+- A midnight bundle's allowance renews at midnight, and any other's every 24 hours from its start.
+  The allowances that were sold belong to its first days, and move with it if it's delayed.

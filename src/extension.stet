@@ -1,4 +1,7 @@
 // Extends one bundle by the usable time that it lost.
+import ./allowance {
+  are_days_with_service, days_with_service, end_of_sold_days, ends_within_sold_days,
+}
 import ./calendar { minutes_per_day }
 import ./downtime { Downtime, Span, covers }
 import ./plan { Plan }
@@ -11,6 +14,8 @@ pub data Extension {
   sold_minutes: Int,
   // The minutes that it would have worked but for an outage, until it had had its sold minutes.
   lost_minutes: Int,
+  // The added days, each of which gets one daily allowance.
+  restored_days: List<Span>,
 }
 
 // It has the usable minutes that it would have had with no outage, and wouldn't if it ended one
@@ -25,6 +30,18 @@ pub spec fn Extension.is_fair(self, plan: Plan, window: Window, outages: [Span])
     and (usable == promised or plan.kind == :midnight)
     and @extended.end.floor_mod(step) == 0
     and usable_minutes(window, outages, @extended.start, @extended.end - step) < promised
+}
+
+// If it has a daily allowance, that's restored once for each added day with service.
+pub spec fn Extension.has_its_allowances(
+  self,
+  plan: Plan,
+  window: Window,
+  outages: [Span],
+) -> Bool {
+  if plan.daily_mb is none { return @restored_days.size == 0 }
+  from = end_of_sold_days(plan, @extended.start)
+  are_days_with_service(@restored_days, window, outages, from, @extended.end)
 }
 
 // No outage falls on a minute of the period in which the bundle works.
@@ -45,11 +62,17 @@ pub fn extend(
   require sold_start <= start
   claim result.sold == plan.period(night, sold_start) and result.extended.start == start
   claim result.is_fair(plan, plan.window(night), downtime.spans)
+  claim result.has_its_allowances(plan, plan.window(night), downtime.spans)
   claim result.extended.end >= result.sold.end
 
   // Outages outside its hours give it nothing, as daytime ones do a night bundle.
   claim if start == sold_start and is_spared(plan.window(night), downtime.spans, result.sold) {
-    result.extended == result.sold and result.lost_minutes == 0
+    result.extended == result.sold and result.lost_minutes == 0 and result.restored_days.size == 0
+  }
+
+  // Nor does a night bundle gain from being delayed by them.
+  claim if plan.kind == :night and is_spared(night, downtime.spans, result.extended) {
+    result.lost_minutes == 0 and result.restored_days.size == 0
   }
 
   window = plan.window(night)
@@ -77,11 +100,27 @@ pub fn extend(
     usable_minutes_grow(window, outages, start, sold.end, made_whole - 1)
   }
 
+  prove if plan.kind == :night and is_spared(night, outages, Span { start, end }) {
+    window.rank(end) == window.rank(start) + sold_minutes and end <= start + plan.length * 1440
+  } by {
+    count_with_service(window, outages, start, start, end)
+    ends_within_sold_days(plan, night, start, end)
+  }
+
+  proof ends_within_sold_days(plan, night, sold.start, sold.end)
+
+  restored_days = if plan.daily_mb is none {
+    List<Span>()
+  } else {
+    days_with_service(window, downtime, end_of_sold_days(plan, start), end)
+  }
+
   Extension {
     sold,
     extended: Span { start, end },
     sold_minutes,
     lost_minutes: window.open_minutes(start, made_whole) - sold_minutes,
+    restored_days,
   }
 }
 

@@ -8,8 +8,10 @@ pub type Kind = hours | midnight | night
 // The top is the number of hours in the calendar's 10,000 years, which no bundle can outlast.
 pub type Length = Int where 1 <= it <= 87_658_200, "must be from 1 to 87658200"
 
+pub type Megabytes = Int where it > 0, "must be more than 0, or blank for no daily allowance"
+
 // `length` counts hours, midnights or nights, as `kind` says.
-pub data Plan { kind: Kind, length: Length }
+pub data Plan { kind: Kind, length: Length, daily_mb: Megabytes? = none }
 
 // When in the day the bundle works.
 pub fn Plan.window(self, night: Window) -> Window {

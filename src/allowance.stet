@@ -1,0 +1,103 @@
+// Finds the added days that get a daily allowance. A bundle keeps the allowances that it was sold
+// with for its first days, wherever a delay has moved those.
+import ./calendar { minutes_per_day, start_of_day }
+import ./downtime { Downtime, Span, covers }
+import ./plan { Plan }
+import ./service { is_usable, rank_is_ordered, time_after_using, usable_minutes }
+import ./window { Window, rank_counts_open_minutes }
+
+// When the days that were sold are over. A midnight bundle's day is the calendar's, and any other's
+// is 24 hours from its start, which hold exactly one night's minutes.
+pub fn end_of_sold_days(plan: Plan, start: Int) -> Int {
+  claim result > start
+
+  match plan.kind {
+    :hours => start + plan.length.ceil_div(24) * minutes_per_day
+    :midnight => start_of_day(start) + plan.length * minutes_per_day
+    :night => start + plan.length * minutes_per_day
+  }
+}
+
+// A bundle that ends when its window has given it its minutes has no added day.
+pub proof fn ends_within_sold_days(plan: Plan, night: Window, start: Int, end: Int) {
+  require plan.window(night).rank(end)
+    == plan.window(night).rank(start) + plan.minutes(night, start)
+  require plan.window(night).is_open(end - 1)
+  claim end <= end_of_sold_days(plan, start)
+
+  if plan.kind == :night {
+    prove night.rank(start + plan.length * 1440) == night.rank(start) + plan.length * night.length
+    rank_is_ordered(night, start + plan.length * 1440, end - 1)
+    rank_counts_open_minutes(night, end - 1)
+  }
+}
+
+// `day` is one of the days that are counted from `from`, cut short at `end`, and it has service.
+pub spec fn is_day_with_service(
+  day: Span,
+  window: Window,
+  outages: [Span],
+  from: Int,
+  end: Int,
+) -> Bool {
+  day.start >= from
+    and (day.start - from).floor_mod(1440) == 0
+    and day.end == min(day.start + 1440, end)
+    and any minute in day.start..day.end { is_usable(window, outages, minute) }
+}
+
+// `days` has each day with service between `from` and `end`, once, and no other.
+pub spec fn are_days_with_service(
+  days: [Span],
+  window: Window,
+  outages: [Span],
+  from: Int,
+  end: Int,
+) -> Bool {
+  (every minute in from..end {
+    not is_usable(window, outages, minute) or covers(days, minute)
+  })
+    and (every day in days { is_day_with_service(day, window, outages, from, end) })
+    and (every i in 0..days.size {
+      every j in i + 1..days.size { days[i].end <= days[j].start }
+    })
+}
+
+pub fn days_with_service(window: Window, downtime: Downtime, from: Int, end: Int) -> List<Span> {
+  claim are_days_with_service(result, window, downtime.spans, from, end)
+  claim if end <= from { result.size == 0 }
+
+  spec outages = downtime.spans
+  var days = List<Span>(), now = from
+  while now < end {
+    invariant now >= from and (now - from).floor_mod(1440) == 0
+    invariant every minute in from..min(now, end) {
+      not is_usable(window, outages, minute) or covers(days, minute)
+    }
+
+    invariant every day in days {
+      day.end <= now and is_day_with_service(day, window, outages, from, end)
+    }
+
+    invariant every i in 0..days.size {
+      every j in i + 1..days.size { days[i].end <= days[j].start }
+    }
+
+    first_usable = time_after_using(window, downtime, now, 1) - 1
+    proof none_is_usable(window, outages, now, first_usable)
+    if first_usable >= end { break }
+    start = first_usable - (first_usable - from) % minutes_per_day
+    now = start + minutes_per_day
+    days.push(Span { start, end: min(now, end) })
+  }
+
+  days
+}
+
+proof fn none_is_usable(window: Window, outages: [Span], from: Int, to: Int) {
+  require usable_minutes(window, outages, from, to) == 0
+  claim every minute in from..to { not is_usable(window, outages, minute) }
+  decreases max(to - from, 0)
+
+  if from < to { none_is_usable(window, outages, from, to - 1) }
+}
