@@ -1,0 +1,66 @@
+// Bundles that run one after another.
+import ./calendar { Minute }
+import ./downtime { Downtime }
+import ./extension { Extension }
+import ./plan { Plan }
+import ./window { Window }
+
+pub data Bundle { name: Text, plan: Plan }
+
+// The first bundle starts at `start`, and each of the rest when the one ahead of it ends.
+pub data Queue { start: Minute, bundles: List<Bundle> }
+
+// The bundle would end after the year 9999.
+pub data PastCalendar { bundle: Text }
+
+// Returns an extension for each bundle, in order.
+pub fn Queue.extend(self, night: Window, downtime: Downtime) -> List<Extension> {
+  claim if succeeds { result.size == @bundles.size }
+
+  // Each bundle is extended by its own plan, so all that `extension.extend` claims holds of it.
+  claim if succeeds {
+    every i, each in result {
+      each.sold.start <= each.extended.start
+        and each == extension.extend(
+          @bundles[i].plan,
+          night,
+          downtime,
+          each.sold.start,
+          each.extended.start,
+        )
+    }
+  }
+
+  // There's no gap or overlap, either as sold or as extended.
+  claim if succeeds and result.size > 0 {
+    result[0].sold.start == @start == result[0].extended.start
+  }
+
+  claim if succeeds {
+    every i in 1..result.size {
+      result[i].sold.start == result[i - 1].sold.end
+        and result[i].extended.start == result[i - 1].extended.end
+    }
+  }
+
+  var extensions = List<Extension>()
+  var sold_start: Int = @start, start: Int = @start
+  for bundle in @bundles {
+    invariant match extensions.last() {
+      some(last) => sold_start == last.sold.end and start == last.extended.end
+      none => sold_start == @start and start == @start
+    }
+
+    invariant every i in 1..extensions.size {
+      extensions[i].sold.start == extensions[i - 1].sold.end
+        and extensions[i].extended.start == extensions[i - 1].extended.end
+    }
+
+    next = extension.extend(bundle.plan, night, downtime, sold_start, start)
+    sold_start = next.sold.end
+    start = Minute.of(next.extended.end) else fail PastCalendar { bundle: bundle.name }
+    extensions.push(next)
+  }
+
+  extensions
+}

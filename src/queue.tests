@@ -1,0 +1,34 @@
+import ./samples { at, down, night, span }
+
+fn queue_of(start: Str, plans: [Plan]) -> Queue {
+  Queue { start: at(start), bundles: plans.map(plan => Bundle { name: "{plan.kind}", plan }) }
+}
+
+const one_day = Plan { kind: :hours, length: 24 }
+
+test "a delay passes down the queue, and grows with each outage" {
+  downtime = down([("01 10:00", "01 12:00"), ("03 09:00", "03 10:00")])
+  result = queue_of("01 08:00", [one_day, one_day, one_day]).extend(night, downtime)
+  expect result.map(each => each.extended)
+    == [span("01 08:00", "02 10:00"), span("02 10:00", "03 11:00"), span("03 11:00", "04 11:00")]
+  expect result.map(each => each.lost_minutes) == [120, 60, 0]
+}
+
+test "an outage across two bundles' boundary is made up once" {
+  result = queue_of("01 08:00", [one_day, one_day]).extend(night, down([("02 07:00", "02 09:00")]))
+  expect result.map(each => each.lost_minutes) == [120, 0]
+  expect result[1].extended.end == at("03 10:00")
+}
+
+test "a delayed midnight bundle keeps the minutes that it was sold with" {
+  plans = [one_day, Plan { kind: :midnight, length: 1, daily_mb: 100 }]
+  result = queue_of("01 08:00", plans).extend(night, down([("01 10:00", "01 12:00")]))
+  expect result[1].sold == span("02 08:00", "03 00:00")
+  expect result[1].extended == span("02 10:00", "04 00:00")
+  expect result[1].restored_days == [span("03 00:00", "04 00:00")]
+}
+
+test "a bundle that would outlast the calendar is refused" {
+  queue = queue_of("01 08:00", [one_day, Plan { kind: :night, length: 87_658_200 }])
+  expect queue.extend(night, down([])) fails PastCalendar { bundle: "night" }
+}
