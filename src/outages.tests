@@ -1,0 +1,38 @@
+import ./samples { span }
+
+fn refusal(text: Str) -> Text {
+  _ = Outages.parse(text) catch e { return e.message }
+  "accepted"
+}
+
+test "reports are gathered by town, however its name is typed" {
+  outages = Outages.parse("""
+    Start, End, Town, Cause
+    2026-11-01 10:00, 2026-11-01 12:00, Parañaque, wind
+    2026-11-01 09:00, 2026-11-01 09:30, Virac, flood
+    2026-11-01 11:00, 2026-11-01 13:00, PARAN\u{303}AQUE, power
+    """)
+  expect outages.in_town("parañaque").spans == [span("01 10:00", "01 13:00")]
+  expect outages.in_town("Virac").spans == [span("01 09:00", "01 09:30")]
+  expect outages.in_town("Naga").spans.is_empty()
+}
+
+test "a file needs its header, but no rows" {
+  expect refusal("town,start,end\n") == "accepted"
+  expect refusal("") == `the header has no column "town", on line 1`
+  expect refusal("town,start\n") == `the header has no column "end", on line 1`
+}
+
+test "a bad report is refused with its line" {
+  header = "town,start,end\n"
+  expect refusal("{header}Virac,2026-11-01 10:00,2026-11-01 10:00")
+    == "the outage must end after it starts, on line 2"
+  expect refusal("{header}Virac,2026-11-01 10:00,")
+    == "end: must be a time such as 2026-11-01 18:30, on line 2"
+  expect refusal("{header},2026-11-01 10:00,2026-11-01 11:00")
+    == "town: can't be blank or hold control characters, on line 2"
+  expect refusal("{header}\u{1b}[2J,2026-11-01 10:00,2026-11-01 11:00")
+    == "town: can't be blank or hold control characters, on line 2"
+  expect refusal("{header}Virac,2026-11-01 10:00")
+    == "a row has a different number of cells than the header, on line 2"
+}

@@ -1,0 +1,51 @@
+// What the two input files have in common: their rows, names, times and errors.
+import csv
+import unicode
+import ./calendar { Minute }
+
+// What's wrong with a file, and on which line.
+pub data Invalid { message: Text }
+
+pub fn invalid(line: Int, problem: Str) -> Invalid {
+  Invalid { message: "{problem}, on line {line}" }
+}
+
+// Names go to the terminal and into notices as they are.
+pub type Name = Text where is_name(it), "can't be blank or hold control characters"
+
+fn is_name(text: Str) -> Bool {
+  not unicode.trim(text).is_empty() and not text.chars.any(char => char.is_unsafe_to_print())
+}
+
+pub data Time { minute: Minute }
+
+pub Time is Shown {
+  fn text(self) -> Text { calendar.format(@minute) }
+}
+
+pub Time is FromText {
+  misfit = "must be a time such as 2026-11-01 18:30"
+  fn read(text: Str) -> Time? { Time { minute: try calendar.parse(text) } }
+}
+
+// Calls `handle` with each row and its line number. The header is checked even if no row follows,
+// so that an empty or mistaken file isn't taken to say that nothing happened.
+pub fn each_row<Row: csv.Csv + Owned>(text: Str, handle: fn(Row, Int) fails Invalid) fails Invalid {
+  {
+    var reader = csv.named_reader(text, ',')
+    reader.rename_columns(name => name.trim().lower_ascii())
+    for column in csv.column_names<Row>() {
+      if not reader.names.has(column) { fail invalid(1, "the header has no column \"{column}\"") }
+    }
+
+    while reader.next() {
+      handle(reader.decode<Row>(csv.RecordOptions { trim_cells: true }), reader.line)
+    }
+  } catch e {
+    fail match e {
+      Invalid(problem) => problem
+      csv.ParseError(problem) => Invalid { message: "{problem}" }
+      csv.RecordError(problem) => Invalid { message: "{problem}" }
+    }
+  }
+}
