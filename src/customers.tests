@@ -1,0 +1,58 @@
+import ./samples { at }
+
+const header = "customer,town,bundle,kind,length,daily_mb,start,behind\n"
+
+fn refusal(rows: [Str]) -> Text {
+  _ = parse(header + rows.join("\n")) catch e { return e.message }
+  "accepted"
+}
+
+test "bundles are linked into queues, whatever the order of the rows" {
+  customers = parse(
+    header + """
+      0917,Virac,Third,night,3,,,Second
+      0918,Naga,First,hours,5,,2026-11-02 09:00,
+      0917,virac,First,hours,24,1024,2026-11-01 08:00,
+      0917,Virac,Apart,hours,1,,2026-11-01 09:00,
+      0917,Virac,Second,midnight,2,500,,First
+      """
+  )
+  expect customers.map(customer => "{customer.id} {customer.town}") == ["0917 Virac", "0918 Naga"]
+  expect customers[0].queues.map(queue => queue.start) == [at("01 08:00"), at("01 09:00")]
+  expect customers[0].queues[0].bundles == [
+    Bundle { name: "First", plan: Plan { kind: :hours, length: 24, daily_mb: 1024 } },
+    Bundle { name: "Second", plan: Plan { kind: :midnight, length: 2, daily_mb: 500 } },
+    Bundle { name: "Third", plan: Plan { kind: :night, length: 3 } },
+  ]
+}
+
+const first = "0917,Virac,A,hours,1,,2026-11-01 08:00,"
+
+test "a queue that doesn't make one line is refused" {
+  expect refusal([first, "0918,Virac,B,hours,1,,,A"])
+    == "this customer has no bundle called A, on line 3"
+  expect refusal([first, "0917,Virac,B,hours,1,,,A", "0917,Virac,C,hours,1,,,A"])
+    == "B is already queued behind A, on line 4"
+  expect refusal([first, "0917,Virac,B,hours,1,,,C", "0917,Virac,C,hours,1,,,B"])
+    == "B never starts, since its queue is a circle, on line 3"
+  expect refusal(["0917,Virac,B,hours,1,,,B"])
+    == "B never starts, since its queue is a circle, on line 2"
+}
+
+test "rows that contradict each other are refused" {
+  expect refusal([first, first]) == "0917 already has a bundle called A, on line 3"
+  expect refusal([first, "0917,Naga,B,hours,1,,,A"])
+    == "0917 can't be in both Virac and Naga, on line 3"
+}
+
+test "a bundle has a start or a place in a queue" {
+  row = each("0917,Virac,B,hours,1,,,", "0917,Virac,B,hours,1,,2026-11-01 08:00,A")
+  expect refusal([first, row]) == "fill in exactly one of start and behind, on line 3"
+}
+
+test "a plan that makes no sense is refused" {
+  expect refusal(["0917,Virac,B,hours,0,,,A"]) == "length: must be from 1 to 87658200, on line 2"
+  expect refusal(["0917,Virac,B,hours,1,0,,A"])
+    == "daily_mb: must be more than 0, or blank for no daily allowance, on line 2"
+  expect refusal(["0917,Virac,B,weekly,1,,,A"]).starts_with("kind: ")
+}
