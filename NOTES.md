@@ -36,3 +36,5 @@ The spec is a brief, so these were decided here. Each changes what a customer ge
 - Columns may come in any order, and extra ones are ignored. A file with no header is refused.
 - A customer has one town, and no two bundles of the same name. Only one bundle may be directly
   behind another, and a queue can't be a circle. Rows may come in any order.
+- Every customer gets one notice, even if nothing changed. It names only the bundles that changed,
+  leaves out the year, and calls a midnight expiry "the end of" the day before.

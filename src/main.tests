@@ -41,6 +41,15 @@ test "the example's restored allowances" with scenarios {
   })
 }
 
+test "each customer has one notice, quoted as CSV needs" with scenarios {
+  with_example(() => {
+    lines = run_command("outages bundles --csv notices").stdout.lines().map(line => "{line}")
+    expect lines.size == 5 and lines[0] == "customer,notice"
+    expect lines[3]
+      == `09170000003,"No outage in Naga cost you bundle time, so your expiry stays the same."`
+  })
+}
+
 test "a file that's missing or wrong is named" with scenarios {
   with_example(() => {
     expect run_command("outages x --csv expiries") == refused(2, `"x": no such file or folder`)

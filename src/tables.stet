@@ -1,11 +1,13 @@
 // The results as CSV, for the carrier's other systems.
 import csv
 import ./calendar { format }
+import ./notice
 import ./settlement { Settlement }
 
 pub table Table | header: Str {
   expiries      | "customer,bundle,old_start,old_expiry,new_start,new_expiry,sold_minutes,lost_minutes,restored_days"
   allowances    | "customer,bundle,from,until,mb"
+  notices       | "customer,notice"
 }
 
 // One customer's rows.
@@ -14,6 +16,7 @@ pub fn Table.rows(self, settlement: Settlement) -> Text {
   match self {
     :expiries => write_expiries(edit writer, settlement)
     :allowances => write_allowances(edit writer, settlement)
+    :notices => writer.write_row([settlement.customer, notice.for_customer(settlement)])
   }
 
   writer.take_text()

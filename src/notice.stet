@@ -1,0 +1,57 @@
+// The short message that tells a customer what has changed.
+import time
+import ./calendar { Minute, minutes_per_day, minutes_per_hour }
+import ./settlement { Outcome, Settlement }
+
+pub fn for_customer(settlement: Settlement) -> Text {
+  changes = settlement.outcomes.filter_map(outcome => describe_change(outcome))
+  if changes.is_empty() {
+    return "No outage in {settlement.town} cost you bundle time, so your expiry stays the same."
+  }
+
+  "Sorry for the outage in {settlement.town}. {changes.join(" ")}"
+}
+
+fn describe_change(outcome: Outcome) -> Text? {
+  extension = outcome.extension
+  if extension.extended == extension.sold { return none }
+
+  var sentence = "{outcome.bundle.name} "
+  is_delayed = extension.extended.start != extension.sold.start
+  if is_delayed {
+    sentence.add("now starts {short_time(extension.extended.start)}")
+  }
+
+  if extension.lost_minutes > 0 {
+    if is_delayed { sentence.add(", ") }
+    sentence.add("gets {duration(extension.lost_minutes)} back")
+  }
+
+  sentence.add(" and lasts until {short_expiry(extension.extended.end)}")
+  if outcome.bundle.plan.daily_mb is some(daily_mb) and not extension.restored_days.is_empty() {
+    days = extension.restored_days.size.with_noun("extra day", "extra days")
+    sentence.add(", with {daily_mb} MB a day for {days}")
+  }
+
+  "{sentence}."
+}
+
+pub fn duration(total_minutes: Int) -> Text {
+  hours = total_minutes / minutes_per_hour
+  minutes = total_minutes % minutes_per_hour
+  if hours == 0 { "{minutes}m" } else if minutes == 0 { "{hours}h" } else { "{hours}h {minutes}m" }
+}
+
+fn short_date(minute: Minute) -> Text {
+  date = calendar.date_of(minute)
+  "{date.day} {time.month_names[date.month - 1][..3]}"
+}
+
+fn short_time(minute: Minute) -> Text {
+  "{short_date(minute)} {calendar.format_time_of_day(minute)}"
+}
+
+// "Until 4 Nov 00:00" is easily read as all of the 4th, so a midnight is named by the day it ends.
+fn short_expiry(end: Minute) -> Text {
+  if end % minutes_per_day == 0 { "the end of {short_date(end - 1)}" } else { short_time(end) }
+}
