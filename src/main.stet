@@ -4,6 +4,7 @@ import io
 import system
 import ./customers
 import ./outages { Outages }
+import ./report
 import ./settlement { Settlement, settle }
 import ./sheet { Invalid }
 import ./tables { Table }
@@ -13,7 +14,7 @@ import ./window { Window }
 data Options {
   outages: cli.File,  // CSV with town, start, end
   bundles: cli.File,  // CSV with customer, town, bundle, kind, length, daily_mb, start, behind
-  table: Table,       // the table to print
+  table: Table?,      // print one table in place of the report
 }
 
 Options is cli.Cli { outages as "OUTAGES", bundles as "BUNDLES", table as "--csv" }
@@ -29,10 +30,17 @@ fn read_file<T: Owned>(file: cli.File, parse: fn(Str) -> T fails Invalid) -> T {
   }
 }
 
-fn print_results(settlements: [Settlement], table: Table) {
+fn print_results(settlements: [Settlement], table: Table?) {
   io.with_stdout(add => {
-    add("{table.header}\n")
-    for settlement in settlements { add(table.rows(settlement)) }
+    if table is some(chosen) {
+      add("{chosen.header}\n")
+      for settlement in settlements { add(chosen.rows(settlement)) }
+    } else {
+      for at, settlement in settlements {
+        if at > 0 { add("\n") }
+        add(report.for_customer(settlement))
+      }
+    }
   }) catch e {
     fail Failure { exit_code: 3, message: "the output is incomplete: {e}" }
   }

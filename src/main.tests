@@ -3,6 +3,7 @@ import server/scenarios { CommandResult, run_command, start_command, write_file 
 
 const example_outages: Str = embed "../example/outages.csv"
 const example_bundles: Str = embed "../example/bundles.csv"
+const example_report: Str = embed "../example/report.txt"
 
 fn with_example(scene: fn()) {
   files = [("outages", example_outages), ("bundles", example_bundles)]
@@ -13,6 +14,12 @@ fn printed(lines: Str) -> CommandResult { CommandResult { stdout: "{lines}\n" } 
 
 fn refused(exit_code: u8, message: Str) -> CommandResult {
   CommandResult { exit_code, stderr: "extend-bundles: {message}\n" }
+}
+
+test "the example's report" with scenarios {
+  with_example(() => {
+    expect run_command("outages bundles") == CommandResult { stdout: example_report }
+  })
 }
 
 test "the example's new expiry times" with scenarios {
