@@ -8,18 +8,19 @@ import ./report
 import ./settlement { Settlement, settle }
 import ./sheet { Invalid }
 import ./tables { Table }
-import ./window { Window }
+import ./window { Window, usual_night }
 
 // Extends prepaid bundles by the service time lost in a storm.
 data Options {
   outages: cli.File,  // CSV with town, start, end
   bundles: cli.File,  // CSV with customer, town, bundle, kind, length, daily_mb, start, behind
-  table: Table?,      // print one table in place of the report
+  night: Window = usual_night,  // when night bundles work
+  table: Table?,  // print one table in place of the report
 }
 
-Options is cli.Cli { outages as "OUTAGES", bundles as "BUNDLES", table as "--csv" }
-
-const night = Window { opens: 22 * 60, length: 8 * 60 }
+Options is cli.Cli {
+  outages as "OUTAGES", bundles as "BUNDLES", night as "--night FROM-TO", table as "--csv"
+}
 
 data Failure { exit_code: u8, message: Text }
 
@@ -50,7 +51,7 @@ fn print_results(settlements: [Settlement], table: Table?) {
 fn run(options: Options) {
   outages = read_file(options.outages, text => Outages.parse(text))
   settlements = read_file(options.bundles, text => {
-    customers.parse(text).map(customer => settle(customer, outages, night))
+    customers.parse(text).map(customer => settle(customer, outages, options.night))
   })
 
   print_results(settlements, options.table)

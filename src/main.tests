@@ -57,6 +57,15 @@ test "each customer has one notice, quoted as CSV needs" with scenarios {
   })
 }
 
+test "--night sets the hours in which night bundles work" with scenarios {
+  with_example(() => {
+    expect run_command("outages bundles --night 00:00-05:00 --csv expiries").stdout.contains(
+      "09170000002,Owl2,2026-11-01 20:00,2026-11-03 05:00,2026-11-01 20:00,2026-11-04 00:30,600,30,1\n"
+    )
+    expect run_command("outages bundles --night 22:00-30:00").exit_code == 2
+  })
+}
+
 test "a file that's missing or wrong is named" with scenarios {
   with_example(() => {
     expect run_command("outages x --csv expiries") == refused(2, `"x": no such file or folder`)

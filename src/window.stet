@@ -7,6 +7,28 @@ pub type WindowLength = Int where 1 <= it <= minutes_per_day
 pub data Window { opens: MinuteOfDay, length: WindowLength }
 
 pub const all_day = Window { opens: 0, length: minutes_per_day }
+pub const usual_night = Window { opens: 22 * 60, length: 8 * 60 }
+
+pub Window is Shown {
+  fn text(self) -> Text {
+    "{calendar.format_time_of_day(@opens)}-{calendar.format_time_of_day(@opens + @length)}"
+  }
+}
+
+pub Window is FromText {
+  misfit = "must be two times of day, such as 22:00-06:00"
+
+  // Two equal times mean the whole day.
+  fn read(text: Str) -> Window? {
+    (first, second) = text.cut('-')
+    opens = try calendar.parse_time_of_day(first)
+    closes = try calendar.parse_time_of_day(try second)
+    Window {
+      opens,
+      length: if closes > opens { closes - opens } else { closes + minutes_per_day - opens },
+    }
+  }
+}
 
 pub spec fn Window.is_open(self, minute: Int) -> Bool {
   (minute - @opens).floor_mod(1440) < @length
@@ -47,10 +69,17 @@ pub fn Window.time_after(self, from: Int, minutes: Int) -> Int {
 }
 
 test "a night runs past midnight" {
-  night = Window { opens: 22 * 60, length: 8 * 60 }
+  night = usual_night
   expect night.open_minutes(0, 24 * 60) == 8 * 60
   expect night.open_minutes(6 * 60, 22 * 60) == 0
   expect night.time_after(12 * 60, 8 * 60) == 30 * 60
   expect night.time_after(12 * 60, 8 * 60 + 1) == 46 * 60 + 1
   expect all_day.time_after(-5, 10) == 5
+}
+
+expect Window.read("22:00-06:00") == usual_night
+expect Window.read("22:00") is none
+
+test "a window reads back as it was written" (window: Window) {
+  expect Window.read("{window}") == window
 }
