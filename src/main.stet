@@ -54,6 +54,11 @@ fn run(options: Options) {
     customers.parse(text).map(customer => settle(customer, outages, options.night))
   })
 
+  // A misspelled town would otherwise leave its customers with nothing, and nobody would know.
+  for town in outages.towns_other_than(settlements.map(settlement => settlement.town)) {
+    Log.line("extend-bundles: warning: {town} has outages but no customers")
+  }
+
   print_results(settlements, options.table)
 }
 

@@ -66,6 +66,16 @@ test "--night sets the hours in which night bundles work" with scenarios {
   })
 }
 
+test "a town with outages and no customers gets a warning" with scenarios {
+  with_example(() => {
+    write_file("outages", "{example_outages}Virak Town,2026-11-01 10:00,2026-11-01 11:00\n")
+    expect run_command("outages bundles") == CommandResult {
+      stdout: example_report,
+      stderr: "extend-bundles: warning: \"Virak Town\" has outages but no customers\n",
+    }
+  })
+}
+
 test "a file that's missing or wrong is named" with scenarios {
   with_example(() => {
     expect run_command("outages x --csv expiries") == refused(2, `"x": no such file or folder`)
