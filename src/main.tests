@@ -1,5 +1,6 @@
 // These tests run the real main on a simulated machine.
 import server/scenarios { CommandResult, run_command, start_command, write_file }
+import ./model { Storm }
 
 const example_outages: Str = embed "../example/outages.csv"
 const example_bundles: Str = embed "../example/bundles.csv"
@@ -97,5 +98,21 @@ test "a reader that goes away ends the tool with 141" with scenarios {
     process = start_command("outages bundles --csv expiries")
     process.close_output()
     expect process.wait_for_exit(1m) == 141
+  })
+}
+
+fn rows_of(table: Str, storm: Storm) -> Text {
+  result = run_command("outages bundles {storm.night_option()} --csv {table}")
+  expect result.exit_code == 0
+  result.stdout.cut('\n').1 else panic("a table has a header")
+}
+
+test "the tables match a model that goes a minute at a time" (storm: Storm) with scenarios {
+  expected = storm.expected()
+  with_example(() => {
+    write_file("outages", storm.outages_file())
+    write_file("bundles", storm.bundles_file())
+    expect rows_of("expiries", storm) == expected.expiries
+    expect rows_of("allowances", storm) == expected.allowances
   })
 }
