@@ -1,0 +1,38 @@
+#!/bin/sh
+# Runs a storm of a region's size through the built program, and then the longest spans and queue.
+set -eu
+
+customers=${CUSTOMERS:-200000}
+
+expect_equal() {
+  [ "$1" = "$2" ] || { echo "expected '$2', but got '$1'"; exit 1; }
+}
+
+# In each of 1,000 towns, 100 overlapping reports add up to the two hours from 10:00 to 12:00.
+awk 'BEGIN {
+  print "town,start,end"
+  for (report = 99; report >= 0; report--) for (town = 0; town < 1000; town++)
+    printf "Town %d,2026-11-01 %02d:%02d,2026-11-01 %02d:%02d\n", town,
+      10 + int(report / 60), report % 60, 10 + int((report + 21) / 60), (report + 21) % 60
+}' > outages.csv
+awk -v customers="$customers" 'BEGIN {
+  print "customer,town,bundle,kind,length,daily_mb,start,behind"
+  for (id = 0; id < customers; id++) {
+    printf "09%09d,Town %d,Surf,hours,72,1024,2026-11-01 08:00,\n", id, id % 1000
+    printf "09%09d,Town %d,Owl,night,2,2048,,Surf\n", id, id % 1000
+  }
+}' > bundles.csv
+"$PROGRAM" outages.csv bundles.csv > report
+expect_equal "$(grep -c 'Surf gets 2h back and lasts until 4 Nov 10:00' report)" "$customers"
+
+# An outage that lasts for most of the calendar, and a queue of 100,000 bundles behind it.
+printf 'town,start,end\nVirac,0000-01-01 00:00,9000-01-01 00:00\n' > outages.csv
+awk 'BEGIN {
+  print "customer,town,bundle,kind,length,daily_mb,start,behind"
+  for (at = 99999; at > 0; at--) printf "0917,Virac,b%d,hours,1,5,,b%d\n", at, at - 1
+  print "0917,Virac,b0,hours,1,5,0000-01-01 00:00,"
+}' > bundles.csv
+"$PROGRAM" outages.csv bundles.csv --csv expiries > expiries
+expect_equal "$(tail -n 1 expiries | cut -d , -f 2,6)" "b99999,9011-05-30 16:00"
+"$PROGRAM" outages.csv bundles.csv --csv allowances > allowances
+expect_equal "$(tail -n +2 allowances)" "0917,b0,9000-01-01 00:00,9000-01-01 01:00,5"
