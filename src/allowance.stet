@@ -10,6 +10,7 @@ import ./window { Window, rank_counts_open_minutes }
 // is 24 hours from its start, which hold exactly one night's minutes.
 pub fn end_of_sold_days(plan: Plan, start: Int) -> Int {
   claim result > start
+  claim (if plan.kind == :midnight { result } else { result - start }).floor_mod(1440) == 0
 
   match plan.kind {
     :hours => start + plan.length.ceil_div(24) * minutes_per_day
@@ -18,17 +19,21 @@ pub fn end_of_sold_days(plan: Plan, start: Int) -> Int {
   }
 }
 
-// A bundle that ends when its window has given it its minutes has no added day.
-pub proof fn ends_within_sold_days(plan: Plan, night: Window, start: Int, end: Int) {
+// With no outage, a bundle ends on the last of its sold days. So none of those is left unused, and
+// no day is added.
+pub proof fn ends_on_last_sold_day(plan: Plan, night: Window, start: Int, end: Int) {
   require plan.window(night).rank(end)
     == plan.window(night).rank(start) + plan.minutes(night, start)
   require plan.window(night).is_open(end - 1)
-  claim end <= end_of_sold_days(plan, start)
+  claim end_of_sold_days(plan, start) - 1440 < end <= end_of_sold_days(plan, start)
 
   if plan.kind == :night {
     prove night.rank(start + plan.length * 1440) == night.rank(start) + plan.length * night.length
     rank_is_ordered(night, start + plan.length * 1440, end - 1)
     rank_counts_open_minutes(night, end - 1)
+    spec last_day = start + (plan.length - 1) * 1440
+    prove night.rank(last_day) == night.rank(start) + (plan.length - 1) * night.length
+    rank_is_ordered(night, end, last_day)
   }
 }
 

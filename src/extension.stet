@@ -1,6 +1,6 @@
 // Extends one bundle by the usable time that it lost.
 import ./allowance {
-  are_days_with_service, days_with_service, end_of_sold_days, ends_within_sold_days,
+  are_days_with_service, days_with_service, end_of_sold_days, ends_on_last_sold_day,
 }
 import ./calendar { minutes_per_day }
 import ./downtime { Downtime, Span, covers }
@@ -104,10 +104,10 @@ pub fn extend(
     window.rank(end) == window.rank(start) + sold_minutes and end <= start + plan.length * 1440
   } by {
     count_with_service(window, outages, start, start, end)
-    ends_within_sold_days(plan, night, start, end)
+    ends_on_last_sold_day(plan, night, start, end)
   }
 
-  proof ends_within_sold_days(plan, night, sold.start, sold.end)
+  proof ends_on_last_sold_day(plan, night, sold.start, sold.end)
 
   restored_days = if plan.daily_mb is none {
     List<Span>()
