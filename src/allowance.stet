@@ -84,10 +84,6 @@ pub fn days_with_service(window: Window, downtime: Downtime, from: Int, end: Int
       day.end <= now and is_day_with_service(day, window, outages, from, end)
     }
 
-    invariant every i in 0..days.size {
-      every j in i + 1..days.size { days[i].end <= days[j].start }
-    }
-
     first_usable = time_after_using(window, downtime, now, 1) - 1
     proof none_is_usable(window, outages, now, first_usable)
     if first_usable >= end { break }

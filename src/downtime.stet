@@ -20,10 +20,6 @@ pub fn Downtime.of(reports: [Span]) -> Downtime {
   sorted = reports.sorted_by(report => report.start)
   var spans = List<Span>()
   for at, report in sorted {
-    invariant every i in 0..spans.size {
-      every j in i + 1..spans.size { spans[i].end < spans[j].start }
-    }
-
     invariant every span in spans {
       every later in sorted[at..] { span.start <= later.start }
     }

@@ -84,6 +84,8 @@ pub fn extend(
     :midnight => made_whole.ceil_div(minutes_per_day) * minutes_per_day
   }
 
+  // Counts of usable minutes only grow with time, and with no outage they're counts of open ones.
+  // So comparing counts places `made_whole` against the other ends.
   spec outages = downtime.spans
   proof count_with_service(window, [], sold.start, sold.start, sold.end)
   proof usable_minutes_grow(window, outages, start, made_whole, end)
@@ -92,7 +94,6 @@ pub fn extend(
     usable_minutes_are_open(window, outages, start, made_whole)
     rank_is_ordered(window, sold_start, start)
     rank_is_ordered(window, made_whole, sold.end - 1)
-    rank_counts_open_minutes(window, sold.end - 1)
   }
 
   prove if start == sold_start and is_spared(window, outages, sold) { made_whole == sold.end } by {
@@ -141,8 +142,5 @@ proof fn usable_minutes_are_open(window: Window, outages: [Span], from: Int, to:
   claim usable_minutes(window, outages, from, to) <= window.rank(to) - window.rank(from)
   decreases to - from
 
-  if from < to {
-    usable_minutes_are_open(window, outages, from, to - 1)
-    rank_counts_open_minutes(window, to - 1)
-  }
+  if from < to { usable_minutes_are_open(window, outages, from, to - 1) }
 }

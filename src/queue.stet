@@ -51,11 +51,6 @@ pub fn Queue.extend(self, night: Window, downtime: Downtime) -> List<Extension> 
       none => sold_start == @start and start == @start
     }
 
-    invariant every i in 1..extensions.size {
-      extensions[i].sold.start == extensions[i - 1].sold.end
-        and extensions[i].extended.start == extensions[i - 1].extended.end
-    }
-
     next = extension.extend(bundle.plan, night, downtime, sold_start, start)
     sold_start = next.sold.end
     start = Minute.of(next.extended.end) else fail PastCalendar { bundle: bundle.name }

@@ -26,9 +26,7 @@ pub fn time_after_using(window: Window, downtime: Downtime, from: Int, minutes: 
   var now = from, left = minutes
   var next = outages.partition_point(outage => outage.end <= from)
   while next < outages.size {
-    invariant now >= from and left > 0
     invariant usable_minutes(window, outages, from, now) == minutes - left
-    invariant every i in 0..next { outages[i].end <= now }
     invariant every i in next..outages.size { now < outages[i].end }
 
     outage = outages[next]
@@ -46,10 +44,8 @@ pub fn time_after_using(window: Window, downtime: Downtime, from: Int, minutes: 
   }
 
   end = window.time_after(now, left)
-  proof rank_is_ordered(window, end, now)
   prove if next < outages.size { end <= outages[next].start } by {
     rank_is_ordered(window, outages[next].start, end - 1)
-    rank_counts_open_minutes(window, end - 1)
   }
 
   proof count_with_service(window, outages, from, now, end)
@@ -68,10 +64,7 @@ pub proof fn count_with_service(window: Window, outages: [Span], from: Int, now:
     == usable_minutes(window, outages, from, now) + window.rank(to) - window.rank(now)
   decreases to - now
 
-  if now < to {
-    count_with_service(window, outages, from, now, to - 1)
-    rank_counts_open_minutes(window, to - 1)
-  }
+  if now < to { count_with_service(window, outages, from, now, to - 1) }
 }
 
 proof fn count_without_service(window: Window, outages: [Span], from: Int, now: Int, to: Int) {
