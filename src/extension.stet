@@ -6,7 +6,7 @@ import ./calendar { minutes_per_day }
 import ./downtime { Downtime, Span, covers }
 import ./plan { Plan }
 import ./service { count_with_service, rank_is_ordered, time_after_using, usable_minutes }
-import ./window { Window, rank_counts_open_minutes }
+import ./window { Window }
 
 pub data Extension {
   sold: Span,

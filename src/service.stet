@@ -1,6 +1,6 @@
 // Counts the minutes in which a bundle can be used: its window is open and the town has service.
 import ./downtime { Downtime, Span, covers }
-import ./window { Window, rank_counts_open_minutes }
+import ./window { Window }
 
 pub spec fn is_usable(window: Window, outages: [Span], minute: Int) -> Bool {
   window.is_open(minute) and not covers(outages, minute)
