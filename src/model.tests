@@ -1,5 +1,6 @@
-// A slow model of the whole command, which lives through November 2026 a minute at a time. It's
-// written from the rules in README.md, and must call none of the program's code.
+// A slow model of the whole command, which lives through 30 days a minute at a time. It's written
+// from the rules in README.md, and must call none of the program's code.
+import random
 
 // Times cluster around every second hour, so that they often tie or miss by a minute.
 type Slot = Int where 0 <= it < 72
@@ -7,18 +8,36 @@ type Nudge = Int where 0 <= it <= 2
 data Instant { slot: Slot, nudge: Nudge }
 
 type Town = virac | naga
+type Spelling = lower | upper | padded
 type Kind = hours | midnight | night
 type Count = Int where 1 <= it <= 3
 type Hours = Int where 1 <= it <= 60
 type Hour = Int where 0 <= it < 24
+type Megabytes = Int where 1 <= it <= 4096
 
-data Outage { town: Town, first: Instant, second: Instant }
-data Bundle { kind: Kind, hours: Hours, days: Count, has_allowance: Bool }
+data Outage { town: Town, spelling: Spelling, first: Instant, second: Instant }
+data Bundle { kind: Kind, hours: Hours, days: Count, daily_mb: Megabytes? }
 type Bundles = List<Bundle> where 1 <= it.size <= 3
-data Customer { town: Town, start: Instant, queue: Bundles }
+data Queue { start: Instant, bundles: Bundles }
+type Queues = List<Queue> where 1 <= it.size <= 3
+data Customer { town: Town, spelling: Spelling, queues: Queues }
 type Customers = List<Customer> where it.size <= 3
 
-pub data Storm { outages: List<Outage>, customers: Customers, dusk: Hour, dawn: Hour }
+// The model's 30 days begin on the 27th, and run into the next month.
+table Season | month: Str | last_day: Int | next_month: Str {
+  typhoon    | "2026-11"  | 30            | "2026-12"
+  leap_day   | "2028-02"  | 29            | "2028-03"
+  epoch      | "1969-12"  | 31            | "1970-01"
+}
+
+pub data Storm {
+  season: Season,
+  outages: List<Outage>,
+  customers: Customers,
+  dusk: Hour,
+  dawn: Hour,
+  shuffle_seed: u8,
+}
 
 pub data Expected { expiries: Text = "", allowances: Text = "" }
 
@@ -30,27 +49,77 @@ fn Bundle.length(self) -> Int {
   if @kind == :hours { @hours } else { @days }
 }
 
-fn clock(minute: Int) -> Text {
-  day = minute / 1440 + 1
-  "2026-11-{day.zero_pad(2)} {(minute / 60 % 24).zero_pad(2)}:{(minute % 60).zero_pad(2)}"
+fn Town.spelled(self, spelling: Spelling) -> Text {
+  match spelling {
+    :lower => "{self}"
+    :upper => @name.upper_ascii()
+    :padded => " {self} "
+  }
+}
+
+fn time_of_day(minute: Int) -> Text {
+  "{(minute / 60 % 24).zero_pad(2)}:{(minute % 60).zero_pad(2)}"
+}
+
+fn Season.month_and_day(self, minute: Int) -> (Text, Int) {
+  day = 27 + minute / 1440
+  if day <= @last_day { (@month, day) } else { (@next_month, day - @last_day) }
+}
+
+fn Season.clock(self, minute: Int) -> Text {
+  (month, day) = @month_and_day(minute)
+  "{month}-{day.zero_pad(2)} {time_of_day(minute)}"
 }
 
 pub fn Storm.night_option(self) -> Text { "--night {@dusk.zero_pad(2)}:00-{@dawn.zero_pad(2)}:00" }
 
 pub fn Storm.outages_file(self) -> Text {
-  rows = @outages.map(each => "{each.town},{clock(each.start())},{clock(each.end())}\n")
-  "town,start,end\n{rows.join("")}"
+  var text = "town,start,end\n"
+  for outage in @outages {
+    town = outage.town.spelled(outage.spelling)
+    text.add("{town},{@season.clock(outage.start())},{@season.clock(outage.end())}\n")
+  }
+
+  text
 }
 
-// Each queue is listed from its last bundle to its first.
+// A row of the bundles file, by its places in the storm's lists.
+data Row { customer: Int, queue: Int, position: Int }
+
+// Customers share their bundles' names, so that a link to the wrong customer's would show.
+fn Row.name(self) -> Text { "q{@queue}b{@position}" }
+
+// All the customers' rows, mixed together.
+fn Storm.rows(self) -> List<Row> {
+  var rows = List<Row>(), rng = random.new(@shuffle_seed)
+  for id, customer in @customers {
+    for number, queue in customer.queues {
+      for position in 0..queue.bundles.size {
+        rows.push(Row { customer: id, queue: number, position })
+      }
+    }
+  }
+
+  rng.shuffle(edit rows)
+  rows
+}
+
 pub fn Storm.bundles_file(self) -> Text {
   var text = "customer,town,bundle,kind,length,daily_mb,start,behind\n"
-  for id, customer in @customers {
-    for at, bundle in reverse customer.queue {
-      daily_mb = if bundle.has_allowance { "500" } else { "" }
-      place = if at == 0 { "{clock(customer.start.minute())}," } else { ",b{at - 1}" }
-      text.add("c{id},{customer.town},b{at},{bundle.kind},{bundle.length()},{daily_mb},{place}\n")
+  for row in @rows() {
+    customer = @customers[row.customer]
+    queue = customer.queues[row.queue]
+    bundle = queue.bundles[row.position]
+    daily_mb = if bundle.daily_mb is some(amount) { "{amount}" } else { "" }
+    ahead = Row { ..row, position: row.position - 1 }
+    place = if row.position == 0 {
+      "{@season.clock(queue.start.minute())},"
+    } else {
+      ",{ahead.name()}"
     }
+
+    text.add("c{row.customer},{customer.town.spelled(customer.spelling)},{row.name()},")
+    text.add("{bundle.kind},{bundle.length()},{daily_mb},{place}\n")
   }
 
   text
@@ -120,24 +189,55 @@ fn Storm.live(self, bundle: Bundle, start: Int, owed: Int, is_down: [Bool]) -> L
   life
 }
 
-// The rows of the two tables, without their headers.
-pub fn Storm.expected(self) -> Expected {
-  var expected = Expected {}
-  for id, customer in @customers {
-    is_down = @down_minutes(customer.town)
-    var old_start = customer.start.minute(), start = customer.start.minute()
-    for at, bundle in customer.queue {
+// What became of one bundle.
+data Story {
+  name: Text,
+  old_start: Int,
+  sale: Sale,
+  start: Int,
+  life: Life,
+  allowances: List<Allowance>,
+}
+
+data Allowance { day: Day, mb: Int }
+
+// A customer's queues come in the order of the rows that start them.
+fn Storm.stories(self, id: Int) -> List<Story> {
+  customer = @customers[id]
+  is_down = @down_minutes(customer.town)
+  var stories = List<Story>()
+  for first in @rows().filter(row => row.customer == id and row.position == 0) {
+    queue = customer.queues[first.queue]
+    var old_start = queue.start.minute(), start = queue.start.minute()
+    for position, bundle in queue.bundles {
       sale = @sell(bundle, old_start)
       life = @live(bundle, start, sale.minutes, is_down)
-      restored = life.days[sale.days..].filter(day => bundle.has_allowance and day.has_service)
-      times = [old_start, sale.end, start, life.end].map(minute => clock(minute)).join(",")
-      expected.expiries.add("c{id},b{at},{times},{sale.minutes},{life.lost},{restored.size}\n")
-      for day in restored {
-        expected.allowances.add("c{id},b{at},{clock(day.start)},{clock(day.end)},500\n")
-      }
-
+      allowances = life.days[sale.days..]
+        .filter(day => day.has_service)
+        .filter_map(day => bundle.daily_mb.map(mb => Allowance { day, mb }))
+      name = Row { ..first, position }.name()
+      stories.push(Story { name, old_start, sale, start, life, allowances })
       old_start = sale.end
       start = life.end
+    }
+  }
+
+  stories
+}
+
+// The rows of the two tables, without their headers. Customers come as they first appear.
+pub fn Storm.expected(self) -> Expected {
+  var expected = Expected {}, ids = List<Int>()
+  for row in @rows() { ids.push_unique(row.customer) }
+  for id in ids {
+    for story in @stories(id) {
+      times = [story.old_start, story.sale.end, story.start, story.life.end]
+      expected.expiries.add("c{id},{story.name},{times.map(at => @season.clock(at)).join(",")},")
+      expected.expiries.add("{story.sale.minutes},{story.life.lost},{story.allowances.size}\n")
+      for each in story.allowances {
+        period = "{@season.clock(each.day.start)},{@season.clock(each.day.end)}"
+        expected.allowances.add("c{id},{story.name},{period},{each.mb}\n")
+      }
     }
   }
 
