@@ -58,6 +58,42 @@ test "each customer has one notice, quoted as CSV needs" with scenarios {
   })
 }
 
+test "the report has a start that moved, each allowance and a second queue" with scenarios {
+  outages = """
+    town,start,end
+    Virac,2026-11-01 09:00,2026-11-01 10:00
+    Virac,2026-11-02 08:00,2026-11-03 10:00
+    """
+  bundles = """
+    customer,town,bundle,kind,length,daily_mb,start,behind
+    0917,Virac,Owl,night,1,,,Chat
+    0917,Virac,Chat,hours,2,,2026-11-01 08:00,
+    0917,Virac,Surf,hours,72,500,2026-11-01 12:00,
+    """
+  expected = """
+    0917, Virac
+      Chat: lost 1h
+        was  2026-11-01 08:00 to 2026-11-01 10:00
+        now  2026-11-01 08:00 to 2026-11-01 11:00
+      Owl: delayed
+        was  2026-11-01 10:00 to 2026-11-02 06:00
+        now  2026-11-01 11:00 to 2026-11-02 06:00
+      Surf: lost 26h
+        was  2026-11-01 12:00 to 2026-11-04 12:00
+        now  2026-11-01 12:00 to 2026-11-05 14:00
+        plus 500 MB for 2026-11-04 12:00 to 2026-11-05 12:00
+        plus 500 MB for 2026-11-05 12:00 to 2026-11-05 14:00
+    """
+  notice = "Sorry for the outage in Virac. Chat gets 1h back and lasts until 1 Nov 11:00. "
+    + "Owl now starts 1 Nov 11:00 and lasts until 2 Nov 06:00. "
+    + "Surf gets 26h back and lasts until 5 Nov 14:00, with 500 MB a day for 2 extra days."
+  with_example(() => {
+    write_file("outages", outages)
+    write_file("bundles", bundles)
+    expect run_command("outages bundles") == printed("{expected}\n  Notice: {notice}")
+  })
+}
+
 test "--night sets the hours in which night bundles work" with scenarios {
   with_example(() => {
     expect run_command("outages bundles --night 00:00-05:00 --csv expiries").stdout.contains(
@@ -101,18 +137,24 @@ test "a reader that goes away ends the tool with 141" with scenarios {
   })
 }
 
-fn rows_of(table: Str, storm: Storm) -> Text {
-  result = run_command("outages bundles {storm.night_option()} --csv {table}")
+fn output_for(storm: Storm, options: Str) -> Text {
+  result = run_command("outages bundles {storm.night_option()}{options}")
   expect result.exit_code == 0
-  result.stdout.cut('\n').1 else panic("a table has a header")
+  result.stdout
 }
 
-test "the tables match a model that goes a minute at a time" (storm: Storm) with scenarios {
+fn rows_of(table: Str, storm: Storm) -> Text {
+  output_for(storm, " --csv {table}").cut('\n').1 else panic("a table has a header")
+}
+
+test "all the output matches a model that goes a minute at a time" (storm: Storm) with scenarios {
   expected = storm.expected()
   with_example(() => {
     write_file("outages", storm.outages_file())
     write_file("bundles", storm.bundles_file())
     expect rows_of("expiries", storm) == expected.expiries
     expect rows_of("allowances", storm) == expected.allowances
+    expect rows_of("notices", storm) == expected.notices
+    expect output_for(storm, "") == expected.report
   })
 }

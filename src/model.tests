@@ -24,10 +24,19 @@ data Customer { town: Town, spelling: Spelling, queues: Queues }
 type Customers = List<Customer> where it.size <= 3
 
 // The model's 30 days begin on the 27th, and run into the next month.
-table Season | month: Str | last_day: Int | next_month: Str {
-  typhoon    | "2026-11"  | 30            | "2026-12"
-  leap_day   | "2028-02"  | 29            | "2028-03"
-  epoch      | "1969-12"  | 31            | "1970-01"
+table Season | month: Month | last_day: Int | next_month: Month {
+  typhoon    | :november    | 30            | :december
+  leap_day   | :february    | 29            | :march
+  epoch      | :before_1970 | 31            | :january
+}
+
+table Month   | number: Str | word: Str {
+  november    | "2026-11"   | "Nov"
+  december    | "2026-12"   | "Dec"
+  february    | "2028-02"   | "Feb"
+  march       | "2028-03"   | "Mar"
+  before_1970 | "1969-12"   | "Dec"
+  january     | "1970-01"   | "Jan"
 }
 
 pub data Storm {
@@ -39,7 +48,13 @@ pub data Storm {
   shuffle_seed: u8,
 }
 
-pub data Expected { expiries: Text = "", allowances: Text = "" }
+// The tables are without their headers.
+pub data Expected {
+  expiries: Text = "",
+  allowances: Text = "",
+  notices: Text = "",
+  report: Text = "",
+}
 
 fn Instant.minute(self) -> Int { 1440 + @slot * 120 + @nudge - 1 }
 fn Outage.start(self) -> Int { min(@first.minute(), @second.minute()) }
@@ -61,14 +76,19 @@ fn time_of_day(minute: Int) -> Text {
   "{(minute / 60 % 24).zero_pad(2)}:{(minute % 60).zero_pad(2)}"
 }
 
-fn Season.month_and_day(self, minute: Int) -> (Text, Int) {
+fn Season.month_and_day(self, minute: Int) -> (Month, Int) {
   day = 27 + minute / 1440
   if day <= @last_day { (@month, day) } else { (@next_month, day - @last_day) }
 }
 
 fn Season.clock(self, minute: Int) -> Text {
   (month, day) = @month_and_day(minute)
-  "{month}-{day.zero_pad(2)} {time_of_day(minute)}"
+  "{month.number}-{day.zero_pad(2)} {time_of_day(minute)}"
+}
+
+fn Season.day_in_words(self, minute: Int) -> Text {
+  (month, day) = @month_and_day(minute)
+  "{day} {month.word}"
 }
 
 pub fn Storm.night_option(self) -> Text { "--night {@dusk.zero_pad(2)}:00-{@dawn.zero_pad(2)}:00" }
@@ -225,20 +245,95 @@ fn Storm.stories(self, id: Int) -> List<Story> {
   stories
 }
 
-// The rows of the two tables, without their headers. Customers come as they first appear.
+fn Story.has_changed(self) -> Bool {
+  @start != @old_start or @life.end != @sale.end or @life.lost > 0 or @allowances.size > 0
+}
+
+fn hours_and_minutes(minutes: Int) -> Text {
+  parts = [(minutes / 60, "h"), (minutes % 60, "m")].filter(part => part.0 > 0)
+  parts.map(((count, unit)) => "{count}{unit}").join(" ")
+}
+
+fn Story.sentence(self, season: Season) -> Text {
+  var news = List<Text>()
+  if @start != @old_start {
+    news.push("now starts {season.day_in_words(@start)} {time_of_day(@start)}")
+  }
+
+  if @life.lost > 0 { news.push("gets {hours_and_minutes(@life.lost)} back") }
+  until = if time_of_day(@life.end) == "00:00" {
+    "the end of {season.day_in_words(@life.end - 1440)}"
+  } else {
+    "{season.day_in_words(@life.end)} {time_of_day(@life.end)}"
+  }
+
+  extra = match @allowances {
+    [] => ""
+    [only] => ", with {only.mb} MB a day for 1 extra day"
+    [first, ..] => ", with {first.mb} MB a day for {@allowances.size} extra days"
+  }
+
+  "{@name} {news.join(", ")} and lasts until {until}{extra}."
+}
+
+fn notice_of(stories: [Story], town: Str, season: Season) -> Text {
+  if not stories.any(story => story.has_changed()) {
+    return "No outage in {town} cost you bundle time, so your expiry stays the same."
+  }
+
+  var notice = "Sorry for the outage in {town}."
+  for story in stories {
+    if story.has_changed() { notice.add(" {story.sentence(season)}") }
+  }
+
+  notice
+}
+
+fn Story.report_entry(self, season: Season) -> Text {
+  if not @has_changed() {
+    return "  {@name}: unchanged, expires {season.clock(@life.end)}\n"
+  }
+
+  headline = if @life.lost > 0 { "lost {hours_and_minutes(@life.lost)}" } else { "delayed" }
+  var entry = "  {@name}: {headline}\n"
+  entry.add("    was  {season.clock(@old_start)} to {season.clock(@sale.end)}\n")
+  entry.add("    now  {season.clock(@start)} to {season.clock(@life.end)}\n")
+  for each in @allowances {
+    period = "{season.clock(each.day.start)} to {season.clock(each.day.end)}"
+    entry.add("    plus {each.mb} MB for {period}\n")
+  }
+
+  entry
+}
+
+fn Expected.add_bundle(edit self, id: Int, story: Story, season: Season) {
+  times = [story.old_start, story.sale.end, story.start, story.life.end]
+  @expiries.add("c{id},{story.name},{times.map(at => season.clock(at)).join(",")},")
+  @expiries.add("{story.sale.minutes},{story.life.lost},{story.allowances.size}\n")
+  for each in story.allowances {
+    period = "{season.clock(each.day.start)},{season.clock(each.day.end)}"
+    @allowances.add("c{id},{story.name},{period},{each.mb}\n")
+  }
+
+  @report.add(story.report_entry(season))
+}
+
+// Customers come in the order that they first appear.
 pub fn Storm.expected(self) -> Expected {
   var expected = Expected {}, ids = List<Int>()
   for row in @rows() { ids.push_unique(row.customer) }
   for id in ids {
-    for story in @stories(id) {
-      times = [story.old_start, story.sale.end, story.start, story.life.end]
-      expected.expiries.add("c{id},{story.name},{times.map(at => @season.clock(at)).join(",")},")
-      expected.expiries.add("{story.sale.minutes},{story.life.lost},{story.allowances.size}\n")
-      for each in story.allowances {
-        period = "{@season.clock(each.day.start)},{@season.clock(each.day.end)}"
-        expected.allowances.add("c{id},{story.name},{period},{each.mb}\n")
-      }
-    }
+    spelled = @customers[id].town.spelled(@customers[id].spelling)
+    town = spelled.trim()
+    stories = @stories(id)
+    notice = notice_of(stories, town, @season)
+    cell = if notice.has(',') { "\"{notice}\"" } else { "{notice}" }
+    expected.notices.add("c{id},{cell}\n")
+
+    if id != ids[0] { expected.report.add("\n") }
+    expected.report.add("c{id}, {town}\n")
+    for story in stories { expected.add_bundle(id, story, @season) }
+    expected.report.add("  Notice: {notice}\n")
   }
 
   expected
