@@ -44,6 +44,19 @@ pub spec fn Extension.has_its_allowances(
   are_days_with_service(@restored_days, window, outages, from, @extended.end)
 }
 
+// Counts the minutes in which an outage stopped a bundle that was still short of what it's `owed`.
+pub spec fn minutes_lost(window: Window, outages: [Span], owed: Int, from: Int, to: Int) -> Int {
+  claim result >= 0
+  decreases max(to - from, 0)
+
+  if to <= from { return 0 }
+  minute = to - 1
+  is_lost = window.is_open(minute)
+    and covers(outages, minute)
+    and usable_minutes(window, outages, from, minute) < owed
+  minutes_lost(window, outages, owed, from, minute) + if is_lost { 1 } else { 0 }
+}
+
 // No outage falls on a minute of the period in which the bundle works.
 pub spec fn is_spared(window: Window, outages: [Span], period: Span) -> Bool {
   every minute in period.start..period.end {
@@ -64,6 +77,27 @@ pub fn extend(
   claim result.is_fair(plan, plan.window(night), downtime.spans)
   claim result.has_its_allowances(plan, plan.window(night), downtime.spans)
   claim result.extended.end >= result.sold.end
+  claim result.lost_minutes == minutes_lost(
+    plan.window(night),
+    downtime.spans,
+    result.sold_minutes,
+    start,
+    result.extended.end,
+  )
+
+  // The time that a customer is told they get back is really added, in the bundle's own hours.
+  claim if start == sold_start {
+    added = plan.window(night).rank(result.extended.end) - plan.window(night).rank(result.sold.end)
+    if plan.kind == :midnight {
+      result.lost_minutes <= added < result.lost_minutes + 1440
+    } else {
+      result.lost_minutes == added
+    }
+  }
+
+  // A bundle that's reported as unchanged lost nothing, and one that has changed has a reason to.
+  claim (result.extended == result.sold) == (start == sold_start and result.lost_minutes == 0)
+  claim if result.extended == result.sold { result.restored_days.size == 0 }
 
   // Outages outside its hours give it nothing, as daytime ones do a night bundle.
   claim if start == sold_start and is_spared(plan.window(night), downtime.spans, result.sold) {
@@ -109,6 +143,9 @@ pub fn extend(
   }
 
   proof ends_on_last_sold_day(plan, night, sold.start, sold.end)
+  proof open_minutes_are_used_or_lost(window, outages, sold_minutes, start, made_whole)
+  proof none_is_lost_once_whole(window, outages, sold_minutes, start, made_whole, end)
+  proof rank_is_ordered(window, sold.end, made_whole - 1)
 
   restored_days = if plan.daily_mb is none {
     List<Span>()
@@ -143,4 +180,40 @@ proof fn usable_minutes_are_open(window: Window, outages: [Span], from: Int, to:
   decreases to - from
 
   if from < to { usable_minutes_are_open(window, outages, from, to - 1) }
+}
+
+proof fn open_minutes_are_used_or_lost(
+  window: Window,
+  outages: [Span],
+  owed: Int,
+  from: Int,
+  to: Int,
+) {
+  require from <= to and usable_minutes(window, outages, from, to - 1) < owed
+  claim usable_minutes(window, outages, from, to) + minutes_lost(window, outages, owed, from, to)
+    == window.rank(to) - window.rank(from)
+  decreases to - from
+
+  if from < to {
+    open_minutes_are_used_or_lost(window, outages, owed, from, to - 1)
+  }
+}
+
+proof fn none_is_lost_once_whole(
+  window: Window,
+  outages: [Span],
+  owed: Int,
+  from: Int,
+  made_whole: Int,
+  to: Int,
+) {
+  require made_whole <= to and usable_minutes(window, outages, from, made_whole) >= owed
+  claim minutes_lost(window, outages, owed, from, to)
+    == minutes_lost(window, outages, owed, from, made_whole)
+  decreases to - made_whole
+
+  if made_whole < to {
+    usable_minutes_grow(window, outages, from, made_whole, to - 1)
+    none_is_lost_once_whole(window, outages, owed, from, made_whole, to - 1)
+  }
 }
