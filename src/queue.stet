@@ -17,6 +17,11 @@ pub data PastCalendar { bundle: Text }
 pub fn Queue.extend(self, night: Window, downtime: Downtime) -> List<Extension> {
   claim if succeeds { result.size == @bundles.size }
 
+  // It only refuses a bundle that would end in the year 10000 or later.
+  claim if fails {
+    last extension.extend returned late and late.extended.end >= 2_932_897 * 1440
+  }
+
   // Each bundle is extended by its own plan, so all that `extension.extend` claims holds of it.
   claim if succeeds {
     every i, each in result {

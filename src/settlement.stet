@@ -1,23 +1,65 @@
 // Extends all of a customer's bundles by the outages in their town.
 import ./customers { Customer }
+import ./downtime { Span }
 import ./extension { Extension }
 import ./outages { Outages }
-import ./queue { Bundle }
+import ./queue { Bundle, Queue }
 import ./sheet { Invalid }
 import ./window { Window }
 
 pub data Outcome { bundle: Bundle, extension: Extension }
 pub data Settlement { customer: Text, town: Text, outcomes: List<Outcome> }
 
+pub spec fn Outcome.is_fair(self, night: Window, outages: [Span]) -> Bool {
+  @extension.is_fair(@bundle.plan, @bundle.plan.window(night), outages)
+}
+
 pub fn settle(customer: Customer, outages: Outages, night: Window) -> Settlement {
+  claim if succeeds {
+    result.customer == customer.id and result.town == customer.town
+  }
+
+  // Each bundle of each queue comes out once, in order.
+  claim if succeeds {
+    result.outcomes.map(outcome => outcome.bundle)
+      == customer.queues.flat_map(queue => queue.bundles)
+  }
+
+  // It comes with the extension that its queue gives it, by the outages in the customer's town.
+  claim if succeeds {
+    result.outcomes.map(outcome => outcome.extension)
+      == customer.queues.flat_map(queue => queue.extend(night, outages.in_town(customer.town)))
+  }
+
+  // So nobody is left short of what they were sold.
+  claim if succeeds {
+    every outcome in result.outcomes {
+      outcome.is_fair(night, outages.in_town(customer.town).spans)
+    }
+  }
+
   downtime = outages.in_town(customer.town)
   var outcomes = List<Outcome>()
-  for queue in customer.queues {
+  for done, queue in customer.queues {
+    invariant outcomes.map(outcome => outcome.bundle)
+      == customer.queues[..done].flat_map(each => each.bundles)
+    invariant outcomes.map(outcome => outcome.extension) == customer.queues[..done].flat_map(
+      each => each.extend(night, outages.in_town(customer.town))
+    )
+    invariant every outcome in outcomes { outcome.is_fair(night, downtime.spans) }
+
     extensions = queue.extend(night, downtime) catch e {
       fail Invalid { message: "{customer.id}'s bundle {e.bundle} would end after the year 9999" }
     }
 
+    spec earlier = outcomes
     for at, extension in extensions {
+      invariant outcomes.map(outcome => outcome.bundle)
+        == earlier.map(outcome => outcome.bundle) + queue.bundles[..at]
+      invariant outcomes.map(outcome => outcome.extension)
+        == earlier.map(outcome => outcome.extension) + extensions[..at]
+      invariant every outcome in outcomes { outcome.is_fair(night, downtime.spans) }
+
       outcomes.push(Outcome { bundle: queue.bundles[at], extension })
     }
   }
