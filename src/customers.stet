@@ -57,8 +57,32 @@ fn Account.add(edit self, row: Row, line: Int) {
   @purchases[row.bundle] = Purchase { plan, start, line }
 }
 
+spec fn Account.is_behind(self, name: Text, ahead: Text) -> Bool {
+  @purchases.get(name) is some(purchase) and purchase.start is :behind(other) and other == ahead
+}
+
+// Each of the bundles is as its row says: it has that plan, and that start or place in the queue.
+spec fn Account.has_queue(self, start: Int, bundles: [Bundle]) -> Bool {
+  every at, bundle in bundles {
+    @purchases.get(bundle.name) is some(purchase)
+      and purchase.plan == bundle.plan
+      and match purchase.start {
+        :at(time) => at == 0 and time == start
+        :behind(ahead) => at > 0 and ahead == bundles[at - 1].name
+      }
+  }
+}
+
+spec fn times_queued(queues: [Queue], name: Text) -> Int {
+  queues.sum(queue => queue.bundles.count(bundle => bundle.name == name))
+}
+
 // For each bundle that has another queued behind it, the name of that one.
 fn Account.followers(self) -> Map<Text, Text> {
+  claim if succeeds {
+    every ahead, name in result { @is_behind(name, ahead) }
+  }
+
   var followers = Map<Text, Text>()
   for name, purchase in @purchases {
     :behind(ahead) = purchase.start else continue
@@ -77,12 +101,53 @@ fn Account.followers(self) -> Map<Text, Text> {
 }
 
 fn Account.queues(self) -> List<Queue> {
+  claim if succeeds {
+    every queue in result { @has_queue(queue.start, queue.bundles) }
+  }
+
+  claim if succeeds {
+    every name: Text {
+      times_queued(result, name) == if @purchases.has(name) { 1 } else { 0 }
+    }
+  }
+
   followers = @followers()
   var queues = List<Queue>(), placed = Set<Text>()
   for first, purchase in @purchases {
+    invariant every queue in queues { @has_queue(queue.start, queue.bundles) }
+    invariant every each: Text {
+      times_queued(queues, each) == if placed.has(each) { 1 } else { 0 }
+    }
+
+    invariant every each in placed {
+      @purchases.has(each) and match @purchases[each].start {
+        :at(_) => not _rest.has(each)
+        :behind(ahead) => placed.has(ahead)
+      }
+    }
+
     :at(start) = purchase.start else continue
+    spec earlier = placed
     var bundles = List<Bundle>(), name: Str = first
     loop {
+      invariant @has_queue(start, bundles) and not placed.has(name)
+      invariant match bundles.last() {
+        some(last) => @is_behind(name, last.name) and placed.has(last.name)
+        none => name == first
+      }
+
+      invariant every each: Text {
+        times_queued(queues, each) + bundles.count(bundle => bundle.name == each)
+          == if placed.has(each) { 1 } else { 0 }
+      }
+
+      invariant every each in placed {
+        @purchases.has(each) and match @purchases[each].start {
+          :at(_) => earlier.has(each) or each == first
+          :behind(ahead) => placed.has(ahead)
+        }
+      }
+
       bundles.push(Bundle { name, plan: @purchases[name].plan })
       placed.add(name)
       name = followers.get(name) else break
