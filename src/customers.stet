@@ -28,17 +28,122 @@ data Purchase { plan: Plan, start: Start, line: Int }
 // One customer's rows, by the name of the bundle.
 data Account { town: Text, purchases: Map<Text, Purchase> = Map() }
 
+// The row's bundle is in the customer's queues just once, with its plan and in its place.
+spec fn Customer.has_row(self, row: Row) -> Bool {
+  @id == row.customer
+    and unicode.name_key(@town) == unicode.name_key(row.town)
+    and times_queued(@queues, row.bundle) == 1
+    and every queue in @queues {
+      every at, bundle in queue.bundles { bundle.name != row.bundle or row.describes(queue, at) }
+    }
+}
+
+spec fn Row.describes(self, queue: Queue, at: Int) -> Bool {
+  queue.bundles.get(at) is some(bundle)
+    and bundle.plan == Plan { kind: @kind, length: @length, daily_mb: @daily_mb }
+    and match queue.bundles.get(at - 1) {
+      some(ahead) => @behind == ahead.name
+      none => @start is some(time) and time.minute == queue.start
+    }
+}
+
 // Returns the customers in the order that they first appear.
 pub fn parse(text: Str) -> List<Customer> {
+  // Every row comes out, under a customer who's listed once.
+  claim if succeeds {
+    every csv.Reader.decode<Row> returned row {
+      any customer in result { customer.has_row(row) }
+    }
+  }
+
+  claim if succeeds {
+    every i in 0..result.size {
+      every j in 0..i { result[i].id != result[j].id }
+    }
+  }
+
+  // No bundle comes out that wasn't read.
+  claim if succeeds {
+    every customer in result {
+      every name: Text {
+        times_queued(customer.queues, name) == 0 or any csv.Reader.decode<Row> returned row {
+          row.customer == customer.id and row.bundle == name
+        }
+      }
+    }
+  }
+
+  accounts = read_accounts(text)
+  var customers = List<Customer>()
+  customers.reserve(accounts.size)
+  for id, account in accounts {
+    invariant every customer in customers {
+      not _rest.has(customer.id)
+        and accounts.get(customer.id) is some(source)
+        and source.became(customer)
+    }
+
+    invariant every each, _ in accounts {
+      _rest.has(each) or any customer in customers { customer.id == each }
+    }
+
+    invariant every i in 0..customers.size {
+      every j in 0..i { customers[i].id != customers[j].id }
+    }
+
+    customers.push(Customer { id, town: account.town, queues: account.queues() })
+  }
+
+  customers
+}
+
+// The customer's queues hold just this account's bundles.
+spec fn Account.became(self, customer: Customer) -> Bool {
+  customer.town == @town
+    and (every queue in customer.queues { @has_queue(queue.start, queue.bundles) })
+    and every name: Text {
+      times_queued(customer.queues, name) == if @purchases.has(name) { 1 } else { 0 }
+    }
+}
+
+// The bundle is recorded just as its row has it.
+spec fn Account.has_row(self, row: Row) -> Bool {
+  unicode.name_key(@town) == unicode.name_key(row.town)
+    and @purchases.get(row.bundle) is some(purchase)
+    and purchase.plan == Plan { kind: row.kind, length: row.length, daily_mb: row.daily_mb }
+    and match purchase.start {
+      :at(minute) => row.start is some(time) and time.minute == minute
+      :behind(ahead) => row.behind == ahead
+    }
+}
+
+fn read_accounts(text: Str) -> Map<Text, Account> {
+  claim if succeeds {
+    every csv.Reader.decode<Row> returned row {
+      result.get(row.customer) is some(account) and account.has_row(row)
+    }
+  }
+
+  claim if succeeds {
+    every id, account in result {
+      every name, _ in account.purchases {
+        any csv.Reader.decode<Row> returned row { row.customer == id and row.bundle == name }
+      }
+    }
+  }
+
   var accounts = Map<Text, Account>()
   sheet.each_row<Row>(text, (row, line) => {
     accounts.get_or_insert(row.customer, Account { town: row.town }).add(row, line)
   })
 
-  accounts.map((id, account) => Customer { id, town: account.town, queues: account.queues() })
+  accounts
 }
 
 fn Account.add(edit self, row: Row, line: Int) {
+  // A second row for a bundle never replaces the first, or merges with it.
+  claim if (old @purchases).has(row.bundle) { fails }
+
   if unicode.name_key(row.town) != unicode.name_key(@town) {
     fail sheet.invalid(line, "{row.customer} can't be in both {@town} and {row.town}")
   }
