@@ -1,7 +1,7 @@
 // Reads the outage reports, and looks them up by town.
 import csv
 import unicode
-import ./downtime { Downtime, Span }
+import ./downtime { Downtime, Span, covers }
 import ./sheet { Name, Time }
 
 data Report { town: Name, start: Time, end: Time }
@@ -12,8 +12,56 @@ data Town { name: Text, downtime: Downtime }
 
 // Each town is under its `unicode.name_key`.
 pub type Outages { towns: Map<Text, Town>, unaffected: Downtime }
+  claim @unaffected.spans.size == 0
+
+pub spec fn Outages.is_down(self, key: Text, minute: Int) -> Bool {
+  @towns.get(key) is some(town) and covers(town.downtime.spans, minute)
+}
+
+// One of the reports that have been read has the town with this key down in this minute.
+spec fn is_reported(key: Text, minute: Int) -> Bool {
+  any csv.Reader.decode<Report> returned report {
+    unicode.name_key(report.town) == key and report.start.minute <= minute < report.end.minute
+  }
+}
 
 pub fn Outages.parse(text: Str) -> Outages {
+  // A town is down in just the minutes that one of its own reports covers.
+  claim if succeeds {
+    every key: Text {
+      every minute: Int { result.is_down(key, minute) == is_reported(key, minute) }
+    }
+  }
+
+  reports = read_reports(text)
+  var towns = Map<Text, Town>()
+  for key, (name, spans) in reports {
+    invariant every each: Text {
+      towns.has(each) == (reports.has(each) and not _rest.has(each))
+    }
+
+    invariant every each, town in towns {
+      every minute: Int {
+        covers(town.downtime.spans, minute) == covers(reports[each].1, minute)
+      }
+    }
+
+    towns[key] = Town { name, downtime: Downtime.of(spans) }
+  }
+
+  Outages { towns, unaffected: Downtime.of([]) }
+}
+
+// Each town's name and reported spans, under its key.
+fn read_reports(text: Str) -> Map<Text, (Text, List<Span>)> {
+  claim if succeeds {
+    every key: Text {
+      every minute: Int {
+        (result.get(key) is some(town) and covers(town.1, minute)) == is_reported(key, minute)
+      }
+    }
+  }
+
   var reports = Map<Text, (Text, List<Span>)>()
   sheet.each_row<Report>(text, (report, line) => {
     if report.end.minute <= report.start.minute {
@@ -24,12 +72,14 @@ pub fn Outages.parse(text: Str) -> Outages {
     reports.get_or_insert(unicode.name_key(report.town), (report.town, [])).1.push(span)
   })
 
-  var towns = Map<Text, Town>()
-  for key, (name, spans) in reports { towns[key] = Town { name, downtime: Downtime.of(spans) } }
-  Outages { towns, unaffected: Downtime.of([]) }
+  reports
 }
 
 pub fn Outages.in_town(self, town: Str) -> read Downtime {
+  claim every minute: Int {
+    covers(result.spans, minute) == @is_down(unicode.name_key(town), minute)
+  }
+
   found = @towns.get(unicode.name_key(town)) else return @unaffected
   found.downtime
 }
