@@ -31,24 +31,70 @@ fn read_file<T: Owned>(file: cli.File, parse: fn(Str) -> T fails Invalid) -> T {
   }
 }
 
-fn print_results(settlements: [Settlement], table: Table?) {
+fn print_table(table: Table, settlements: [Settlement]) {
+  claim if succeeds {
+    io.printed() == "{table.header}\n".bytes + settlements.flat_map(each => table.rows(each).bytes)
+  }
+
   io.with_stdout(add => {
+    add("{table.header}\n")
+    for settlement in settlements { add(table.rows(settlement)) }
+  })
+}
+
+fn print_report(first: Settlement, rest: [Settlement]) {
+  claim if succeeds {
+    io.printed()
+      == report.for_customer(first).bytes
+        + rest.flat_map(each => "\n{report.for_customer(each)}".bytes)
+  }
+
+  io.with_stdout(add => {
+    add(report.for_customer(first))
+    for settlement in rest { add("\n{report.for_customer(settlement)}") }
+  })
+}
+
+fn print_results(settlements: [Settlement], table: Table?) {
+  // It prints each customer once, in order, and nothing else.
+  claim if succeeds and table is some(chosen) {
+    io.printed()
+      == "{chosen.header}\n".bytes + settlements.flat_map(each => chosen.rows(each).bytes)
+  }
+
+  claim if succeeds and table is none and settlements.size > 0 {
+    io.printed()
+      == report.for_customer(settlements[0]).bytes
+        + settlements[1..].flat_map(each => "\n{report.for_customer(each)}".bytes)
+  }
+
+  {
     if table is some(chosen) {
-      add("{chosen.header}\n")
-      for settlement in settlements { add(chosen.rows(settlement)) }
-    } else {
-      for at, settlement in settlements {
-        if at > 0 { add("\n") }
-        add(report.for_customer(settlement))
-      }
+      print_table(chosen, settlements)
+    } else if settlements.size > 0 {
+      print_report(settlements[0], settlements[1..])
     }
-  }) catch e {
+  } catch e {
     fail Failure { exit_code: 3, message: "the output is incomplete: {e}" }
   }
 }
 
 // Everyone is settled before anything is printed, so bad input never leaves half a result.
 fn run(options: Options) {
+  claim if succeeds { print_results returned _ }
+
+  // What's printed is each customer who was read, settled by the outages and the night that were
+  // given.
+  claim before print_results(settlements, table) {
+    table == options.table
+      and last Outages.parse returned storm
+      and last customers.parse returned everyone
+      and settlements.size == everyone.size
+      and every at, customer in everyone {
+        settlements[at] == settle(customer, storm, options.night)
+      }
+  }
+
   outages = read_file(options.outages, text => Outages.parse(text))
   settlements = read_file(options.bundles, text => {
     customers.parse(text).map(customer => settle(customer, outages, options.night))
