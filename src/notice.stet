@@ -4,6 +4,15 @@ import ./calendar { Minute, minutes_per_day, minutes_per_hour }
 import ./settlement { Outcome, Settlement }
 
 pub fn for_customer(settlement: Settlement) -> Text {
+  // A customer is told that nothing changed only if that's so.
+  claim result.starts_with("No outage")
+    == every outcome in settlement.outcomes { outcome.extension.extended == outcome.extension.sold }
+
+  // Every change is in the notice.
+  claim every outcome in settlement.outcomes {
+    if describe_change(outcome) is some(sentence) { result.contains(sentence) }
+  }
+
   changes = settlement.outcomes.filter_map(outcome => describe_change(outcome))
   if changes.is_empty() {
     return "No outage in {settlement.town} cost you bundle time, so your expiry stays the same."
@@ -13,6 +22,12 @@ pub fn for_customer(settlement: Settlement) -> Text {
 }
 
 fn describe_change(outcome: Outcome) -> Text? {
+  // A bundle is left out only if neither its start nor its expiry has moved.
+  claim (result is none)
+    == (outcome.extension.extended.start == outcome.extension.sold.start
+      and outcome.extension.extended.end == outcome.extension.sold.end)
+  claim if result is some(sentence) { sentence.starts_with(outcome.bundle.name) }
+
   extension = outcome.extension
   if extension.extended == extension.sold { return none }
 

@@ -5,11 +5,22 @@ import ./notice
 import ./settlement { Outcome, Settlement }
 
 pub fn for_customer(settlement: Settlement) -> Text {
+  claim every outcome in settlement.outcomes { result.contains(describe(outcome)) }
+  claim result.contains(notice.for_customer(settlement))
+
   bundles = settlement.outcomes.map(outcome => describe(outcome)).join("")
   "{settlement.customer}, {settlement.town}\n{bundles}  Notice: {notice.for_customer(settlement)}\n"
 }
 
 fn describe(outcome: Outcome) -> Text {
+  // The entry of a bundle that has changed ends with a line for each of its restored allowances.
+  claim if outcome.extension.extended != outcome.extension.sold
+      and outcome.bundle.plan.daily_mb is some(daily_mb) {
+    result.bytes.ends_with(
+      outcome.extension.restored_days.flat_map(day => allowance_line(daily_mb, day).bytes)
+    )
+  }
+
   extension = outcome.extension
   if extension.extended == extension.sold {
     return "  {outcome.bundle.name}: unchanged, expires {format(extension.sold.end)}\n"
@@ -25,10 +36,12 @@ fn describe(outcome: Outcome) -> Text {
   lines.add("    was  {period(extension.sold)}\n")
   lines.add("    now  {period(extension.extended)}\n")
   if outcome.bundle.plan.daily_mb is some(daily_mb) {
-    for day in extension.restored_days { lines.add("    plus {daily_mb} MB for {period(day)}\n") }
+    for day in extension.restored_days { lines.add(allowance_line(daily_mb, day)) }
   }
 
   lines
 }
+
+fn allowance_line(daily_mb: Int, day: Span) -> Text { "    plus {daily_mb} MB for {period(day)}\n" }
 
 fn period(span: Span) -> Text { "{format(span.start)} to {format(span.end)}" }

@@ -23,6 +23,14 @@ pub fn Table.rows(self, settlement: Settlement) -> Text {
 }
 
 fn write_expiries(edit writer: csv.Writer, settlement: Settlement) {
+  // There's one row for each bundle, in order.
+  claim csv.Writer.write_row.calls.size == settlement.outcomes.size
+  claim before csv.Writer.write_row(_, cells) {
+    settlement.outcomes.get(csv.Writer.write_row.calls.size) is some(outcome)
+      and cells.get(0) == settlement.customer
+      and cells.get(1) == outcome.bundle.name
+  }
+
   for outcome in settlement.outcomes {
     extension = outcome.extension
     writer.write_row([
