@@ -162,7 +162,13 @@ pub fn extend(
   }
 }
 
-proof fn usable_minutes_grow(window: Window, outages: [Span], from: Int, earlier: Int, later: Int) {
+pub proof fn usable_minutes_grow(
+  window: Window,
+  outages: [Span],
+  from: Int,
+  earlier: Int,
+  later: Int,
+) {
   claim if earlier <= later {
     usable_minutes(window, outages, from, earlier) <= usable_minutes(window, outages, from, later)
   }

@@ -36,6 +36,15 @@ pub fn Queue.extend(self, night: Window, downtime: Downtime) -> List<Extension> 
     }
   }
 
+  // Lemmas can't suppose that those calls return, so the main fact is repeated for them.
+  claim if succeeds {
+    every i, each in result {
+      plan = @bundles[i].plan
+      each.sold == plan.period(night, each.sold.start)
+        and each.is_fair(plan, plan.window(night), downtime.spans)
+    }
+  }
+
   // There's no gap or overlap, either as sold or as extended.
   claim if succeeds and result.size > 0 {
     result[0].sold.start == @start == result[0].extended.start

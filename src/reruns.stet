@@ -1,0 +1,151 @@
+// What further outage reports can and can't change, when the command is run again with them.
+import ./allowance { is_day_with_service }
+import ./downtime { Downtime, Span, covers }
+import ./extension { Extension, extend, minutes_lost, usable_minutes_grow }
+import ./plan { Plan }
+import ./queue { Queue }
+import ./service { is_usable, usable_minutes }
+import ./window { Window }
+
+// An expiry that a customer has been told is never taken back.
+pub proof fn more_reports_never_shorten(
+  queue: Queue,
+  night: Window,
+  fewer: Downtime,
+  more: Downtime,
+) {
+  require every minute: Int {
+    not covers(fewer.spans, minute) or covers(more.spans, minute)
+  }
+
+  claim if queue.extend(night, fewer) returns told and queue.extend(night, more) returns now {
+    every at in 0..queue.bundles.size { told[at].extended.end <= now[at].extended.end }
+  }
+
+  if queue.extend(night, fewer) returns told and queue.extend(night, more) returns now {
+    queue_ends_no_sooner(queue, night, fewer, more, told, now, queue.bundles.size)
+  }
+}
+
+proof fn queue_ends_no_sooner(
+  queue: Queue,
+  night: Window,
+  fewer: Downtime,
+  more: Downtime,
+  told: [Extension],
+  now: [Extension],
+  count: Int,
+) {
+  require every minute: Int {
+    not covers(fewer.spans, minute) or covers(more.spans, minute)
+  }
+
+  require queue.extend(night, fewer) returns first and first == told
+  require queue.extend(night, more) returns second and second == now
+  require 0 <= count <= queue.bundles.size
+  claim every at in 0..count {
+    told[at].sold == now[at].sold and told[at].extended.end <= now[at].extended.end
+  }
+
+  decreases count
+
+  if count > 0 {
+    at = count - 1
+    queue_ends_no_sooner(queue, night, fewer, more, told, now, at)
+    plan = queue.bundles[at].plan
+    ends_no_sooner(plan, plan.window(night), fewer.spans, more.spans, told[at], now[at])
+  }
+}
+
+// With no earlier start and no more service, a bundle can't end sooner.
+proof fn ends_no_sooner(
+  plan: Plan,
+  window: Window,
+  fewer: [Span],
+  more: [Span],
+  told: Extension,
+  now: Extension,
+) {
+  require every minute: Int {
+    not is_usable(window, more, minute) or is_usable(window, fewer, minute)
+  }
+
+  require told.is_fair(plan, window, fewer) and now.is_fair(plan, window, more)
+  require told.sold == now.sold and told.extended.start <= now.extended.start
+  claim told.extended.end <= now.extended.end
+
+  step = if plan.kind == :midnight { 1440 } else { 1 }
+  has_no_more_minutes(
+    window, fewer, more, told.extended.start, now.extended.start, now.extended.end,
+  )
+  usable_minutes_grow(
+    window,
+    fewer,
+    told.extended.start,
+    now.extended.end,
+    told.extended.end - step,
+  )
+}
+
+proof fn has_no_more_minutes(
+  window: Window,
+  fewer: [Span],
+  more: [Span],
+  from: Int,
+  later: Int,
+  to: Int,
+) {
+  require every minute: Int {
+    not is_usable(window, more, minute) or is_usable(window, fewer, minute)
+  }
+
+  require from <= later
+  claim usable_minutes(window, more, later, to) <= usable_minutes(window, fewer, from, to)
+  decreases max(to - later, 0)
+
+  if later < to {
+    has_no_more_minutes(window, fewer, more, from, later, to - 1)
+  }
+}
+
+// Whatever hits a night bundle's nights, adding or removing daytime outages changes nothing for it.
+pub proof fn daytime_outages_make_no_difference(
+  plan: Plan,
+  night: Window,
+  one: Downtime,
+  other: Downtime,
+  sold_start: Int,
+  start: Int,
+) {
+  require plan.kind == :night and sold_start <= start
+  require every minute: Int {
+    not night.is_open(minute) or covers(one.spans, minute) == covers(other.spans, minute)
+  }
+
+  claim if extend(plan, night, one, sold_start, start) returns first
+      and extend(plan, night, other, sold_start, start) returns second {
+    first.extended == second.extended
+      and first.lost_minutes == second.lost_minutes
+      and every day in first.restored_days { second.restored_days.has(day) }
+  }
+
+  if extend(plan, night, one, sold_start, start) returns first
+      and extend(plan, night, other, sold_start, start) returns second {
+    window = plan.window(night)
+    ends_no_sooner(plan, window, one.spans, other.spans, first, second)
+    ends_no_sooner(plan, window, other.spans, one.spans, second, first)
+    loses_the_same(window, one.spans, other.spans, first.sold_minutes, start, first.extended.end)
+  }
+}
+
+proof fn loses_the_same(window: Window, one: [Span], other: [Span], owed: Int, from: Int, to: Int) {
+  require every minute: Int {
+    not window.is_open(minute) or covers(one, minute) == covers(other, minute)
+  }
+
+  claim usable_minutes(window, one, from, to) == usable_minutes(window, other, from, to)
+  claim minutes_lost(window, one, owed, from, to) == minutes_lost(window, other, owed, from, to)
+  decreases max(to - from, 0)
+
+  if from < to { loses_the_same(window, one, other, owed, from, to - 1) }
+}
