@@ -33,7 +33,8 @@ The spec is a brief, so these were decided here. Each changes what a customer ge
 - Towns match whatever their case or surrounding spaces, but accents count. Two towns with the same
   name need something to tell them apart, such as the province.
 - An outage must have ended, and be at least a minute long. A time with seconds or a zone is refused.
-- Columns may come in any order, and extra ones are ignored. A file with no header is refused.
+- Columns may come in any order, and extra ones are ignored. A file with no header, or with two
+  columns of the same name, is refused.
 - A customer has one town, and no two bundles of the same name. Only one bundle may be directly
   behind another, and a queue can't be a circle. Rows may come in any order.
 - Every customer gets one notice, even if nothing changed. It names only the bundles that changed,

@@ -56,3 +56,11 @@ test "a plan that makes no sense is refused" {
     == "daily_mb: must be more than 0, or blank for no daily allowance, on line 2"
   expect refusal(["0917,Virac,B,weekly,1,,,A"]).starts_with("kind: ")
 }
+
+test "a name that's blank or would upset a terminal is refused" {
+  name = each("", "\u{a0}", "\u{1b}[2J", "\"two\nlines\"")
+  problem = "can't be blank or hold control characters, on line 2"
+  expect refusal(["{name},Virac,A,hours,1,,2026-11-01 08:00,"]) == "customer: {problem}"
+  expect refusal(["0917,{name},A,hours,1,,2026-11-01 08:00,"]) == "town: {problem}"
+  expect refusal(["0917,Virac,{name},hours,1,,2026-11-01 08:00,"]) == "bundle: {problem}"
+}

@@ -113,6 +113,70 @@ test "a town with outages and no customers gets a warning" with scenarios {
   })
 }
 
+const bundles_header = "customer,town,bundle,kind,length,daily_mb,start,behind\n"
+
+test "towns match beyond ASCII, and each that matches nobody is warned of" with scenarios {
+  outages = """
+    town,start,end
+    Baras,2026-11-01 09:00,2026-11-01 09:05
+    parañaque,2026-11-01 09:00,2026-11-01 09:10
+    Paranaque,2026-11-01 09:00,2026-11-01 09:20
+    """
+  bundles = """
+    0917,PARAN\u{303}AQUE,A,hours,2,,2026-11-01 08:00,
+    0917,Parañaque\u{a0},B,hours,2,,,A
+    """
+  notice = "Sorry for the outage in PARAN\u{303}AQUE. A gets 10m back and lasts until 1 Nov 10:10. "
+    + "B now starts 1 Nov 10:10 and lasts until 1 Nov 12:10."
+  with_example(() => {
+    write_file("outages", outages)
+    write_file("bundles", bundles_header + bundles)
+    expect run_command("outages bundles --csv notices") == CommandResult {
+      stdout: "customer,notice\n0917,{notice}\n",
+      stderr: "extend-bundles: warning: Baras has outages but no customers\n"
+        + "extend-bundles: warning: Paranaque has outages but no customers\n",
+    }
+  })
+}
+
+test "a table gives names back as they were, quoted only as CSV needs" with scenarios {
+  names = `+63917,"Go ""5"", Plus"`
+  with_example(() => {
+    write_file("outages", "town,start,end\nVirac,2026-11-01 09:00,2026-11-01 10:00\n")
+    write_file(
+      "bundles",
+      bundles_header + `+63917,Virac,"Go ""5"", Plus",hours,24,5,2026-11-01 08:00,`,
+    )
+    expect run_command("outages bundles --csv allowances")
+      == printed("customer,bundle,from,until,mb\n{names},2026-11-02 08:00,2026-11-02 09:00,5")
+  })
+}
+
+test "files saved by a spreadsheet, with a byte order mark and CR LF, read the same"
+    with scenarios {
+  with_example(() => {
+    write_file("outages", "\u{feff}{example_outages.replace("\n", "\r\n")}")
+    write_file("bundles", "\u{feff}{example_bundles.replace("\n", "\r\n")}")
+    expect run_command("outages bundles") == CommandResult { stdout: example_report }
+  })
+}
+
+test "with no customers, the report is empty and a table has just its header" with scenarios {
+  with_example(() => {
+    write_file("outages", "town,start,end\n")
+    write_file("bundles", bundles_header)
+    expect run_command("outages bundles") == CommandResult {}
+    expect run_command("outages bundles --csv notices") == printed("customer,notice")
+  })
+}
+
+test "a file that isn't UTF-8 is refused" with scenarios {
+  with_example(() => {
+    write_file("outages", concat(["town,start,end\nPara", [0xf1], "aque"]))
+    expect run_command("outages bundles") == refused(2, `"outages": it isn't UTF-8 text`)
+  })
+}
+
 test "a file that's missing or wrong is named" with scenarios {
   with_example(() => {
     expect run_command("outages x --csv expiries") == refused(2, `"x": no such file or folder`)

@@ -39,3 +39,14 @@ test "a customer who lost nothing is told so" {
   expect notice_for(["Owl,night,2,500,2026-11-01 20:00,"], "2026-11-02 10:00,2026-11-02 11:00")
     == "No outage in Virac cost you bundle time, so your expiry stays the same."
 }
+
+test "each month has its own name" {
+  var dates = List<Text>()
+  for month in 1..=12 {
+    minute = calendar.parse("2026-{month.zero_pad(2)}-09 12:00") else panic("not a time")
+    dates.push(short_date(minute))
+  }
+
+  expect dates.join(",")
+    == "9 Jan,9 Feb,9 Mar,9 Apr,9 May,9 Jun,9 Jul,9 Aug,9 Sep,9 Oct,9 Nov,9 Dec"
+}

@@ -23,9 +23,16 @@ test "a file needs its header, but no rows" {
   expect refusal("town,start\n") == `the header has no column "end", on line 1`
 }
 
+test "two columns can't have the same name, though several may have none" {
+  expect refusal("town,start,end,End\n") == "two columns have the same name, on line 1"
+  expect refusal("town,start,end,,\n") == "accepted"
+}
+
 test "a bad report is refused with its line" {
   header = "town,start,end\n"
   expect refusal("{header}Virac,2026-11-01 10:00,2026-11-01 10:00")
+    == "the outage must end after it starts, on line 2"
+  expect refusal("{header}Virac,2026-11-01 10:00,2026-11-01 09:59")
     == "the outage must end after it starts, on line 2"
   expect refusal("{header}Virac,2026-11-01 10:00,")
     == "end: must be a time such as 2026-11-01 18:30, on line 2"

@@ -1,3 +1,4 @@
+import ./downtime { Span }
 import ./samples { at, down, night, span }
 
 fn queue_of(start: Str, plans: [Plan]) -> Queue {
@@ -31,4 +32,13 @@ test "a delayed midnight bundle keeps the minutes that it was sold with" {
 test "a bundle that would outlast the calendar is refused" {
   queue = queue_of("01 08:00", [one_day, Plan { kind: :night, length: 87_658_200 }])
   expect queue.extend(night, down([])) fails PastCalendar { bundle: "night" }
+}
+
+test "a bundle may end in the calendar's last minute, but can't be extended past it" {
+  start = calendar.parse("9999-12-30 23:59") else panic("not a time")
+  queue = Queue { start, bundles: [Bundle { name: "Last", plan: one_day }] }
+  expect calendar.format(queue.extend(night, down([]))[0].extended.end) == "9999-12-31 23:59"
+  expect queue.extend(night, Downtime.of([Span { start, end: start + 1 }])) fails PastCalendar {
+    bundle: "Last",
+  }
 }

@@ -36,5 +36,13 @@ expect_text err 'no column "customer"'
 expect_exit 2 "$PROGRAM" outages.csv missing --csv expiries
 expect_text err 'no such file or folder'
 
+# Every write to /dev/full fails, as on a full disk. Not every system has one.
+if [ -c /dev/full ]; then
+  expect_exit 3 sh -c '"$PROGRAM" outages.csv bundles.csv > /dev/full'
+  expect_text err 'the output is incomplete'
+  expect_exit 3 sh -c '"$PROGRAM" outages.csv bundles.csv --csv notices > /dev/full'
+  expect_text err 'the output is incomplete'
+fi
+
 expect_exit 0 "$PROGRAM" --help
 expect_text out usage
