@@ -219,7 +219,6 @@ proof fn none_is_lost_once_whole(
   decreases to - made_whole
 
   if made_whole < to {
-    usable_minutes_grow(window, outages, from, made_whole, to - 1)
     none_is_lost_once_whole(window, outages, owed, from, made_whole, to - 1)
   }
 }

@@ -27,6 +27,8 @@ pub fn time_after_using(window: Window, downtime: Downtime, from: Int, minutes: 
   var next = outages.partition_point(outage => outage.end <= from)
   while next < outages.size {
     invariant usable_minutes(window, outages, from, now) == minutes - left
+
+    // The outages that are left aren't over yet, so `now` never moves back.
     invariant every i in next..outages.size { now < outages[i].end }
 
     outage = outages[next]
@@ -44,9 +46,7 @@ pub fn time_after_using(window: Window, downtime: Downtime, from: Int, minutes: 
   }
 
   end = window.time_after(now, left)
-  prove if next < outages.size { end <= outages[next].start } by {
-    rank_is_ordered(window, outages[next].start, end - 1)
-  }
+  prove if next < outages.size { end <= outages[next].start }
 
   proof count_with_service(window, outages, from, now, end)
   end

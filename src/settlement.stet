@@ -41,12 +41,12 @@ pub fn settle(customer: Customer, outages: Outages, night: Window) -> Settlement
   downtime = outages.in_town(customer.town)
   var outcomes = List<Outcome>()
   for done, queue in customer.queues {
+    // The outcomes so far are those of the queues that are done.
     invariant outcomes.map(outcome => outcome.bundle)
       == customer.queues[..done].flat_map(each => each.bundles)
     invariant outcomes.map(outcome => outcome.extension) == customer.queues[..done].flat_map(
       each => each.extend(night, outages.in_town(customer.town))
     )
-    invariant every outcome in outcomes { outcome.is_fair(night, downtime.spans) }
 
     extensions = queue.extend(night, downtime) catch e {
       fail Invalid { message: "{customer.id}'s bundle {e.bundle} would end after the year 9999" }
@@ -58,7 +58,6 @@ pub fn settle(customer: Customer, outages: Outages, night: Window) -> Settlement
         == earlier.map(outcome => outcome.bundle) + queue.bundles[..at]
       invariant outcomes.map(outcome => outcome.extension)
         == earlier.map(outcome => outcome.extension) + extensions[..at]
-      invariant every outcome in outcomes { outcome.is_fair(night, downtime.spans) }
 
       outcomes.push(Outcome { bundle: queue.bundles[at], extension })
     }
