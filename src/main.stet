@@ -81,7 +81,7 @@ fn print_results(settlements: [Settlement], table: Table?) {
 
 // Everyone is settled before anything is printed, so bad input never leaves half a result.
 fn run(options: Options) {
-  claim if succeeds { print_results returned _ }
+  claim if succeeds { print_results returned _ and print_results.calls.size == 1 }
 
   // What's printed is each customer who was read, settled by the outages and the night that were
   // given.

@@ -15,6 +15,7 @@ pub spec fn Outcome.is_fair(self, night: Window, outages: [Span]) -> Bool {
 }
 
 pub fn settle(customer: Customer, outages: Outages, night: Window) -> Settlement {
+  claim if fails { Queue.extend failed _ }
   claim if succeeds {
     result.customer == customer.id and result.town == customer.town
   }
