@@ -19,8 +19,11 @@ The spec is a brief, so these were decided here. Each changes what a customer ge
    hits its extension.
 3. A night bundle gains nothing from a daytime outage.
 4. A queued bundle starts just when the one ahead of it ends, and loses nothing by waiting.
-5. My bundle never ends earlier than I was told, and is extended no further than its minutes need.
+5. My bundle never ends earlier than I was told, even in a rerun with more reports, and is extended
+   no further than its minutes need.
 6. Every added day on which I have service comes with my daily allowance, and no day gets two.
+7. Each of my bundles comes out once, extended by my own town's outages, and my notice names each
+   one that changed.
 
 ## Other rules
 - An outage or a bundle includes its first minute, and not the minute at which it ends.
@@ -37,5 +40,7 @@ The spec is a brief, so these were decided here. Each changes what a customer ge
   columns of the same name, is refused.
 - A customer has one town, and no two bundles of the same name. Only one bundle may be directly
   behind another, and a queue can't be a circle. Rows may come in any order.
-- Every customer gets one notice, even if nothing changed. It names only the bundles that changed,
-  leaves out the year, and calls a midnight expiry "the end of" the day before.
+- Customers come out in the order that they first appear, and each one's queues in the order of the
+  rows that start them.
+- Every customer gets one notice, even if nothing changed. It names only the bundles whose start or
+  expiry moved, leaves out the year, and calls a midnight expiry "the end of" the day before.

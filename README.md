@@ -48,18 +48,44 @@ outage. Each added day that has any service gets one full daily allowance.
 [NOTES.md](NOTES.md) has the finer points, and the choices that the spec left open.
 
 ## What's proved
-These hold for every queue that isn't refused for ending after the year 9999:
-- A town is down in just the minutes that some report covers, and none of them counts twice.
-- Every bundle ends up with at least its sold minutes, whatever hits its extension. Hours and night
-  bundles get exactly those, and a midnight bundle ends at the first midnight that gives them.
-- No bundle ends earlier than it was sold to, and a queue has no gaps or overlaps.
-- Outages outside a bundle's hours, such as daytime ones for a night bundle, leave it as it was. If
-  they delay the bundle ahead of a night bundle, that one still gains no minutes or allowances.
-- A bundle with a daily allowance gets one for each added day with service, and for no other day.
+The proofs start from the rows as the CSV reader hands them over, and cover the runs that succeed.
+
+From the rows to the results:
+- A town is down in just the minutes that one of its own reports covers, and none counts twice.
+- Every bundle's row comes out exactly once, under its customer, with its plan and its place in its
+  queue, and is extended by the outages of that customer's town. No other bundle comes out.
+- Every customer's part of the report, or of the chosen table, is printed once.
+- Once its rows are accepted, a queue is refused only if a bundle would end after the year 9999.
+
+For each bundle:
+- It ends up with at least its sold minutes, whatever hits its extension. Hours and night bundles
+  get exactly those, and a midnight bundle ends at the first midnight that gives them.
+- It never ends earlier than it was sold to, or than a run with only some of the reports said. A
+  queue has no gaps or overlaps.
+- Its lost minutes are those in which it would have worked but for an outage, from its new start
+  until it has had its sold minutes. Unless its queue delayed it, it's extended by just that much
+  working time, which a midnight bundle rounds up to whole days.
+- Outages outside its hours leave it as it was, unless they delay its queue. Given its start, a night
+  bundle's expiry, lost minutes and allowances are the same with any daytime outages or none. One
+  that's only delayed gains no minutes or allowances.
+- If it has a daily allowance, it gets one for each added day with service, and for no other day.
+
+In a customer's text, the proofs stop at what's included:
+- The notice has a sentence for each bundle whose start or expiry moved, and says that nothing
+  changed only when that's so.
+- The report has the notice and an entry for each bundle. A changed bundle's entry has a line for
+  each restored allowance.
 
 ## What's only tested
-Reading the files, refusing bad input, matching towns, linking rows into queues, the figure for
-lost minutes, and all that's printed. The expiries and allowances that the command prints are
-compared with a model that goes a minute at a time, on generated storms.
+- Reading the options, and turning the files' text into rows and times, to the end of each file.
+- That good rows are accepted, and bad ones refused with their line and exit code.
+- Which spellings are the same town, and the warning of a town with no customers.
+- The order of customers and queues, the rows of the three tables, and the words, times and figures
+  as they're written in the report and the notices.
+- That it doesn't crash or hang. Overflow and indexes are checked at run time where the compiler
+  can't rule them out.
+
+The report and all three tables are compared with a model that goes a minute at a time. Its
+generated storms have up to three customers, each with up to three queues, in shuffled rows.
 
 Everything is held in memory: 4 million bundles took about 7 seconds and 1.6 GB.
