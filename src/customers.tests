@@ -58,9 +58,14 @@ test "a plan that makes no sense is refused" {
 }
 
 test "a name that's blank or would upset a terminal is refused" {
-  name = each("", "\u{a0}", "\u{1b}[2J", "\"two\nlines\"")
+  name = each("", "\u{a0}", "\u{200b}", "\u{1b}[2J", "\"two\nlines\"")
   problem = "can't be blank or hold control characters, on line 2"
   expect refusal(["{name},Virac,A,hours,1,,2026-11-01 08:00,"]) == "customer: {problem}"
   expect refusal(["0917,{name},A,hours,1,,2026-11-01 08:00,"]) == "town: {problem}"
   expect refusal(["0917,Virac,{name},hours,1,,2026-11-01 08:00,"]) == "bundle: {problem}"
+}
+
+test "a no-break space doesn't make a second customer" {
+  expect refusal([first, "0917\u{a0},Virac,B,hours,1,,2026-11-05 08:00,"])
+    == "customer: can't hold invisible characters or unusual spaces, on line 3"
 }

@@ -139,6 +139,21 @@ test "towns match beyond ASCII, and each that matches nobody is warned of" with 
   })
 }
 
+test "a town is the same with a doubled space or an invisible character" with scenarios {
+  town = each("San  Jose", "San\u{a0}Jose", "San Jose\u{200b}")
+  bundles = """
+    0917,San Jose,A,hours,2,,2026-11-01 08:00,
+    0918,{town},A,hours,2,,2026-11-01 08:00,
+    """
+  with_example(() => {
+    write_file("outages", "town,start,end\nSan Jose,2026-11-01 09:00,2026-11-01 09:10\n")
+    write_file("bundles", bundles_header + bundles)
+    expect run_command("outages bundles --csv notices").stdout.ends_with(
+      "0918,Sorry for the outage in {town}. A gets 10m back and lasts until 1 Nov 10:10.\n"
+    )
+  })
+}
+
 test "a table gives names back as they were, quoted only as CSV needs" with scenarios {
   names = `+63917,"Go ""5"", Plus"`
   with_example(() => {
