@@ -33,8 +33,10 @@ The spec is a brief, so these were decided here. Each changes what a customer ge
   in a queue isn't a loss, and nor is an outage in the spare part of a midnight bundle's last day.
 - A midnight bundle's allowance renews at midnight, and any other's every 24 hours from its start.
   The allowances that were sold belong to its first days, and move with it if it's delayed.
-- Towns match whatever their case or surrounding spaces, but accents count. Two towns with the same
-  name need something to tell them apart, such as the province.
+- Towns match whatever their case, extra spaces or invisible characters, but accents and punctuation
+  count. Two towns with the same name need something to tell them apart, such as the province.
+- Customers and bundles match by their exact text, less any spaces and tabs around it. A customer
+  with an invisible character, a doubled space or a space such as a no-break one is refused.
 - An outage must have ended, and be at least a minute long. A time with seconds or a zone is refused.
 - Columns may come in any order, and extra ones are ignored. A file with no header, or with two
   columns of the same name, is refused.

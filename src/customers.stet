@@ -1,16 +1,16 @@
 // Reads the bundles as they were sold, and links each customer's into queues.
 import csv
-import unicode
 import ./calendar { Minute }
+import ./names { CustomerId, Name, town_key }
 import ./plan { Kind, Length, Megabytes, Plan }
 import ./queue { Bundle, Queue }
-import ./sheet { Name, Time }
+import ./sheet { Time }
 
 // A customer's queues run side by side.
 pub data Customer { id: Text, town: Text, queues: List<Queue> }
 
 data Row {
-  customer: Name,
+  customer: CustomerId,
   town: Name,
   bundle: Name,
   kind: Kind,
@@ -31,7 +31,7 @@ data Account { town: Text, purchases: Map<Text, Purchase> = Map() }
 // The row's bundle is in the customer's queues just once, with its plan and in its place.
 spec fn Customer.has_row(self, row: Row) -> Bool {
   @id == row.customer
-    and unicode.name_key(@town) == unicode.name_key(row.town)
+    and town_key(@town) == town_key(row.town)
     and times_queued(@queues, row.bundle) == 1
     and every queue in @queues {
       every at, bundle in queue.bundles { bundle.name != row.bundle or row.describes(queue, at) }
@@ -108,7 +108,7 @@ spec fn Account.became(self, customer: Customer) -> Bool {
 
 // The bundle is recorded just as its row has it.
 spec fn Account.has_row(self, row: Row) -> Bool {
-  unicode.name_key(@town) == unicode.name_key(row.town)
+  town_key(@town) == town_key(row.town)
     and @purchases.get(row.bundle) is some(purchase)
     and purchase.plan == Plan { kind: row.kind, length: row.length, daily_mb: row.daily_mb }
     and match purchase.start {
@@ -144,7 +144,7 @@ fn Account.add(edit self, row: Row, line: Int) {
   // A second row for a bundle never replaces the first, or merges with it.
   claim if (old @purchases).has(row.bundle) { fails }
 
-  if unicode.name_key(row.town) != unicode.name_key(@town) {
+  if town_key(row.town) != town_key(@town) {
     fail sheet.invalid(line, "{row.customer} can't be in both {@town} and {row.town}")
   }
 

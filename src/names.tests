@@ -1,5 +1,4 @@
 // What can't be seen in a name never costs a customer their time, or splits them in two.
-import unicode
 import ./customers
 import ./outages { Outages }
 import ./samples { span }

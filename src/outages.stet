@@ -1,8 +1,8 @@
 // Reads the outage reports, and looks them up by town.
 import csv
-import unicode
 import ./downtime { Downtime, Span, covers }
-import ./sheet { Name, Time }
+import ./names { Name, town_key }
+import ./sheet { Time }
 
 data Report { town: Name, start: Time, end: Time }
 
@@ -10,7 +10,7 @@ Report is csv.Csv
 
 data Town { name: Text, downtime: Downtime }
 
-// Each town is under its `unicode.name_key`.
+// Each town is under its `town_key`.
 pub type Outages { towns: Map<Text, Town>, unaffected: Downtime }
   claim @unaffected.spans.size == 0
 
@@ -21,7 +21,7 @@ pub spec fn Outages.is_down(self, key: Text, minute: Int) -> Bool {
 // One of the reports that have been read has the town with this key down in this minute.
 spec fn is_reported(key: Text, minute: Int) -> Bool {
   any csv.Reader.decode<Report> returned report {
-    unicode.name_key(report.town) == key and report.start.minute <= minute < report.end.minute
+    town_key(report.town) == key and report.start.minute <= minute < report.end.minute
   }
 }
 
@@ -69,7 +69,7 @@ fn read_reports(text: Str) -> Map<Text, (Text, List<Span>)> {
     }
 
     span = Span { start: report.start.minute, end: report.end.minute }
-    reports.get_or_insert(unicode.name_key(report.town), (report.town, [])).1.push(span)
+    reports.get_or_insert(town_key(report.town), (report.town, [])).1.push(span)
   })
 
   reports
@@ -77,16 +77,16 @@ fn read_reports(text: Str) -> Map<Text, (Text, List<Span>)> {
 
 pub fn Outages.in_town(self, town: Str) -> read Downtime {
   claim every minute: Int {
-    covers(result.spans, minute) == @is_down(unicode.name_key(town), minute)
+    covers(result.spans, minute) == @is_down(town_key(town), minute)
   }
 
-  found = @towns.get(unicode.name_key(town)) else return @unaffected
+  found = @towns.get(town_key(town)) else return @unaffected
   found.downtime
 }
 
 // The towns that have outages and aren't among these, spelled as they were first reported.
-pub fn Outages.towns_other_than(self, names: [Text]) -> List<Text> {
+pub fn Outages.towns_other_than(self, towns: [Text]) -> List<Text> {
   var keys = Set<Text>()
-  for name in names { keys.add(unicode.name_key(name)) }
+  for town in towns { keys.add(town_key(town)) }
   @towns.filter_map((key, town) => if keys.has(key) { none } else { town.name })
 }

@@ -1,6 +1,5 @@
-// What the two input files have in common: their rows, names, times and errors.
+// What the two input files have in common: their rows, times and errors.
 import csv
-import unicode
 import ./calendar { Minute }
 
 // What's wrong with a file, and on which line.
@@ -8,13 +7,6 @@ pub data Invalid { message: Text }
 
 pub fn invalid(line: Int, problem: Str) -> Invalid {
   Invalid { message: "{problem}, on line {line}" }
-}
-
-// Names go to the terminal and into notices as they are.
-pub type Name = Text where is_name(it), "can't be blank or hold control characters"
-
-fn is_name(text: Str) -> Bool {
-  not unicode.trim(text).is_empty() and not text.chars.any(char => char.is_unsafe_to_print())
 }
 
 pub data Time { minute: Minute }
