@@ -43,3 +43,13 @@ test "a bad report is refused with its line" {
   expect refusal("{header}Virac,2026-11-01 10:00")
     == "a row has a different number of cells than the header, on line 2"
 }
+
+test "ditto marks in an extra column don't hide a report" {
+  text = """
+    town,start,end,cause
+    Virac,2026-11-01 10:00,2026-11-01 12:00,wind
+    Baras,2026-11-01 10:00,2026-11-01 12:00,"
+    Bato,2026-11-01 10:00,2026-11-01 12:00,"
+    """
+  expect refusal(text) == "a quoted cell seems to hold the rows after it, on line 3"
+}
