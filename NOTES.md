@@ -39,7 +39,8 @@ The spec is a brief, so these were decided here. Each changes what a customer ge
   with an invisible character, a doubled space or a space such as a no-break one is refused.
 - An outage must have ended, and be at least a minute long. A time with seconds or a zone is refused.
 - Columns may come in any order, and extra ones are ignored. A file with no header, or with two
-  columns of the same name, is refused.
+  columns of the same name, is refused. So is a cell of several lines with as many commas as a row
+  has, since stray quotes may have hidden rows in it.
 - A customer has one town, and no two bundles of the same name. Only one bundle may be directly
   behind another, and a queue can't be a circle. Rows may come in any order.
 - Customers come out in the order that they first appear, and each one's queues in the order of the

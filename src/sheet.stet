@@ -25,12 +25,14 @@ pub Time is FromText {
 pub fn each_row<Row: csv.Csv + Owned>(text: Str, handle: fn(Row, Int) fails Invalid) fails Invalid {
   {
     var reader = csv.named_reader(text, ',')
+    refuse_hidden_rows(reader.names, reader.line)
     reader.rename_columns(name => name.trim().lower_ascii())
     for column in csv.column_names<Row>() {
       if not reader.names.has(column) { fail invalid(1, "the header has no column \"{column}\"") }
     }
 
     while reader.next() {
+      refuse_hidden_rows(reader.row, reader.line)
       handle(reader.decode<Row>(csv.RecordOptions { trim_cells: true }), reader.line)
     }
   } catch e {
@@ -39,5 +41,13 @@ pub fn each_row<Row: csv.Csv + Owned>(text: Str, handle: fn(Row, Int) fails Inva
       csv.ParseError(problem) => Invalid { message: "{problem}" }
       csv.RecordError(problem) => Invalid { message: "{problem}" }
     }
+  }
+}
+
+// Two stray quotes, such as ditto marks, make one cell of all that's between them. In a column
+// that's ignored, nothing else would notice. Such a cell has a line break and a whole row's commas.
+fn refuse_hidden_rows(cells: [Text], line: Int) {
+  if cells.any(cell => cell.has('\n') and cell.count(",") >= cells.size - 1) {
+    fail invalid(line, "a quoted cell seems to hold the rows after it")
   }
 }
