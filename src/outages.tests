@@ -23,6 +23,10 @@ test "a file needs its header, but no rows" {
   expect refusal("town,start\n") == `the header has no column "end", on line 1`
 }
 
+test "a header that follows blank lines is refused with its own line" {
+  expect refusal("\n\ntown,start\n") == `the header has no column "end", on line 3`
+}
+
 test "two columns can't have the same name, though several may have none" {
   expect refusal("town,start,end,End\n") == "two columns have the same name, on line 1"
   expect refusal("town,start,end,,\n") == "accepted"
