@@ -28,7 +28,9 @@ pub fn each_row<Row: csv.Csv + Owned>(text: Str, handle: fn(Row, Int) fails Inva
     refuse_hidden_rows(reader.names, reader.line)
     reader.rename_columns(name => name.trim().lower_ascii())
     for column in csv.column_names<Row>() {
-      if not reader.names.has(column) { fail invalid(1, "the header has no column \"{column}\"") }
+      if not reader.names.has(column) {
+        fail invalid(reader.line, "the header has no column \"{column}\"")
+      }
     }
 
     while reader.next() {
