@@ -40,6 +40,11 @@ test "a customer who lost nothing is told so" {
     == "No outage in Virac cost you bundle time, so your expiry stays the same."
 }
 
+test "an expiry in a later year has its year" {
+  expect notice_for(["Taon,hours,8760,,2026-11-01 08:00,"], "2026-11-02 10:00,2026-11-02 12:00")
+    == "Sorry for the outage in Virac. Taon gets 2h back and lasts until 1 Nov 2027 10:00."
+}
+
 test "each month has its own name" {
   var dates = List<Text>()
   for month in 1..=12 {
