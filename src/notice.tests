@@ -55,3 +55,41 @@ test "each month has its own name" {
   expect dates.join(",")
     == "9 Jan,9 Feb,9 Mar,9 Apr,9 May,9 Jun,9 Jul,9 Aug,9 Sep,9 Oct,9 Nov,9 Dec"
 }
+
+// Reads the time that follows these words as a customer would, who takes a date with no year to be
+// in the storm's.
+fn time_read_after(words: Str, notice: Str, storm_year: Int) -> Int? {
+  rest = try notice.cut_text(words).1
+  is_day_end = rest.starts_with("the end of ")
+  phrase = rest.trim_prefix("the end of ").cut_text(" and ").0.cut('.').0
+  parts = phrase.words().list()
+  month = 1 + try time.month_names.find_where(name => name.starts_with(parts[1]))
+  year = parts.get(2)?.to_int() else storm_year
+  date = try time.Date.of(year, month, try parts[0].to_int())
+  of_day = if is_day_end { 1440 } else { try calendar.parse_time_of_day(try parts.last()) }
+  date.day_number() * 1440 + of_day
+}
+
+type HoursInThreeYears = Int where 1 <= it <= 3 * 8760
+
+test "a customer reads each time in a notice as the right one, however far off it is" (
+  start: HoursInThreeYears,
+  until_storm: HoursInThreeYears,
+  storm_length: HoursInThreeYears,
+  left: HoursInThreeYears,
+  queued: HoursInThreeYears,
+) {
+  sold = samples.at("01 00:00") + start * 60
+  storm = sold + until_storm * 60
+  first_end = storm + (storm_length + left) * 60
+  notice = notice_for(
+    ["A,hours,{until_storm + left},,{calendar.format(sold)},", "B,hours,{queued},,,A"],
+    "{calendar.format(storm)},{calendar.format(storm + storm_length * 60)}",
+  )
+
+  year = calendar.date_of(storm).year
+  expect time_read_after("back and lasts until ", notice, year) == first_end
+  second = notice.cut_text(". B ").1 else panic("B isn't in the notice")
+  expect time_read_after("now starts ", second, year) == first_end
+  expect time_read_after("lasts until ", second, year) == first_end + queued * 60
+}
