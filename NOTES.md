@@ -46,4 +46,5 @@ The spec is a brief, so these were decided here. Each changes what a customer ge
 - Customers come out in the order that they first appear, and each one's queues in the order of the
   rows that start them.
 - Every customer gets one notice, even if nothing changed. It names only the bundles whose start or
-  expiry moved, leaves out the year, and calls a midnight expiry "the end of" the day before.
+  expiry moved, and calls a midnight expiry "the end of" the day before. A date has its year, unless
+  that's the year in which the customer's first bundle started.

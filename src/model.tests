@@ -86,9 +86,13 @@ fn Season.clock(self, minute: Int) -> Text {
   "{month.number}-{day.zero_pad(2)} {time_of_day(minute)}"
 }
 
-fn Season.day_in_words(self, minute: Int) -> Text {
+fn Season.year(self, minute: Int) -> Text { @clock(minute).first_bytes(4) }
+
+// `first_start` is when the customer's first bundle started.
+fn Season.day_in_words(self, minute: Int, first_start: Int) -> Text {
   (month, day) = @month_and_day(minute)
-  "{day} {month.word}"
+  year = if @year(minute) == @year(first_start) { "" } else { " {@year(minute)}" }
+  "{day} {month.word}{year}"
 }
 
 pub fn Storm.night_option(self) -> Text { "--night {@dusk.zero_pad(2)}:00-{@dawn.zero_pad(2)}:00" }
@@ -254,17 +258,17 @@ fn hours_and_minutes(minutes: Int) -> Text {
   parts.map(((count, unit)) => "{count}{unit}").join(" ")
 }
 
-fn Story.sentence(self, season: Season) -> Text {
+fn Story.sentence(self, season: Season, first_start: Int) -> Text {
   var news = List<Text>()
   if @start != @old_start {
-    news.push("now starts {season.day_in_words(@start)} {time_of_day(@start)}")
+    news.push("now starts {season.day_in_words(@start, first_start)} {time_of_day(@start)}")
   }
 
   if @life.lost > 0 { news.push("gets {hours_and_minutes(@life.lost)} back") }
   until = if time_of_day(@life.end) == "00:00" {
-    "the end of {season.day_in_words(@life.end - 1440)}"
+    "the end of {season.day_in_words(@life.end - 1440, first_start)}"
   } else {
-    "{season.day_in_words(@life.end)} {time_of_day(@life.end)}"
+    "{season.day_in_words(@life.end, first_start)} {time_of_day(@life.end)}"
   }
 
   extra = match @allowances {
@@ -281,9 +285,10 @@ fn notice_of(stories: [Story], town: Str, season: Season) -> Text {
     return "No outage in {town} cost you bundle time, so your expiry stays the same."
   }
 
+  first_start = stories.map(story => story.old_start).min() else panic("a story has changed")
   var notice = "Sorry for the outage in {town}."
   for story in stories {
-    if story.has_changed() { notice.add(" {story.sentence(season)}") }
+    if story.has_changed() { notice.add(" {story.sentence(season, first_start)}") }
   }
 
   notice

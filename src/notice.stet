@@ -10,10 +10,13 @@ pub fn for_customer(settlement: Settlement) -> Text {
 
   // Every change is in the notice.
   claim every outcome in settlement.outcomes {
-    if describe_change(outcome) is some(sentence) { result.contains(sentence) }
+    if describe_change(outcome, first_year(settlement)) is some(sentence) {
+      result.contains(sentence)
+    }
   }
 
-  changes = settlement.outcomes.filter_map(outcome => describe_change(outcome))
+  implied_year = first_year(settlement)
+  changes = settlement.outcomes.filter_map(outcome => describe_change(outcome, implied_year))
   if changes.is_empty() {
     return "No outage in {settlement.town} cost you bundle time, so your expiry stays the same."
   }
@@ -21,7 +24,14 @@ pub fn for_customer(settlement: Settlement) -> Text {
   "Sorry for the outage in {settlement.town}. {changes.join(" ")}"
 }
 
-fn describe_change(outcome: Outcome) -> Text? {
+// The year in which the customer's first bundle started. The outage came between that start and
+// each date in the notice, so a date in this year is in the outage's year too, and needn't say so.
+fn first_year(settlement: Settlement) -> Int? {
+  first = try settlement.outcomes.min_by(outcome => outcome.extension.sold.start)
+  calendar.date_of(first.extension.sold.start).year
+}
+
+fn describe_change(outcome: Outcome, implied_year: Int?) -> Text? {
   // A bundle is left out only if neither its start nor its expiry has moved.
   claim (result is none)
     == (outcome.extension.extended.start == outcome.extension.sold.start
@@ -34,7 +44,7 @@ fn describe_change(outcome: Outcome) -> Text? {
   var sentence = "{outcome.bundle.name} "
   is_delayed = extension.extended.start != extension.sold.start
   if is_delayed {
-    sentence.add("now starts {short_time(extension.extended.start)}")
+    sentence.add("now starts {short_time(extension.extended.start, implied_year)}")
   }
 
   if extension.lost_minutes > 0 {
@@ -42,7 +52,7 @@ fn describe_change(outcome: Outcome) -> Text? {
     sentence.add("gets {duration(extension.lost_minutes)} back")
   }
 
-  sentence.add(" and lasts until {short_expiry(extension.extended.end)}")
+  sentence.add(" and lasts until {short_expiry(extension.extended.end, implied_year)}")
   if outcome.bundle.plan.daily_mb is some(daily_mb) and not extension.restored_days.is_empty() {
     days = extension.restored_days.size.with_noun("extra day", "extra days")
     sentence.add(", with {daily_mb} MB a day for {days}")
@@ -57,16 +67,21 @@ pub fn duration(total_minutes: Int) -> Text {
   if hours == 0 { "{minutes}m" } else if minutes == 0 { "{hours}h" } else { "{hours}h {minutes}m" }
 }
 
-fn short_date(minute: Minute) -> Text {
+fn short_date(minute: Minute, implied_year: Int?) -> Text {
   date = calendar.date_of(minute)
-  "{date.day} {time.month_names[date.month - 1][..3]}"
+  day = "{date.day} {time.month_names[date.month - 1][..3]}"
+  if date.year == implied_year { day } else { "{day} {date.year}" }
 }
 
-fn short_time(minute: Minute) -> Text {
-  "{short_date(minute)} {calendar.format_time_of_day(minute)}"
+fn short_time(minute: Minute, implied_year: Int?) -> Text {
+  "{short_date(minute, implied_year)} {calendar.format_time_of_day(minute)}"
 }
 
 // "Until 4 Nov 00:00" is easily read as all of the 4th, so a midnight is named by the day it ends.
-fn short_expiry(end: Minute) -> Text {
-  if end % minutes_per_day == 0 { "the end of {short_date(end - 1)}" } else { short_time(end) }
+fn short_expiry(end: Minute, implied_year: Int?) -> Text {
+  if end % minutes_per_day == 0 {
+    "the end of {short_date(end - 1, implied_year)}"
+  } else {
+    short_time(end, implied_year)
+  }
 }

@@ -49,7 +49,7 @@ test "each month has its own name" {
   var dates = List<Text>()
   for month in 1..=12 {
     minute = calendar.parse("2026-{month.zero_pad(2)}-09 12:00") else panic("not a time")
-    dates.push(short_date(minute))
+    dates.push(short_date(minute, 2026))
   }
 
   expect dates.join(",")
