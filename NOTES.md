@@ -9,15 +9,28 @@ The spec is a brief, so these were decided here. Each changes what a customer ge
   and that has any service, however short that day is. There's no usage data, so nothing is prorated.
 - **When is night?** 22:00 to 06:00, unless `--night` says otherwise.
 - **May a daytime outage move a night bundle?** Only by delaying the bundle ahead of it. It then
-  ends later, with the same minutes and allowances as before.
+  ends later, with the same usable minutes. If night outages hit it too, its added days are counted
+  from its new start, so it can get more allowances than without the delay, even for the same lost
+  minutes. Is that a gain that the spec forbids? Capping them would leave an added day with no data.
 - **Does a bundle behind a night bundle wait through the day?** Yes. If the night bundle's extension
   reaches into the next night, the queue waits for it, and neither bundle works on the day between.
+- **May a rerun take back a restored allowance?** It can, though never an expiry. A queued midnight
+  bundle that's delayed by 2 hours gets an added day, and one that's delayed by 24 needs none. To
+  keep what was granted, the command would have to read its earlier results.
+- **Can a customer queue the same promo twice?** Only under two names, since `behind` goes by name.
+  Otherwise the file is refused. The alternative is a column with an id for each purchase.
+- **Should a customer's town be checked?** It isn't. One that's misspelled in the bundles gets no
+  time back, and no warning if another customer spells it right. That would need a list of towns.
+- **Is there a longest outage?** No, and it may end in the future. So 2062 typed for 2026 extends a
+  town's bundles by 36 years. The alternative is a limit, or a warning.
+- **How short is a short notice?** It has a sentence for each changed bundle, and no limit. With two
+  bundles it can pass the 160 characters of one SMS. The alternative is to give only the expiries.
 
 ## Rules that must always hold
 1. A minute without service counts once, however many reports cover it.
 2. My bundle ends up with at least the usable minutes that it was sold with, even if another outage
    hits its extension.
-3. A night bundle gains nothing from a daytime outage.
+3. A night bundle gains nothing from a daytime outage, apart from what a delay in its queue brings.
 4. A queued bundle starts just when the one ahead of it ends, and loses nothing by waiting.
 5. My bundle never ends earlier than I was told, even in a rerun with more reports, and is extended
    no further than its minutes need.
@@ -37,7 +50,9 @@ The spec is a brief, so these were decided here. Each changes what a customer ge
   count. Two towns with the same name need something to tell them apart, such as the province.
 - Customers and bundles match by their exact text, less any spaces and tabs around it. A customer
   with an invisible character, a doubled space or a space such as a no-break one is refused.
-- An outage must have ended, and be at least a minute long. A time with seconds or a zone is refused.
+- An outage needs an end, at least a minute after its start. A time with seconds or a zone, or 24:00,
+  is refused.
+- If `--night` has the same time twice, night bundles work all day.
 - Columns may come in any order, and extra ones are ignored. A file with no header, or with two
   columns of the same name, is refused. So is a cell of several lines with as many commas as a row
   has, since stray quotes may have hidden rows in it.

@@ -22,8 +22,8 @@ other programs, so names aren't escaped for a spreadsheet. `--night` sets when n
 which is 22:00-06:00 by default.
 
 It exits with 1 for a mistake in a file's rows, 2 for a wrong option or a file that can't be read as
-UTF-8, and 3 if output was lost. After a mistake it prints no results. It warns of a town that has
-outages but no customers, since that may be a misspelling.
+UTF-8, 3 if output was lost, and 141 if a pipe's reader has gone. After a mistake it prints no
+results. It warns of a town that has outages but no customers, since that may be a misspelling.
 
 ## Input
 Both files are CSV with a header. Times are Philippine time, to the minute: `2026-11-01 18:30`.
@@ -38,7 +38,8 @@ The outages have `town`, `start` and `end`, and may overlap. The bundles have th
 | `start` | when it started, or blank if it's queued |
 | `behind` | if it's queued, the customer's bundle that it waits for |
 
-When more reports come in, run it again with all of them and the bundles **as first sold**.
+When more reports come in, run it again with all of them and the bundles **as first sold**. The new
+results replace the earlier ones, so don't grant both runs' allowances.
 
 ## Rules
 A minute is usable if the bundle works at that hour and the town has service. A bundle runs until it
@@ -66,8 +67,9 @@ For each bundle:
   until it has had its sold minutes. Unless its queue delayed it, it's extended by just that much
   working time, which a midnight bundle rounds up to whole days.
 - Outages outside its hours leave it as it was, unless they delay its queue. Given its start, a night
-  bundle's expiry, lost minutes and allowances are the same with any daytime outages or none. One
-  that's only delayed gains no minutes or allowances.
+  bundle's expiry, lost minutes and allowances are the same with any daytime outages or none. A
+  night bundle that's delayed, and meets no night outage, gains no minutes or allowances. One that
+  does meet one can get more allowances for having been delayed (see NOTES.md).
 - If it has a daily allowance, it gets one for each added day with service, and for no other day.
 
 In a customer's text, the proofs stop at what's included:
@@ -88,4 +90,6 @@ In a customer's text, the proofs stop at what's included:
 The report and all three tables are compared with a model that goes a minute at a time. Its
 generated storms have up to three customers, each with up to three queues, in shuffled rows.
 
-Everything is held in memory: 4 million bundles took about 7 seconds and 1.6 GB.
+Everything is held in memory: 4 million bundles took about 7 seconds and 1.6 GB. The time also grows
+with the separate outages that each bundle lives through: 200,000 bundles with 2,000 each took 4
+seconds.

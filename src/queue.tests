@@ -29,6 +29,27 @@ test "a delayed midnight bundle keeps the minutes that it was sold with" {
   expect result[1].restored_days == [span("03 00:00", "04 00:00")]
 }
 
+// NOTES.md asks the owner about this test's result, and the next one's.
+test "a daytime delay can spread a night bundle's lost minutes over one more added day" {
+  queue = queue_of("01 09:00", [
+    Plan { kind: :hours, length: 12 },
+    Plan { kind: :night, length: 1, daily_mb: 500 },
+  ])
+  nights = down([("02 01:00", "02 03:00"), ("02 22:00", "03 06:00")])
+  with_daytime = Downtime.of(nights.spans + [span("01 10:00", "01 12:00")])
+  on_time = queue.extend(night, nights)[1]
+  delayed = queue.extend(night, with_daytime)[1]
+  expect on_time.lost_minutes == 600 and delayed.lost_minutes == 600
+  expect on_time.restored_days == [span("03 21:00", "04 00:00")]
+  expect delayed.restored_days == [span("02 23:00", "03 23:00"), span("03 23:00", "04 01:00")]
+}
+
+test "a longer delay can leave a midnight bundle with fewer added days" {
+  queue = queue_of("01 08:00", [one_day, Plan { kind: :midnight, length: 1, daily_mb: 100 }])
+  expect queue.extend(night, down([("01 10:00", "01 12:00")]))[1].restored_days.size == 1
+  expect queue.extend(night, down([("01 10:00", "02 10:00")]))[1].restored_days.size == 0
+}
+
 test "a bundle that would outlast the calendar is refused" {
   queue = queue_of("01 08:00", [one_day, Plan { kind: :night, length: 87_658_200 }])
   expect queue.extend(night, down([])) fails PastCalendar { bundle: "night" }
