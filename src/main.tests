@@ -200,6 +200,16 @@ test "a file that's missing or wrong is named" with scenarios {
   })
 }
 
+test "an outage with a mistyped year is refused, whether or not its town has customers"
+    with scenarios {
+  row = each("Virac,2026-11-01 14:00,2062-11-01 20:00", "Bato,2026-11-01 14:00,2027-04-30 14:01")
+  with_example(() => {
+    write_file("outages", "{example_outages}{row}\n")
+    expect run_command("outages bundles")
+      == refused(1, "outages: an outage can't be longer than 180 days, on line 6")
+  })
+}
+
 test "nothing is printed if the last customer can't be settled" with scenarios {
   with_example(() => {
     write_file("bundles", "{example_bundles}0918,Naga,Late,hours,1,,9999-12-31 23:00,\n")
