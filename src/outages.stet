@@ -33,6 +33,13 @@ pub fn Outages.parse(text: Str) -> Outages {
     }
   }
 
+  // No one row, whatever is mistyped in it, gives away more than 180 days.
+  claim if succeeds {
+    every csv.Reader.decode<Report> returned report {
+      report.end.minute - report.start.minute <= 180 * 1440
+    }
+  }
+
   reports = read_reports(text)
   var towns = Map<Text, Town>()
   for key, (name, spans) in reports {

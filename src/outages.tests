@@ -1,4 +1,5 @@
-import ./samples { span }
+import ./calendar
+import ./samples { at, span }
 
 fn refusal(text: Str) -> Text {
   _ = Outages.parse(text) catch e { return e.message }
@@ -56,4 +57,21 @@ test "ditto marks in an extra column don't hide a report" {
     Bato,2026-11-01 10:00,2026-11-01 12:00,"
     """
   expect refusal(text) == "a quoted cell seems to hold the rows after it, on line 3"
+}
+
+test "a row is refused only if it's longer than 180 days by itself, wherever and whenever it is" {
+  town = each("Virac", "Naga")
+  start = at("01 14:00") + each(-365, 0, 180, 36 * 365) * 1440
+  minutes = 180 * 1440 + each(-1, 0, 1, 1440, 36 * 365 * 1440)
+  text = """
+    town,start,end
+    Virac,2026-11-01 14:00,2027-04-30 14:00
+    {town},{calendar.format(start)},{calendar.format(start + minutes)}
+    """
+  if minutes <= 180 * 1440 {
+    spans = Outages.parse(text).in_town(town).spans
+    expect spans.any(down => down.start <= start and start + minutes <= down.end)
+  } else {
+    expect refusal(text) == "an outage can't be longer than 180 days, on line 3"
+  }
 }
