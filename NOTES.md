@@ -21,8 +21,6 @@ The spec is a brief, so these were decided here. Each changes what a customer ge
   Otherwise the file is refused. The alternative is a column with an id for each purchase.
 - **Should a customer's town be checked?** It isn't. One that's misspelled in the bundles gets no
   time back, and no warning if another customer spells it right. That would need a list of towns.
-- **Is there a longest outage?** No, and it may end in the future. So 2062 typed for 2026 extends a
-  town's bundles by 36 years. The alternative is a limit, or a warning.
 - **How short is a short notice?** It has a sentence for each changed bundle, and no limit. With two
   bundles it can pass the 160 characters of one SMS. The alternative is to give only the expiries.
 

@@ -27,7 +27,9 @@ results. It warns of a town that has outages but no customers, since that may be
 
 ## Input
 Both files are CSV with a header. Times are Philippine time, to the minute: `2026-11-01 18:30`.
-The outages have `town`, `start` and `end`, and may overlap. The bundles have these columns:
+The outages have `town`, `start` and `end`, and may overlap or end in the future. A row that's longer
+than 180 days is refused, since its year may be mistyped, so enter a longer outage as several rows.
+The bundles have these columns:
 
 | Column | Holds |
 |-|-|
@@ -53,6 +55,7 @@ The proofs start from the rows as the CSV reader hands them over, and cover the 
 
 From the rows to the results:
 - A town is down in just the minutes that one of its own reports covers, and none counts twice.
+- No outage row that's longer than 180 days is accepted.
 - Every bundle's row comes out exactly once, under its customer, with its plan and its place in its
   queue, and is extended by the outages of that customer's town. No other bundle comes out.
 - Every customer's part of the report, or of the chosen table, is printed once.

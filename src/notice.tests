@@ -70,6 +70,16 @@ fn time_read_after(words: Str, notice: Str, storm_year: Int) -> Int? {
   date.day_number() * 1440 + of_day
 }
 
+// A long outage has to be entered as several rows.
+fn in_rows(start: Int, end: Int) -> Text {
+  var rows = List<Text>()
+  for from in start..end by 180 * 1440 {
+    rows.push("{calendar.format(from)},{calendar.format(min(from + 180 * 1440, end))}")
+  }
+
+  rows.join("\nVirac,")
+}
+
 type HoursInThreeYears = Int where 1 <= it <= 3 * 8760
 
 test "a customer reads each time in a notice as the right one, however far off it is" (
@@ -84,7 +94,7 @@ test "a customer reads each time in a notice as the right one, however far off i
   first_end = storm + (storm_length + left) * 60
   notice = notice_for(
     ["A,hours,{until_storm + left},,{calendar.format(sold)},", "B,hours,{queued},,,A"],
-    "{calendar.format(storm)},{calendar.format(storm + storm_length * 60)}",
+    in_rows(storm, storm + storm_length * 60),
   )
 
   year = calendar.date_of(storm).year

@@ -1,8 +1,12 @@
 // Reads the outage reports, and looks them up by town.
 import csv
+import ./calendar { minutes_per_day }
 import ./downtime { Downtime, Span, covers }
 import ./names { Name, town_key }
 import ./sheet { Time }
+
+// A longer row is taken to have a mistyped date.
+const max_outage_days = 180
 
 data Report { town: Name, start: Time, end: Time }
 
@@ -73,6 +77,10 @@ fn read_reports(text: Str) -> Map<Text, (Text, List<Span>)> {
   sheet.each_row<Report>(text, (report, line) => {
     if report.end.minute <= report.start.minute {
       fail sheet.invalid(line, "the outage must end after it starts")
+    }
+
+    if report.end.minute - report.start.minute > max_outage_days * minutes_per_day {
+      fail sheet.invalid(line, "an outage can't be longer than {max_outage_days} days")
     }
 
     span = Span { start: report.start.minute, end: report.end.minute }

@@ -25,8 +25,14 @@ awk -v customers="$customers" 'BEGIN {
 "$PROGRAM" outages.csv bundles.csv > report
 expect_equal "$(grep -c 'Surf gets 2h back and lasts until 4 Nov 10:00' report)" "$customers"
 
-# An outage that lasts for most of the calendar, and a queue of 100,000 bundles behind it.
-printf 'town,start,end\nVirac,0000-01-01 00:00,9000-01-01 00:00\n' > outages.csv
+# An outage that lasts for most of the calendar, in a row for each quarter of a year, and a queue of
+# 100,000 bundles behind it.
+awk 'BEGIN {
+  print "town,start,end"
+  for (month = 0; month < 9000 * 12; month += 3)
+    printf "Virac,%04d-%02d-01 00:00,%04d-%02d-01 00:00\n",
+      int(month / 12), month % 12 + 1, int((month + 3) / 12), (month + 3) % 12 + 1
+}' > outages.csv
 awk 'BEGIN {
   print "customer,town,bundle,kind,length,daily_mb,start,behind"
   for (at = 99999; at > 0; at--) printf "0917,Virac,b%d,hours,1,5,,b%d\n", at, at - 1
