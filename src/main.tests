@@ -113,7 +113,31 @@ test "a town with outages and no customers gets a warning" with scenarios {
   })
 }
 
+const virac_outage = "town,start,end\nVirac,2026-11-01 14:00,2026-11-01 20:00\n"
 const bundles_header = "customer,town,bundle,kind,length,daily_mb,start,behind\n"
+
+test "a town with customers and no outages gets a warning, and the results stay" with scenarios {
+  bundles = """
+    091,Virac,Surf1,hours,24,500,2026-11-01 08:00,
+    092,Virak,Surf1,hours,24,500,2026-11-01 08:00,
+    092,Virak,Chat1,hours,24,,,Surf1
+    093,VIRAK,Surf1,hours,24,500,2026-11-01 08:00,
+    """
+  notices = """
+    customer,notice
+    091,"Sorry for the outage in Virac. Surf1 gets 6h back and lasts until 2 Nov 14:00, with 500 MB a day for 1 extra day."
+    092,"No outage in Virak cost you bundle time, so your expiry stays the same."
+    093,"No outage in VIRAK cost you bundle time, so your expiry stays the same."
+    """
+  with_example(() => {
+    write_file("outages", virac_outage)
+    write_file("bundles", bundles_header + bundles)
+    expect run_command("outages bundles --csv notices") == CommandResult {
+      stdout: "{notices}\n",
+      stderr: "extend-bundles: warning: Virak has 2 customers but no outages\n",
+    }
+  })
+}
 
 test "towns match beyond ASCII, and each that matches nobody is warned of" with scenarios {
   outages = """
