@@ -250,14 +250,15 @@ test "a reader that goes away ends the tool with 141" with scenarios {
   })
 }
 
-fn output_for(storm: Storm, options: Str) -> Text {
+fn output_for(storm: Storm, options: Str, warnings: Str) -> Text {
   result = run_command("outages bundles {storm.night_option()}{options}")
   expect result.exit_code == 0
+  expect result.stderr == warnings
   result.stdout
 }
 
-fn rows_of(table: Str, storm: Storm) -> Text {
-  output_for(storm, " --csv {table}").cut('\n').1 else panic("a table has a header")
+fn rows_of(table: Str, storm: Storm, warnings: Str) -> Text {
+  output_for(storm, " --csv {table}", warnings).cut('\n').1 else panic("a table has a header")
 }
 
 test "all the output matches a model that goes a minute at a time" (storm: Storm) with scenarios {
@@ -265,9 +266,9 @@ test "all the output matches a model that goes a minute at a time" (storm: Storm
   with_example(() => {
     write_file("outages", storm.outages_file())
     write_file("bundles", storm.bundles_file())
-    expect rows_of("expiries", storm) == expected.expiries
-    expect rows_of("allowances", storm) == expected.allowances
-    expect rows_of("notices", storm) == expected.notices
-    expect output_for(storm, "") == expected.report
+    expect rows_of("expiries", storm, expected.warnings) == expected.expiries
+    expect rows_of("allowances", storm, expected.warnings) == expected.allowances
+    expect rows_of("notices", storm, expected.warnings) == expected.notices
+    expect output_for(storm, "", expected.warnings) == expected.report
   })
 }

@@ -54,6 +54,7 @@ pub data Expected {
   allowances: Text = "",
   notices: Text = "",
   report: Text = "",
+  warnings: Text = "",
 }
 
 fn Instant.minute(self) -> Int { 1440 + @slot * 120 + @nudge - 1 }
@@ -323,10 +324,33 @@ fn Expected.add_bundle(edit self, id: Int, story: Story, season: Season) {
   @report.add(story.report_entry(season))
 }
 
+// A town that's in just one of the files gets one warning. `customers` are in their file's order.
+fn Storm.warnings(self, customers: [Customer]) -> Text {
+  var warnings = List<Text>(), seen = List<Town>()
+  for outage in @outages {
+    if not seen.has(outage.town) and not customers.any(each => each.town == outage.town) {
+      warnings.push("{outage.town.spelled(outage.spelling).trim()} has outages but no customers")
+    }
+
+    seen.push(outage.town)
+  }
+
+  for customer in customers {
+    if seen.has(customer.town) { continue }
+    count = customers.count(each => each.town == customer.town)
+    who = if count == 1 { "1 customer" } else { "{count} customers" }
+    warnings.push("{customer.town.spelled(customer.spelling).trim()} has {who} but no outages")
+    seen.push(customer.town)
+  }
+
+  warnings.map(warning => "extend-bundles: warning: {warning}\n").join("")
+}
+
 // Customers come in the order that they first appear.
 pub fn Storm.expected(self) -> Expected {
   var expected = Expected {}, ids = List<Int>()
   for row in @rows() { ids.push_unique(row.customer) }
+  expected.warnings = @warnings(ids.map(id => @customers[id]))
   for id in ids {
     spelled = @customers[id].town.spelled(@customers[id].spelling)
     town = spelled.trim()
