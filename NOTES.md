@@ -19,8 +19,6 @@ The spec is a brief, so these were decided here. Each changes what a customer ge
   keep what was granted, the command would have to read its earlier results.
 - **Can a customer queue the same promo twice?** Only under two names, since `behind` goes by name.
   Otherwise the file is refused. The alternative is a column with an id for each purchase.
-- **Should a customer's town be checked?** It isn't. One that's misspelled in the bundles gets no
-  time back, and no warning if another customer spells it right. That would need a list of towns.
 - **How short is a short notice?** It has a sentence for each changed bundle, and no limit. With two
   bundles it can pass the 160 characters of one SMS. The alternative is to give only the expiries.
 
@@ -35,6 +33,7 @@ The spec is a brief, so these were decided here. Each changes what a customer ge
 6. Every added day on which I have service comes with my daily allowance, and no day gets two.
 7. Each of my bundles comes out once, extended by my own town's outages, and my notice names each
    one that changed.
+8. Every customer's town either has an outage row or is named in exactly one warning.
 
 ## Other rules
 - An outage or a bundle includes its first minute, and not the minute at which it ends.

@@ -23,7 +23,13 @@ which is 22:00-06:00 by default.
 
 It exits with 1 for a mistake in a file's rows, 2 for a wrong option or a file that can't be read as
 UTF-8, 3 if output was lost, and 141 if a pipe's reader has gone. After a mistake it prints no
-results. It warns of a town that has outages but no customers, since that may be a misspelling.
+results.
+
+A town that's in just one file may be misspelled. So it warns, on standard error, of each town that
+has outages but no customers, and then of each that has customers but no outages. That also lists
+the towns that the storm missed. Warnings don't change the results or the exit code.
+
+    extend-bundles: warning: Virak has 1 customer but no outages
 
 ## Input
 Both files are CSV with a header. Times are Philippine time, to the minute: `2026-11-01 18:30`.

@@ -8,6 +8,7 @@ import ./report
 import ./settlement { Settlement, settle }
 import ./sheet { Invalid }
 import ./tables { Table }
+import ./towns
 import ./window { Window, usual_night }
 
 // Extends prepaid bundles by the service time lost in a storm.
@@ -79,6 +80,19 @@ fn print_results(settlements: [Settlement], table: Table?) {
   }
 }
 
+// A misspelled town would otherwise leave its customers with nothing, and nobody would know.
+fn warn(unmatched: towns.Unmatched) {
+  for town in unmatched.without_customers {
+    Log.line("extend-bundles: warning: {town} has outages but no customers")
+  }
+
+  for _, headcount in unmatched.without_outages {
+    noun = if headcount.customers == 1 { "customer" } else { "customers" }
+    warning = "{headcount.town} has {headcount.customers} {noun} but no outages"
+    Log.line("extend-bundles: warning: {system.unquoted_line(warning)}")
+  }
+}
+
 // Everyone is settled before anything is printed, so bad input never leaves half a result.
 fn run(options: Options) {
   claim if succeeds { print_results returned _ and print_results.calls.size == 1 }
@@ -100,11 +114,7 @@ fn run(options: Options) {
     customers.parse(text).map(customer => settle(customer, outages, options.night))
   })
 
-  // A misspelled town would otherwise leave its customers with nothing, and nobody would know.
-  for town in outages.towns_other_than(settlements.map(settlement => settlement.town)) {
-    Log.line("extend-bundles: warning: {town} has outages but no customers")
-  }
-
+  warn(towns.unmatched(outages, settlements.map(settlement => settlement.town)))
   print_results(settlements, options.table)
 }
 

@@ -139,6 +139,27 @@ test "a town with customers and no outages gets a warning, and the results stay"
   })
 }
 
+test "towns with no outages come last, spelled and ordered as they first appear" with scenarios {
+  bundles = """
+    091,San Jose,A,hours,1,,2026-11-01 08:00,
+    092,Parañaque,A,hours,1,,2026-11-01 08:00,
+    093,SAN  JOSE\u{200b},A,hours,1,,2026-11-01 08:00,
+    094,Paranaque,A,hours,1,,2026-11-01 08:00,
+    092,PARAÑAQUE,B,hours,1,,,A
+    """
+  warnings = """
+    extend-bundles: warning: Virac has outages but no customers
+    extend-bundles: warning: San Jose has 2 customers but no outages
+    extend-bundles: warning: Parañaque has 1 customer but no outages
+    extend-bundles: warning: Paranaque has 1 customer but no outages
+    """
+  with_example(() => {
+    write_file("outages", virac_outage)
+    write_file("bundles", bundles_header + bundles)
+    expect run_command("outages bundles").stderr == "{warnings}\n"
+  })
+}
+
 test "towns match beyond ASCII, and each that matches nobody is warned of" with scenarios {
   outages = """
     town,start,end

@@ -22,6 +22,8 @@ pub spec fn Outages.is_down(self, key: Text, minute: Int) -> Bool {
   @towns.get(key) is some(town) and covers(town.downtime.spans, minute)
 }
 
+pub fn Outages.has_reports(self, key: Str) -> Bool { @towns.has(key) }
+
 // One of the reports that have been read has the town with this key down in this minute.
 spec fn is_reported(key: Text, minute: Int) -> Bool {
   any csv.Reader.decode<Report> returned report {
@@ -34,6 +36,13 @@ pub fn Outages.parse(text: Str) -> Outages {
   claim if succeeds {
     every key: Text {
       every minute: Int { result.is_down(key, minute) == is_reported(key, minute) }
+    }
+  }
+
+  claim if succeeds {
+    every key: Text {
+      result.has_reports(key)
+        == any csv.Reader.decode<Report> returned report { town_key(report.town) == key }
     }
   }
 
@@ -70,6 +79,13 @@ fn read_reports(text: Str) -> Map<Text, (Text, List<Span>)> {
       every minute: Int {
         (result.get(key) is some(town) and covers(town.1, minute)) == is_reported(key, minute)
       }
+    }
+  }
+
+  claim if succeeds {
+    every key: Text {
+      result.has(key)
+        == any csv.Reader.decode<Report> returned report { town_key(report.town) == key }
     }
   }
 

@@ -25,6 +25,12 @@ awk -v customers="$customers" 'BEGIN {
 "$PROGRAM" outages.csv bundles.csv > report
 expect_equal "$(grep -c 'Surf gets 2h back and lasts until 4 Nov 10:00' report)" "$customers"
 
+# The same customers, all in a town that's misspelled.
+sed 's/,Town [0-9]*,/,Virak,/' bundles.csv > misspelled.csv
+"$PROGRAM" outages.csv misspelled.csv --csv allowances > allowances 2> warnings
+expect_equal "$(tail -n +1001 warnings)" \
+  "extend-bundles: warning: Virak has $customers customers but no outages"
+
 # An outage that lasts for most of the calendar, in a row for each quarter of a year, and a queue of
 # 100,000 bundles behind it.
 awk 'BEGIN {
