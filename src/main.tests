@@ -199,6 +199,49 @@ test "a town is the same with a doubled space or an invisible character" with sc
   })
 }
 
+const header_with_ids = "customer,town,bundle,kind,length,daily_mb,start,behind,purchase_id\n"
+
+test "each purchase of the same promo is extended" with scenarios {
+  bundles = """
+    091,Virac,Surf1,hours,24,500,,T2,T3
+    091,Virac,Surf1,hours,24,500,2026-10-31 08:00,,
+    091,Virac,Surf1,hours,24,500,,Surf1,T2
+    092,Virac,Surf1,hours,24,500,2026-11-01 08:00,,T2
+    """
+  report = """
+    091, Virac
+      Surf1: unchanged, expires 2026-11-01 08:00
+      Surf1 (T2): lost 6h
+        was  2026-11-01 08:00 to 2026-11-02 08:00
+        now  2026-11-01 08:00 to 2026-11-02 14:00
+        plus 500 MB for 2026-11-02 08:00 to 2026-11-02 14:00
+      Surf1 (T3): delayed
+        was  2026-11-02 08:00 to 2026-11-03 08:00
+        now  2026-11-02 14:00 to 2026-11-03 14:00
+      Notice: Sorry for the outage in Virac. Surf1 #2 gets 6h back and lasts until 2 Nov 14:00, with 500 MB a day for 1 extra day. Surf1 #3 now starts 2 Nov 14:00 and lasts until 3 Nov 14:00.
+
+    092, Virac
+      Surf1 (T2): lost 6h
+        was  2026-11-01 08:00 to 2026-11-02 08:00
+        now  2026-11-01 08:00 to 2026-11-02 14:00
+        plus 500 MB for 2026-11-02 08:00 to 2026-11-02 14:00
+      Notice: Sorry for the outage in Virac. Surf1 gets 6h back and lasts until 2 Nov 14:00, with 500 MB a day for 1 extra day.
+    """
+  expiries = """
+    customer,bundle,old_start,old_expiry,new_start,new_expiry,sold_minutes,lost_minutes,restored_days
+    091,Surf1,2026-10-31 08:00,2026-11-01 08:00,2026-10-31 08:00,2026-11-01 08:00,1440,0,0
+    091,T2,2026-11-01 08:00,2026-11-02 08:00,2026-11-01 08:00,2026-11-02 14:00,1440,360,1
+    091,T3,2026-11-02 08:00,2026-11-03 08:00,2026-11-02 14:00,2026-11-03 14:00,1440,0,0
+    092,T2,2026-11-01 08:00,2026-11-02 08:00,2026-11-01 08:00,2026-11-02 14:00,1440,360,1
+    """
+  with_example(() => {
+    write_file("outages", virac_outage)
+    write_file("bundles", header_with_ids + bundles)
+    expect run_command("outages bundles") == printed(report)
+    expect run_command("outages bundles --csv expiries") == printed(expiries)
+  })
+}
+
 test "a table gives names back as they were, quoted only as CSV needs" with scenarios {
   names = `+63917,"Go ""5"", Plus"`
   with_example(() => {
