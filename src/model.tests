@@ -10,13 +10,16 @@ data Instant { slot: Slot, nudge: Nudge }
 type Town = virac | naga
 type Spelling = lower | upper | padded
 type Kind = hours | midnight | night
+
+// A bundle has a promo's name, which others may share, or else its id for a name.
+type Naming = surf | chat | blank_id | id_twice
 type Count = Int where 1 <= it <= 3
 type Hours = Int where 1 <= it <= 60
 type Hour = Int where 0 <= it < 24
 type Megabytes = Int where 1 <= it <= 4096
 
 data Outage { town: Town, spelling: Spelling, first: Instant, second: Instant }
-data Bundle { kind: Kind, hours: Hours, days: Count, daily_mb: Megabytes? }
+data Bundle { naming: Naming, kind: Kind, hours: Hours, days: Count, daily_mb: Megabytes? }
 type Bundles = List<Bundle> where 1 <= it.size <= 3
 data Queue { start: Instant, bundles: Bundles }
 type Queues = List<Queue> where 1 <= it.size <= 3
@@ -111,8 +114,16 @@ pub fn Storm.outages_file(self) -> Text {
 // A row of the bundles file, by its places in the storm's lists.
 data Row { customer: Int, queue: Int, position: Int }
 
-// Customers share their bundles' names, so that a link to the wrong customer's would show.
-fn Row.name(self) -> Text { "q{@queue}b{@position}" }
+// Customers share their bundles' ids, so that a link to the wrong customer's would show.
+fn Row.id(self) -> Text { "q{@queue}b{@position}" }
+
+fn Bundle.name(self, id: Str) -> Text {
+  match @naming {
+    :surf => "Surf"
+    :chat => "Chat"
+    :blank_id | :id_twice => id
+  }
+}
 
 // All the customers' rows, mixed together.
 fn Storm.rows(self) -> List<Row> {
@@ -130,7 +141,7 @@ fn Storm.rows(self) -> List<Row> {
 }
 
 pub fn Storm.bundles_file(self) -> Text {
-  var text = "customer,town,bundle,kind,length,daily_mb,start,behind\n"
+  var text = "customer,town,bundle,kind,length,daily_mb,start,behind,purchase_id\n"
   for row in @rows() {
     customer = @customers[row.customer]
     queue = customer.queues[row.queue]
@@ -140,11 +151,12 @@ pub fn Storm.bundles_file(self) -> Text {
     place = if row.position == 0 {
       "{@season.clock(queue.start.minute())},"
     } else {
-      ",{ahead.name()}"
+      ",{ahead.id()}"
     }
 
-    text.add("c{row.customer},{customer.town.spelled(customer.spelling)},{row.name()},")
-    text.add("{bundle.kind},{bundle.length()},{daily_mb},{place}\n")
+    id = if bundle.naming == :blank_id { "" } else { row.id() }
+    text.add("c{row.customer},{customer.town.spelled(customer.spelling)},{bundle.name(row.id())},")
+    text.add("{bundle.kind},{bundle.length()},{daily_mb},{place},{id}\n")
   }
 
   text
@@ -216,7 +228,9 @@ fn Storm.live(self, bundle: Bundle, start: Int, owed: Int, is_down: [Bool]) -> L
 
 // What became of one bundle.
 data Story {
+  id: Text,
   name: Text,
+  earlier_namesakes: Int,
   old_start: Int,
   sale: Sale,
   start: Int,
@@ -240,8 +254,20 @@ fn Storm.stories(self, id: Int) -> List<Story> {
       allowances = life.days[sale.days..]
         .filter(day => day.has_service)
         .filter_map(day => bundle.daily_mb.map(mb => Allowance { day, mb }))
-      name = Row { ..first, position }.name()
-      stories.push(Story { name, old_start, sale, start, life, allowances })
+      purchase = Row { ..first, position }.id()
+      name = bundle.name(purchase)
+      earlier_namesakes = stories.count(story => story.name == name)
+      stories.push(Story {
+        id: purchase,
+        name,
+        earlier_namesakes,
+        old_start,
+        sale,
+        start,
+        life,
+        allowances,
+      })
+
       old_start = sale.end
       start = life.end
     }
@@ -278,7 +304,8 @@ fn Story.sentence(self, season: Season, first_start: Int) -> Text {
     [first, ..] => ", with {first.mb} MB a day for {@allowances.size} extra days"
   }
 
-  "{@name} {news.join(", ")} and lasts until {until}{extra}."
+  number = if @earlier_namesakes == 0 { "" } else { " #{@earlier_namesakes + 1}" }
+  "{@name}{number} {news.join(", ")} and lasts until {until}{extra}."
 }
 
 fn notice_of(stories: [Story], town: Str, season: Season) -> Text {
@@ -296,12 +323,13 @@ fn notice_of(stories: [Story], town: Str, season: Season) -> Text {
 }
 
 fn Story.report_entry(self, season: Season) -> Text {
+  title = if @id == @name { "{@name}" } else { "{@name} ({@id})" }
   if not @has_changed() {
-    return "  {@name}: unchanged, expires {season.clock(@life.end)}\n"
+    return "  {title}: unchanged, expires {season.clock(@life.end)}\n"
   }
 
   headline = if @life.lost > 0 { "lost {hours_and_minutes(@life.lost)}" } else { "delayed" }
-  var entry = "  {@name}: {headline}\n"
+  var entry = "  {title}: {headline}\n"
   entry.add("    was  {season.clock(@old_start)} to {season.clock(@sale.end)}\n")
   entry.add("    now  {season.clock(@start)} to {season.clock(@life.end)}\n")
   for each in @allowances {
@@ -314,11 +342,11 @@ fn Story.report_entry(self, season: Season) -> Text {
 
 fn Expected.add_bundle(edit self, id: Int, story: Story, season: Season) {
   times = [story.old_start, story.sale.end, story.start, story.life.end]
-  @expiries.add("c{id},{story.name},{times.map(at => season.clock(at)).join(",")},")
+  @expiries.add("c{id},{story.id},{times.map(at => season.clock(at)).join(",")},")
   @expiries.add("{story.sale.minutes},{story.life.lost},{story.allowances.size}\n")
   for each in story.allowances {
     period = "{season.clock(each.day.start)},{season.clock(each.day.end)}"
-    @allowances.add("c{id},{story.name},{period},{each.mb}\n")
+    @allowances.add("c{id},{story.id},{period},{each.mb}\n")
   }
 
   @report.add(story.report_entry(season))
