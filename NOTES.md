@@ -17,8 +17,6 @@ The spec is a brief, so these were decided here. Each changes what a customer ge
 - **May a rerun take back a restored allowance?** It can, though never an expiry. A queued midnight
   bundle that's delayed by 2 hours gets an added day, and one that's delayed by 24 needs none. To
   keep what was granted, the command would have to read its earlier results.
-- **Can a customer queue the same promo twice?** Only under two names, since `behind` goes by name.
-  Otherwise the file is refused. The alternative is a column with an id for each purchase.
 - **How short is a short notice?** It has a sentence for each changed bundle, and no limit. With two
   bundles it can pass the 160 characters of one SMS. The alternative is to give only the expiries.
 
@@ -31,8 +29,9 @@ The spec is a brief, so these were decided here. Each changes what a customer ge
 5. My bundle never ends earlier than I was told, even in a rerun with more reports, and is extended
    no further than its minutes need.
 6. Every added day on which I have service comes with my daily allowance, and no day gets two.
-7. Each of my bundles comes out once, extended by my own town's outages, and my notice names each
-   one that changed.
+7. Each of my purchases comes out exactly once, in its place in its queue, extended by my own town's
+   outages. What it's called never changes its times or allowances. My notice names each one that
+   changed.
 8. Every customer's town either has an outage row or is named in exactly one warning.
 
 ## Other rules
@@ -45,7 +44,7 @@ The spec is a brief, so these were decided here. Each changes what a customer ge
   The allowances that were sold belong to its first days, and move with it if it's delayed.
 - Towns match whatever their case, extra spaces or invisible characters, but accents and punctuation
   count. Two towns with the same name need something to tell them apart, such as the province.
-- Customers and bundles match by their exact text, less any spaces and tabs around it. A customer
+- Customers, names and ids match by their exact text, less any spaces and tabs around it. A customer
   with an invisible character, a doubled space or a space such as a no-break one is refused.
 - An outage needs an end, at least a minute after its start. A time with seconds or a zone, or 24:00,
   is refused.
@@ -53,8 +52,8 @@ The spec is a brief, so these were decided here. Each changes what a customer ge
 - Columns may come in any order, and extra ones are ignored. A file with no header, or with two
   columns of the same name, is refused. So is a cell of several lines with as many commas as a row
   has, since stray quotes may have hidden rows in it.
-- A customer has one town, and no two bundles of the same name. Only one bundle may be directly
-  behind another, and a queue can't be a circle. Rows may come in any order.
+- A customer has one town. Only one bundle may be directly behind another, and a queue can't be a
+  circle. Rows may come in any order. An error message calls a bundle by its id.
 - Customers come out in the order that they first appear, and each one's queues in the order of the
   rows that start them.
 - Every customer gets one notice, even if nothing changed. It names only the bundles whose start or

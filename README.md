@@ -44,7 +44,13 @@ The bundles have these columns:
 | `kind`, `length` | `hours`: it lasts that many hours. `midnight`: it lasts until that many midnights have come. `night`: it works only at night, for that many nights' minutes |
 | `daily_mb` | its daily allowance, or blank if it has none |
 | `start` | when it started, or blank if it's queued |
-| `behind` | if it's queued, the customer's bundle that it waits for |
+| `behind` | if it's queued, the id of the customer's bundle that it waits for |
+| `purchase_id` | its id. If this column is missing or blank, its id is its name |
+
+A customer's bundles may share a name, but not an id, so a promo that's bought twice needs a
+`purchase_id`. The tables' `bundle` column gives the id, and the report writes `Surf1 (T2):` where
+the two differ. A notice gives only names: `Surf1`, `Surf1 #2` and so on, counted in the report's
+order, unchanged bundles included.
 
 When more reports come in, run it again with all of them and the bundles **as first sold**. The new
 results replace the earlier ones, so don't grant both runs' allowances.

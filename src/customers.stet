@@ -18,31 +18,35 @@ data Row {
   daily_mb: Megabytes?,
   start: Time?,
   behind: Name?,
+  purchase_id: Name?,
 }
 
 Row is csv.Csv
 
-type Start = at(Minute) | behind(Text)
-data Purchase { plan: Plan, start: Start, line: Int }
+fn Row.id(self) -> Str { @purchase_id else @bundle }
 
-// One customer's rows, by the name of the bundle.
+type Start = at(Minute) | behind(Text)
+data Purchase { name: Text, plan: Plan, start: Start, line: Int }
+
+// One customer's rows, by the id of the bundle.
 data Account { town: Text, purchases: Map<Text, Purchase> = Map() }
 
-// The row's bundle is in the customer's queues just once, with its plan and in its place.
+// The row's bundle is in the customer's queues just once, with its name and plan and in its place.
 spec fn Customer.has_row(self, row: Row) -> Bool {
   @id == row.customer
     and town_key(@town) == town_key(row.town)
-    and times_queued(@queues, row.bundle) == 1
+    and times_queued(@queues, row.id()) == 1
     and every queue in @queues {
-      every at, bundle in queue.bundles { bundle.name != row.bundle or row.describes(queue, at) }
+      every at, bundle in queue.bundles { bundle.id != row.id() or row.describes(queue, at) }
     }
 }
 
 spec fn Row.describes(self, queue: Queue, at: Int) -> Bool {
   queue.bundles.get(at) is some(bundle)
+    and bundle.name == @bundle
     and bundle.plan == Plan { kind: @kind, length: @length, daily_mb: @daily_mb }
     and match queue.bundles.get(at - 1) {
-      some(ahead) => @behind == ahead.name
+      some(ahead) => @behind == ahead.id
       none => @start is some(time) and time.minute == queue.start
     }
 }
@@ -65,9 +69,9 @@ pub fn parse(text: Str) -> List<Customer> {
   // No bundle comes out that wasn't read.
   claim if succeeds {
     every customer in result {
-      every name: Text {
-        times_queued(customer.queues, name) == 0 or any csv.Reader.decode<Row> returned row {
-          row.customer == customer.id and row.bundle == name
+      every bundle_id: Text {
+        times_queued(customer.queues, bundle_id) == 0 or any csv.Reader.decode<Row> returned row {
+          row.customer == customer.id and row.id() == bundle_id
         }
       }
     }
@@ -101,15 +105,16 @@ pub fn parse(text: Str) -> List<Customer> {
 spec fn Account.became(self, customer: Customer) -> Bool {
   customer.town == @town
     and (every queue in customer.queues { @has_queue(queue.start, queue.bundles) })
-    and every name: Text {
-      times_queued(customer.queues, name) == if @purchases.has(name) { 1 } else { 0 }
+    and every bundle_id: Text {
+      times_queued(customer.queues, bundle_id) == if @purchases.has(bundle_id) { 1 } else { 0 }
     }
 }
 
 // The bundle is recorded just as its row has it.
 spec fn Account.has_row(self, row: Row) -> Bool {
   town_key(@town) == town_key(row.town)
-    and @purchases.get(row.bundle) is some(purchase)
+    and @purchases.get(row.id()) is some(purchase)
+    and purchase.name == row.bundle
     and purchase.plan == Plan { kind: row.kind, length: row.length, daily_mb: row.daily_mb }
     and match purchase.start {
       :at(minute) => row.start is some(time) and time.minute == minute
@@ -126,14 +131,14 @@ fn read_accounts(text: Str) -> Map<Text, Account> {
 
   claim if succeeds {
     every id, account in result {
-      every name, _ in account.purchases {
-        any csv.Reader.decode<Row> returned row { row.customer == id and row.bundle == name }
+      every bundle_id, _ in account.purchases {
+        any csv.Reader.decode<Row> returned row { row.customer == id and row.id() == bundle_id }
       }
     }
   }
 
   var accounts = Map<Text, Account>()
-  sheet.each_row<Row>(text, (row, line) => {
+  sheet.each_row<Row>(text, optional_columns: ["purchase_id"], (row, line) => {
     accounts.get_or_insert(row.customer, Account { town: row.town }).add(row, line)
   })
 
@@ -142,14 +147,14 @@ fn read_accounts(text: Str) -> Map<Text, Account> {
 
 fn Account.add(edit self, row: Row, line: Int) {
   // A second row for a bundle never replaces the first, or merges with it.
-  claim if (old @purchases).has(row.bundle) { fails }
+  claim if (old @purchases).has(row.id()) { fails }
 
   if town_key(row.town) != town_key(@town) {
     fail sheet.invalid(line, "{row.customer} can't be in both {@town} and {row.town}")
   }
 
-  if @purchases.has(row.bundle) {
-    fail sheet.invalid(line, "{row.customer} already has a bundle called {row.bundle}")
+  if @purchases.has(row.id()) {
+    fail sheet.invalid(line, "{row.customer} already has a bundle called {row.id()}")
   }
 
   start: Start = match (row.start, row.behind) {
@@ -159,50 +164,57 @@ fn Account.add(edit self, row: Row, line: Int) {
   }
 
   plan = Plan { kind: row.kind, length: row.length, daily_mb: row.daily_mb }
-  @purchases[row.bundle] = Purchase { plan, start, line }
+  @purchases[row.id()] = Purchase { name: row.bundle, plan, start, line }
 }
 
-spec fn Account.is_behind(self, name: Text, ahead: Text) -> Bool {
-  @purchases.get(name) is some(purchase) and purchase.start is :behind(other) and other == ahead
+spec fn Account.is_behind(self, id: Text, ahead: Text) -> Bool {
+  @purchases.get(id) is some(purchase) and purchase.start is :behind(other) and other == ahead
 }
 
-// Each of the bundles is as its row says: it has that plan, and that start or place in the queue.
+// Each of the bundles has its row's name and plan, and its start or place in the queue.
 spec fn Account.has_queue(self, start: Int, bundles: [Bundle]) -> Bool {
   every at, bundle in bundles {
-    @purchases.get(bundle.name) is some(purchase)
+    @purchases.get(bundle.id) is some(purchase)
+      and purchase.name == bundle.name
       and purchase.plan == bundle.plan
       and match purchase.start {
         :at(time) => at == 0 and time == start
-        :behind(ahead) => at > 0 and ahead == bundles[at - 1].name
+        :behind(ahead) => at > 0 and ahead == bundles[at - 1].id
       }
   }
 }
 
-spec fn times_queued(queues: [Queue], name: Text) -> Int {
-  queues.sum(queue => queue.bundles.count(bundle => bundle.name == name))
+spec fn times_queued(queues: [Queue], id: Text) -> Int {
+  queues.sum(queue => queue.bundles.count(bundle => bundle.id == id))
 }
 
-// For each bundle that has another queued behind it, the name of that one.
+// For each bundle that has another queued behind it, the id of that one.
 fn Account.followers(self) -> Map<Text, Text> {
   claim if succeeds {
-    every ahead, name in result { @is_behind(name, ahead) }
+    every ahead, id in result { @is_behind(id, ahead) }
   }
 
   var followers = Map<Text, Text>()
-  for name, purchase in @purchases {
+  for id, purchase in @purchases {
     :behind(ahead) = purchase.start else continue
-    if not @purchases.has(ahead) {
-      fail sheet.invalid(purchase.line, "this customer has no bundle called {ahead}")
-    }
+    if not @purchases.has(ahead) { fail sheet.invalid(purchase.line, @why_not_found(ahead)) }
 
     if followers.get(ahead) is some(other) {
       fail sheet.invalid(purchase.line, "{other} is already queued behind {ahead}")
     }
 
-    followers[ahead] = name
+    followers[ahead] = id
   }
 
   followers
+}
+
+fn Account.why_not_found(self, ahead: Str) -> Text {
+  if @purchases.any((_, purchase) => purchase.name == ahead) {
+    "behind must give {ahead}'s purchase_id, and not its name"
+  } else {
+    "this customer has no bundle called {ahead}"
+  }
 }
 
 fn Account.queues(self) -> List<Queue> {
@@ -211,8 +223,8 @@ fn Account.queues(self) -> List<Queue> {
   }
 
   claim if succeeds {
-    every name: Text {
-      times_queued(result, name) == if @purchases.has(name) { 1 } else { 0 }
+    every id: Text {
+      times_queued(result, id) == if @purchases.has(id) { 1 } else { 0 }
     }
   }
 
@@ -233,16 +245,16 @@ fn Account.queues(self) -> List<Queue> {
 
     :at(start) = purchase.start else continue
     spec earlier = placed
-    var bundles = List<Bundle>(), name: Str = first
+    var bundles = List<Bundle>(), id: Str = first
     loop {
-      invariant @has_queue(start, bundles) and not placed.has(name)
+      invariant @has_queue(start, bundles) and not placed.has(id)
       invariant match bundles.last() {
-        some(last) => @is_behind(name, last.name) and placed.has(last.name)
-        none => name == first
+        some(last) => @is_behind(id, last.id) and placed.has(last.id)
+        none => id == first
       }
 
       invariant every each: Text {
-        times_queued(queues, each) + bundles.count(bundle => bundle.name == each)
+        times_queued(queues, each) + bundles.count(bundle => bundle.id == each)
           == if placed.has(each) { 1 } else { 0 }
       }
 
@@ -253,17 +265,18 @@ fn Account.queues(self) -> List<Queue> {
         }
       }
 
-      bundles.push(Bundle { name, plan: @purchases[name].plan })
-      placed.add(name)
-      name = followers.get(name) else break
+      next = @purchases[id]
+      bundles.push(Bundle { id, name: next.name, plan: next.plan })
+      placed.add(id)
+      id = followers.get(id) else break
     }
 
     queues.push(Queue { start, bundles })
   }
 
-  for name, purchase in @purchases {
-    if not placed.has(name) {
-      fail sheet.invalid(purchase.line, "{name} never starts, since its queue is a circle")
+  for id, purchase in @purchases {
+    if not placed.has(id) {
+      fail sheet.invalid(purchase.line, "{id} never starts, since its queue is a circle")
     }
   }
 

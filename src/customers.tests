@@ -2,8 +2,8 @@ import ./samples { at }
 
 const header = "customer,town,bundle,kind,length,daily_mb,start,behind\n"
 
-fn refusal(rows: [Str]) -> Text {
-  _ = parse(header + rows.join("\n")) catch e { return e.message }
+fn refusal(rows: [Str], columns: Str = header) -> Text {
+  _ = parse(columns + rows.join("\n")) catch e { return e.message }
   "accepted"
 }
 
@@ -20,9 +20,13 @@ test "bundles are linked into queues, whatever the order of the rows" {
   expect customers.map(customer => "{customer.id} {customer.town}") == ["0917 Virac", "0918 Naga"]
   expect customers[0].queues.map(queue => queue.start) == [at("01 08:00"), at("01 09:00")]
   expect customers[0].queues[0].bundles == [
-    Bundle { name: "First", plan: Plan { kind: :hours, length: 24, daily_mb: 1024 } },
-    Bundle { name: "Second", plan: Plan { kind: :midnight, length: 2, daily_mb: 500 } },
-    Bundle { name: "Third", plan: Plan { kind: :night, length: 3 } },
+    Bundle { id: "First", name: "First", plan: Plan { kind: :hours, length: 24, daily_mb: 1024 } },
+    Bundle {
+      id: "Second",
+      name: "Second",
+      plan: Plan { kind: :midnight, length: 2, daily_mb: 500 },
+    },
+    Bundle { id: "Third", name: "Third", plan: Plan { kind: :night, length: 3 } },
   ]
 }
 
@@ -68,4 +72,32 @@ test "a name that's blank or would upset a terminal is refused" {
 test "a no-break space doesn't make a second customer" {
   expect refusal([first, "0917\u{a0},Virac,B,hours,1,,2026-11-05 08:00,"])
     == "customer: can't hold invisible characters or unusual spaces, on line 3"
+}
+
+const with_ids = "customer,town,bundle,kind,length,daily_mb,start,behind,purchase_id\n"
+
+fn bought(name: Str, id: Str) -> Text { "0917,Virac,{name},hours,1,,2026-11-01 08:00,,{id}" }
+
+test "a customer's id can't repeat, even if it's a name that stands for a blank one" {
+  expect refusal([bought("Surf1", "T1"), bought("Chat1", " T1\t")], with_ids)
+    == "0917 already has a bundle called T1, on line 3"
+  repeated = "0917 already has a bundle called Surf1, on line 3"
+  expect refusal([bought("Surf1", ""), bought("Chat1", "Surf1")], with_ids) == repeated
+  expect refusal([bought("Chat1", "Surf1"), bought("Surf1", " ")], with_ids) == repeated
+}
+
+test "ids are checked and matched as names are" {
+  expect refusal([bought("Surf1", "T1"), bought("Surf1", "t1")], with_ids) == "accepted"
+  expect refusal([bought("Surf1", each("\u{a0}", "\u{200b}", "\u{1b}[2J"))], with_ids)
+    == "purchase_id: can't be blank or hold control characters, on line 2"
+}
+
+test "behind gives an id, and never a name" {
+  queued = "0917,Virac,Chat1,hours,24,,,Surf1,T2"
+  expect refusal([bought("Surf1", "T1"), queued], with_ids)
+    == "behind must give Surf1's purchase_id, and not its name, on line 3"
+
+  customers = parse("{with_ids}{bought("Surf1", "T1")}\n{bought("Owl1", "Surf1")}\n{queued}")
+  expect customers[0].queues.map(queue => queue.bundles.map(bundle => bundle.name).join(" "))
+    == ["Surf1", "Owl1 Chat1"]
 }

@@ -14,9 +14,10 @@ import ./window { Window, usual_night }
 // Extends prepaid bundles by the service time lost in a storm.
 data Options {
   outages: cli.File,  // CSV with town, start, end
-  bundles: cli.File,  // CSV with customer, town, bundle, kind, length, daily_mb, start, behind
+  // CSV with customer, town, bundle, kind, length, daily_mb, start, behind, and maybe purchase_id
+  bundles: cli.File,
   night: Window = usual_night,  // when night bundles work
-  table: Table?,  // print one table in place of the report
+  table: Table?,                // print one table in place of the report
 }
 
 Options is cli.Cli {

@@ -242,6 +242,20 @@ test "each purchase of the same promo is extended" with scenarios {
   })
 }
 
+test "allowances go by id, after outage rows that together pass 180 days" with scenarios {
+  outages = """
+    town,start,end
+    Virac,2026-11-01 14:00,2027-04-30 14:00
+    Virac,2027-04-30 14:00,2027-05-01 14:00
+    """
+  with_example(() => {
+    write_file("outages", outages)
+    write_file("bundles", "{header_with_ids}091,Virac,Surf1,hours,24,500,2026-11-01 08:00,,T1\n")
+    expect run_command("outages bundles --csv allowances")
+      == printed("customer,bundle,from,until,mb\n091,T1,2027-05-01 08:00,2027-05-02 08:00,500")
+  })
+}
+
 test "a table gives names back as they were, quoted only as CSV needs" with scenarios {
   names = `+63917,"Go ""5"", Plus"`
   with_example(() => {

@@ -9,14 +9,20 @@ pub fn for_customer(settlement: Settlement) -> Text {
     == every outcome in settlement.outcomes { outcome.extension.extended == outcome.extension.sold }
 
   // Every change is in the notice.
-  claim every outcome in settlement.outcomes {
-    if describe_change(outcome, first_year(settlement)) is some(sentence) {
+  claim every at, outcome in settlement.outcomes {
+    number = numbers_by_name(settlement.outcomes)[at]
+    if describe_change(outcome, number, first_year(settlement)) is some(sentence) {
       result.contains(sentence)
     }
   }
 
   implied_year = first_year(settlement)
-  changes = settlement.outcomes.filter_map(outcome => describe_change(outcome, implied_year))
+  numbers = numbers_by_name(settlement.outcomes)
+  var changes = List<Text>()
+  for at, outcome in settlement.outcomes {
+    if describe_change(outcome, numbers[at], implied_year) is some(change) { changes.push(change) }
+  }
+
   if changes.is_empty() {
     return "No outage in {settlement.town} cost you bundle time, so your expiry stays the same."
   }
@@ -31,7 +37,21 @@ fn first_year(settlement: Settlement) -> Int? {
   calendar.date_of(first.extension.sold.start).year
 }
 
-fn describe_change(outcome: Outcome, implied_year: Int?) -> Text? {
+// Numbers the bundles of each name from 1, whether or not they've changed.
+fn numbers_by_name(outcomes: [Outcome]) -> List<Int> {
+  claim result.size == outcomes.size
+
+  var counts = Map<Text, Int>(), numbers = List<Int>()
+  for outcome in outcomes {
+    edit count = counts.get_or_insert(outcome.bundle.name, 0)
+    count += 1
+    numbers.push(count)
+  }
+
+  numbers
+}
+
+fn describe_change(outcome: Outcome, number: Int, implied_year: Int?) -> Text? {
   // A bundle is left out only if neither its start nor its expiry has moved.
   claim (result is none)
     == (outcome.extension.extended.start == outcome.extension.sold.start
@@ -42,6 +62,7 @@ fn describe_change(outcome: Outcome, implied_year: Int?) -> Text? {
   if extension.extended == extension.sold { return none }
 
   var sentence = "{outcome.bundle.name} "
+  if number > 1 { sentence.add("#{number} ") }
   is_delayed = extension.extended.start != extension.sold.start
   if is_delayed {
     sentence.add("now starts {short_time(extension.extended.start, implied_year)}")

@@ -5,12 +5,13 @@ import ./extension { Extension }
 import ./plan { Plan }
 import ./window { Window }
 
-pub data Bundle { name: Text, plan: Plan }
+// A customer's bundles may share a name, but not an id.
+pub data Bundle { id: Text, name: Text, plan: Plan }
 
 // The first bundle starts at `start`, and each of the rest when the one ahead of it ends.
 pub data Queue { start: Minute, bundles: List<Bundle> }
 
-// The bundle would end after the year 9999.
+// The bundle with this id would end after the year 9999.
 pub data PastCalendar { bundle: Text }
 
 // Returns an extension for each bundle, in order.
@@ -67,7 +68,7 @@ pub fn Queue.extend(self, night: Window, downtime: Downtime) -> List<Extension> 
 
     next = extension.extend(bundle.plan, night, downtime, sold_start, start)
     sold_start = next.sold.end
-    start = Minute.of(next.extended.end) else fail PastCalendar { bundle: bundle.name }
+    start = Minute.of(next.extended.end) else fail PastCalendar { bundle: bundle.id }
     extensions.push(next)
   }
 

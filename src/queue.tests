@@ -2,7 +2,10 @@ import ./downtime { Span }
 import ./samples { at, down, night, span }
 
 fn queue_of(start: Str, plans: [Plan]) -> Queue {
-  Queue { start: at(start), bundles: plans.map(plan => Bundle { name: "{plan.kind}", plan }) }
+  Queue {
+    start: at(start),
+    bundles: plans.map(plan => Bundle { id: "{plan.kind}", name: "Promo", plan }),
+  }
 }
 
 const one_day = Plan { kind: :hours, length: 24 }
@@ -57,7 +60,7 @@ test "a bundle that would outlast the calendar is refused" {
 
 test "a bundle may end in the calendar's last minute, but can't be extended past it" {
   start = calendar.parse("9999-12-30 23:59") else panic("not a time")
-  queue = Queue { start, bundles: [Bundle { name: "Last", plan: one_day }] }
+  queue = Queue { start, bundles: [Bundle { id: "Last", name: "Promo", plan: one_day }] }
   expect calendar.format(queue.extend(night, down([]))[0].extended.end) == "9999-12-31 23:59"
   expect queue.extend(night, Downtime.of([Span { start, end: start + 1 }])) fails PastCalendar {
     bundle: "Last",

@@ -2,6 +2,7 @@
 import ./calendar { format }
 import ./downtime { Span }
 import ./notice
+import ./queue { Bundle }
 import ./settlement { Outcome, Settlement }
 
 pub fn for_customer(settlement: Settlement) -> Text {
@@ -23,7 +24,7 @@ fn describe(outcome: Outcome) -> Text {
 
   extension = outcome.extension
   if extension.extended == extension.sold {
-    return "  {outcome.bundle.name}: unchanged, expires {format(extension.sold.end)}\n"
+    return "  {title(outcome.bundle)}: unchanged, expires {format(extension.sold.end)}\n"
   }
 
   change = if extension.lost_minutes == 0 {
@@ -32,7 +33,7 @@ fn describe(outcome: Outcome) -> Text {
     "lost {notice.duration(extension.lost_minutes)}"
   }
 
-  var lines = "  {outcome.bundle.name}: {change}\n"
+  var lines = "  {title(outcome.bundle)}: {change}\n"
   lines.add("    was  {period(extension.sold)}\n")
   lines.add("    now  {period(extension.extended)}\n")
   if outcome.bundle.plan.daily_mb is some(daily_mb) {
@@ -40,6 +41,10 @@ fn describe(outcome: Outcome) -> Text {
   }
 
   lines
+}
+
+fn title(bundle: Bundle) -> Text {
+  if bundle.id == bundle.name { bundle.name } else { "{bundle.name} ({bundle.id})" }
 }
 
 fn allowance_line(daily_mb: Int, day: Span) -> Text { "    plus {daily_mb} MB for {period(day)}\n" }

@@ -22,20 +22,25 @@ pub Time is FromText {
 
 // Calls `handle` with each row and its line number. The header is checked even if no row follows,
 // so that an empty or mistaken file isn't taken to say that nothing happened.
-pub fn each_row<Row: csv.Csv + Owned>(text: Str, handle: fn(Row, Int) fails Invalid) fails Invalid {
+pub fn each_row<Row: csv.Csv + Owned>(
+  text: Str,
+  optional_columns: [Str] = [],
+  handle: fn(Row, Int) fails Invalid,
+) fails Invalid {
+  options = csv.RecordOptions { allow_missing: optional_columns, trim_cells: true }
   {
     var reader = csv.named_reader(text, ',')
     refuse_hidden_rows(reader.names, reader.line)
     reader.rename_columns(name => name.trim().lower_ascii())
     for column in csv.column_names<Row>() {
-      if not reader.names.has(column) {
+      if not reader.names.has(column) and not optional_columns.has(column) {
         fail invalid(reader.line, "the header has no column \"{column}\"")
       }
     }
 
     while reader.next() {
       refuse_hidden_rows(reader.row, reader.line)
-      handle(reader.decode<Row>(csv.RecordOptions { trim_cells: true }), reader.line)
+      handle(reader.decode<Row>(options), reader.line)
     }
   } catch e {
     fail match e {

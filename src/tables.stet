@@ -28,14 +28,14 @@ fn write_expiries(edit writer: csv.Writer, settlement: Settlement) {
   claim before csv.Writer.write_row(_, cells) {
     settlement.outcomes.get(csv.Writer.write_row.calls.size) is some(outcome)
       and cells.get(0) == settlement.customer
-      and cells.get(1) == outcome.bundle.name
+      and cells.get(1) == outcome.bundle.id
   }
 
   for outcome in settlement.outcomes {
     extension = outcome.extension
     writer.write_row([
       settlement.customer,
-      outcome.bundle.name,
+      outcome.bundle.id,
       format(extension.sold.start),
       format(extension.sold.end),
       format(extension.extended.start),
@@ -53,7 +53,7 @@ fn write_allowances(edit writer: csv.Writer, settlement: Settlement) {
     for day in outcome.extension.restored_days {
       writer.write_row([
         settlement.customer,
-        outcome.bundle.name,
+        outcome.bundle.id,
         format(day.start),
         format(day.end),
         "{daily_mb}",

@@ -48,3 +48,10 @@ awk 'BEGIN {
 expect_equal "$(tail -n 1 expiries | cut -d , -f 2,6)" "b99999,9011-05-30 16:00"
 "$PROGRAM" outages.csv bundles.csv --csv allowances > allowances
 expect_equal "$(tail -n +2 allowances)" "0917,b0,9000-01-01 00:00,9000-01-01 01:00,5"
+
+# The same queue, as 100,000 purchases of one promo.
+sed '1s/bundle/bundle,purchase_id/; s/Virac,/Virac,Surf,/' bundles.csv > purchases.csv
+"$PROGRAM" outages.csv purchases.csv --csv expiries | cmp - expiries
+"$PROGRAM" outages.csv purchases.csv --csv notices > notices
+expect_equal "$(grep -o 'Surf #100000 .*' notices)" \
+  'Surf #100000 now starts 30 May 9011 15:00 and lasts until 30 May 9011 16:00."'
