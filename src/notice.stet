@@ -20,6 +20,12 @@ pub fn for_customer(settlement: Settlement) -> Text {
   numbers = numbers_by_name(settlement.outcomes)
   var changes = List<Text>()
   for at, outcome in settlement.outcomes {
+    invariant every i in 0..at {
+      if describe_change(settlement.outcomes[i], numbers[i], implied_year) is some(sentence) {
+        changes.has(sentence)
+      }
+    }
+
     if describe_change(outcome, numbers[at], implied_year) is some(change) { changes.push(change) }
   }
 
@@ -40,9 +46,16 @@ fn first_year(settlement: Settlement) -> Int? {
 // Numbers the bundles of each name from 1, whether or not they've changed.
 fn numbers_by_name(outcomes: [Outcome]) -> List<Int> {
   claim result.size == outcomes.size
+  claim every at, outcome in outcomes {
+    result[at] == 1 + outcomes[..at].count(each => each.bundle.name == outcome.bundle.name)
+  }
 
   var counts = Map<Text, Int>(), numbers = List<Int>()
-  for outcome in outcomes {
+  for done, outcome in outcomes {
+    invariant every name: Text {
+      (counts.get(name) else 0) == outcomes[..done].count(each => each.bundle.name == name)
+    }
+
     edit count = counts.get_or_insert(outcome.bundle.name, 0)
     count += 1
     numbers.push(count)

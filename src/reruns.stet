@@ -1,4 +1,4 @@
-// What further outage reports can and can't change, when the command is run again with them.
+// What can and can't change when the command is run again, with more reports or other names.
 import ./allowance { is_day_with_service }
 import ./downtime { Downtime, Span, covers }
 import ./extension { Extension, extend, minutes_lost, usable_minutes_grow }
@@ -148,4 +148,39 @@ proof fn loses_the_same(window: Window, one: [Span], other: [Span], owed: Int, f
   decreases max(to - from, 0)
 
   if from < to { loses_the_same(window, one, other, owed, from, to - 1) }
+}
+
+// What a purchase is called never changes its times or allowances.
+pub proof fn names_make_no_difference(one: Queue, other: Queue, night: Window, downtime: Downtime) {
+  require one.start == other.start and one.bundles.size == other.bundles.size
+  require every at, bundle in one.bundles { bundle.plan == other.bundles[at].plan }
+  claim if one.extend(night, downtime) returns first
+      and other.extend(night, downtime) returns second {
+    first == second
+  }
+
+  if one.extend(night, downtime) returns first and other.extend(night, downtime) returns second {
+    extends_the_same(one, other, night, downtime, first, second, one.bundles.size)
+  }
+}
+
+proof fn extends_the_same(
+  one: Queue,
+  other: Queue,
+  night: Window,
+  downtime: Downtime,
+  first: [Extension],
+  second: [Extension],
+  count: Int,
+) {
+  require one.start == other.start and 0 <= count <= one.bundles.size == other.bundles.size
+  require every at, bundle in one.bundles { bundle.plan == other.bundles[at].plan }
+  require one.extend(night, downtime) returns ones and ones == first
+  require other.extend(night, downtime) returns others and others == second
+  claim every at in 0..count { first[at] == second[at] }
+  decreases count
+
+  if count > 0 {
+    extends_the_same(one, other, night, downtime, first, second, count - 1)
+  }
 }
