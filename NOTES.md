@@ -8,10 +8,6 @@ The spec is a brief, so these were decided here. Each changes what a customer ge
 - **How much allowance is restored?** A full daily allowance for each day that the extension adds
   and that has any service, however short that day is. There's no usage data, so nothing is prorated.
 - **When is night?** 22:00 to 06:00, unless `--night` says otherwise.
-- **May a daytime outage move a night bundle?** Only by delaying the bundle ahead of it. It then
-  ends later, with the same usable minutes. If night outages hit it too, its added days are counted
-  from its new start, so it can get more allowances than without the delay, even for the same lost
-  minutes. Is that a gain that the spec forbids? Capping them would leave an added day with no data.
 - **Does a bundle behind a night bundle wait through the day?** Yes. If the night bundle's extension
   reaches into the next night, the queue waits for it, and neither bundle works on the day between.
 - **May a rerun take back a restored allowance?** It can, though never an expiry. A queued midnight
@@ -24,7 +20,9 @@ The spec is a brief, so these were decided here. Each changes what a customer ge
 1. A minute without service counts once, however many reports cover it.
 2. My bundle ends up with at least the usable minutes that it was sold with, even if another outage
    hits its extension.
-3. A night bundle gains nothing from a daytime outage, apart from what a delay in its queue brings.
+3. A daytime outage may delay a night bundle, but never gives it another usable minute. However it's
+   delayed, its restored allowances never exceed its lost minutes divided by a night's minutes,
+   rounded up.
 4. A queued bundle starts just when the one ahead of it ends, and loses nothing by waiting.
 5. My bundle never ends earlier than I was told, even in a rerun with more reports, and is extended
    no further than its minutes need.

@@ -82,9 +82,9 @@ For each bundle:
   until it has had its sold minutes. Unless its queue delayed it, it's extended by just that much
   working time, which a midnight bundle rounds up to whole days.
 - Outages outside its hours leave it as it was, unless they delay its queue. Given its start, a night
-  bundle's expiry, lost minutes and allowances are the same with any daytime outages or none. A
-  night bundle that's delayed, and meets no night outage, gains no minutes or allowances. One that
-  does meet one can get more allowances for having been delayed (see NOTES.md).
+  bundle's expiry, lost minutes and allowances are the same with any daytime outages or none.
+- Anywhere in a queue, and however it's delayed, a night bundle has exactly its nights' usable
+  minutes. Its restored allowances never exceed its lost minutes divided by a night's, rounded up.
 - If it has a daily allowance, it gets one for each added day with service, and for no other day.
 
 In a customer's text, the proofs stop at what's included:

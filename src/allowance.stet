@@ -37,6 +37,17 @@ pub proof fn ends_on_last_sold_day(plan: Plan, night: Window, start: Int, end: I
   }
 }
 
+// Each added day but the last holds a whole night's minutes, and the last holds at least one.
+pub proof fn added_days_hold_nights(night: Window, start: Int, sold: Int, added: Int, end: Int) {
+  require night.is_open(end - 1) and start + (sold + added - 1) * 1440 < end
+  claim added <= (night.rank(end) - night.rank(start) - sold * night.length).ceil_div(night.length)
+
+  spec whole_days = sold + added - 1
+  prove night.rank(start + whole_days * 1440) == night.rank(start) + whole_days * night.length
+  rank_is_ordered(night, start + whole_days * 1440, end - 1)
+  rank_counts_open_minutes(night, end - 1)
+}
+
 // `day` is one of the days that are counted from `from`, cut short at `end`, and it has service.
 pub spec fn is_day_with_service(
   day: Span,
@@ -71,11 +82,13 @@ pub spec fn are_days_with_service(
 pub fn days_with_service(window: Window, downtime: Downtime, from: Int, end: Int) -> List<Span> {
   claim are_days_with_service(result, window, downtime.spans, from, end)
   claim if end <= from { result.size == 0 }
+  claim result.size == 0 or from + (result.size - 1) * 1440 < end
 
   spec outages = downtime.spans
   var days = List<Span>(), now = from
   while now < end {
-    invariant now >= from and (now - from).floor_mod(1440) == 0
+    invariant now >= from + days.size * 1440 and (now - from).floor_mod(1440) == 0
+    invariant days.size == 0 or from + (days.size - 1) * 1440 < end
     invariant every minute in from..min(now, end) {
       not is_usable(window, outages, minute) or covers(days, minute)
     }

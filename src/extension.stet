@@ -1,6 +1,7 @@
 // Extends one bundle by the usable time that it lost.
 import ./allowance {
-  are_days_with_service, days_with_service, end_of_sold_days, ends_on_last_sold_day,
+  added_days_hold_nights, are_days_with_service, days_with_service, end_of_sold_days,
+  ends_on_last_sold_day,
 }
 import ./calendar { minutes_per_day }
 import ./downtime { Downtime, Span, covers }
@@ -109,6 +110,12 @@ pub fn extend(
     result.lost_minutes == 0 and result.restored_days.size == 0
   }
 
+  // However it's delayed, it gets at most one allowance for each night, or part of one, that it
+  // lost.
+  claim if plan.kind == :night {
+    result.restored_days.size <= result.lost_minutes.ceil_div(night.length)
+  }
+
   window = plan.window(night)
   sold = plan.period(night, sold_start)
   sold_minutes = plan.minutes(night, sold_start)
@@ -153,13 +160,14 @@ pub fn extend(
     days_with_service(window, downtime, end_of_sold_days(plan, start), end)
   }
 
-  Extension {
-    sold,
-    extended: Span { start, end },
-    sold_minutes,
-    lost_minutes: window.open_minutes(start, made_whole) - sold_minutes,
-    restored_days,
+  lost_minutes = window.open_minutes(start, made_whole) - sold_minutes
+  prove if plan.kind == :night and restored_days.size > 0 {
+    restored_days.size <= lost_minutes.ceil_div(night.length)
+  } by {
+    added_days_hold_nights(night, start, plan.length, restored_days.size, end)
   }
+
+  Extension { sold, extended: Span { start, end }, sold_minutes, lost_minutes, restored_days }
 }
 
 pub proof fn usable_minutes_grow(

@@ -256,6 +256,36 @@ test "allowances go by id, after outage rows that together pass 180 days" with s
   })
 }
 
+test "a delayed night bundle that loses a night and a quarter gets two allowances" with scenarios {
+  outages = """
+    town,start,end
+    Virac,2026-11-01 10:00,2026-11-01 12:00
+    Virac,2026-11-02 01:00,2026-11-02 03:00
+    Virac,2026-11-02 22:00,2026-11-03 06:00
+    """
+  bundles = """
+    091,Virac,Half,hours,12,,2026-11-01 09:00,
+    091,Virac,Owl1,night,1,500,,Half
+    """
+  report = """
+    091, Virac
+      Half: lost 2h
+        was  2026-11-01 09:00 to 2026-11-01 21:00
+        now  2026-11-01 09:00 to 2026-11-01 23:00
+      Owl1: lost 10h
+        was  2026-11-01 21:00 to 2026-11-02 06:00
+        now  2026-11-01 23:00 to 2026-11-04 01:00
+        plus 500 MB for 2026-11-02 23:00 to 2026-11-03 23:00
+        plus 500 MB for 2026-11-03 23:00 to 2026-11-04 01:00
+      Notice: Sorry for the outage in Virac. Half gets 2h back and lasts until 1 Nov 23:00. Owl1 now starts 1 Nov 23:00, gets 10h back and lasts until 4 Nov 01:00, with 500 MB a day for 2 extra days.
+    """
+  with_example(() => {
+    write_file("outages", outages)
+    write_file("bundles", bundles_header + bundles)
+    expect run_command("outages bundles") == printed(report)
+  })
+}
+
 test "a table gives names back as they were, quoted only as CSV needs" with scenarios {
   names = `+63917,"Go ""5"", Plus"`
   with_example(() => {

@@ -3,6 +3,7 @@ import ./calendar { Minute }
 import ./downtime { Downtime }
 import ./extension { Extension }
 import ./plan { Plan }
+import ./service { usable_minutes }
 import ./window { Window }
 
 // A customer's bundles may share a name, but not an id.
@@ -43,6 +44,18 @@ pub fn Queue.extend(self, night: Window, downtime: Downtime) -> List<Extension> 
       plan = @bundles[i].plan
       each.sold == plan.period(night, each.sold.start)
         and each.is_fair(plan, plan.window(night), downtime.spans)
+    }
+  }
+
+  // A daytime outage may delay a night bundle, but never gives it another usable minute, or more
+  // allowances than the nights that it lost, rounded up.
+  claim if succeeds {
+    every i, each in result {
+      if @bundles[i].plan.kind == :night {
+        usable_minutes(night, downtime.spans, each.extended.start, each.extended.end)
+            == @bundles[i].plan.length * night.length
+          and each.restored_days.size <= each.lost_minutes.ceil_div(night.length)
+      }
     }
   }
 

@@ -32,7 +32,6 @@ test "a delayed midnight bundle keeps the minutes that it was sold with" {
   expect result[1].restored_days == [span("03 00:00", "04 00:00")]
 }
 
-// NOTES.md asks the owner about this test's result, and the next one's.
 test "a daytime delay can spread a night bundle's lost minutes over one more added day" {
   queue = queue_of("01 09:00", [
     Plan { kind: :hours, length: 12 },
