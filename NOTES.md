@@ -1,20 +1,8 @@
 # Notes
 
 ## Open questions about the spec
-The spec is a brief, so these were decided here. Each changes what a customer gets.
-
-- **Does an extended midnight bundle still end at a midnight?** Yes. It runs to the first midnight
-  by which it has had its minutes, so a short outage, or a delay in its queue, can add a whole day.
-- **How much allowance is restored?** A full daily allowance for each day that the extension adds
-  and that has any service, however short that day is. There's no usage data, so nothing is prorated.
-- **When is night?** 22:00 to 06:00, unless `--night` says otherwise.
-- **Does a bundle behind a night bundle wait through the day?** Yes. If the night bundle's extension
-  reaches into the next night, the queue waits for it, and neither bundle works on the day between.
-- **May a rerun take back a restored allowance?** It can, though never an expiry. A queued midnight
-  bundle that's delayed by 2 hours gets an added day, and one that's delayed by 24 needs none. To
-  keep what was granted, the command would have to read its earlier results.
-- **How short is a short notice?** It has a sentence for each changed bundle, and no limit. With two
-  bundles it can pass the 160 characters of one SMS. The alternative is to give only the expiries.
+- **What if a promo's own name is `Surf1 #2`?** It's written as it is, so in a notice it reads the
+  same as that customer's second `Surf1`. The report and the other tables still tell them apart.
 
 ## Rules that must always hold
 1. A minute without service counts once, however many reports cover it.
@@ -33,6 +21,16 @@ The spec is a brief, so these were decided here. Each changes what a customer ge
 8. Every customer's town either has an outage row or is named in exactly one warning.
 
 ## Other rules
+- A midnight bundle ends at a midnight: the first by which it has had its minutes. So a short outage,
+  or a delay in its queue, can add a whole day.
+- Allowances are whole. Each added day that has any service gets a full one, however short it is.
+  Added days are counted from the bundle's new start, so a delay can change how many there are.
+- Night is 22:00 to 06:00, unless `--night` says otherwise.
+- A queue waits through the day for a night bundle whose extension reaches into the next night.
+  Neither bundle works on the day between.
+- A rerun replaces the earlier results. With more reports it can take back a restored allowance,
+  though never an expiry.
+- A notice has no limit on its length, so it may not fit in one SMS.
 - An outage or a bundle includes its first minute, and not the minute at which it ends.
 - A night bundle of N nights is sold with N whole nights' minutes. One that starts at 23:00 has the
   hour that it missed on one more night, and so ends at 23:00.
@@ -42,6 +40,8 @@ The spec is a brief, so these were decided here. Each changes what a customer ge
   The allowances that were sold belong to its first days, and move with it if it's delayed.
 - Towns match whatever their case, extra spaces or invisible characters, but accents and punctuation
   count. Two towns with the same name need something to tell them apart, such as the province.
+- The warning of a town with no outages never quotes its name, and has no commas in its count. The
+  warning of a town with no customers quotes a name that isn't one plain word.
 - Customers, names and ids match by their exact text, less any spaces and tabs around it. A customer
   with an invisible character, a doubled space or a space such as a no-break one is refused.
 - An outage needs an end, at least a minute after its start. A time with seconds or a zone, or 24:00,

@@ -68,8 +68,11 @@ The proofs start from the rows as the CSV reader hands them over, and cover the 
 From the rows to the results:
 - A town is down in just the minutes that one of its own reports covers, and none counts twice.
 - No outage row that's longer than 180 days is accepted.
-- Every bundle's row comes out exactly once, under its customer, with its plan and its place in its
+- Every purchase comes out exactly once, under its customer, with its id, name, plan and place in its
   queue, and is extended by the outages of that customer's town. No other bundle comes out.
+- A queue gets the same times and allowances whatever its bundles' names and ids are.
+- Every customer's town either has an outage row or is listed once for a warning, with its number of
+  customers. Handing the towns to that check, and printing its list, are only tested.
 - Every customer's part of the report, or of the chosen table, is printed once.
 - Once its rows are accepted, a queue is refused only if a bundle would end after the year 9999.
 
@@ -89,22 +92,23 @@ For each bundle:
 
 In a customer's text, the proofs stop at what's included:
 - The notice has a sentence for each bundle whose start or expiry moved, and says that nothing
-  changed only when that's so.
+  changed only when that's so. Bundles of the same name are counted in the report's order.
 - The report has the notice and an entry for each bundle. A changed bundle's entry has a line for
   each restored allowance.
 
 ## What's only tested
 - Reading the options, and turning the files' text into rows and times, to the end of each file.
 - That good rows are accepted, and bad ones refused with their line and exit code.
-- Which spellings are the same town, and the warning of a town with no customers.
+- Which spellings are the same town, which towns have no customers, and the warnings' words and order.
 - The order of customers and queues, the rows of the three tables, and the words, times and figures
   as they're written in the report and the notices.
 - That it doesn't crash or hang. Overflow and indexes are checked at run time where the compiler
   can't rule them out.
 
-The report and all three tables are compared with a model that goes a minute at a time. Its
-generated storms have up to three customers, each with up to three queues, in shuffled rows.
+The report, all three tables and the warnings are compared with a model that goes a minute at a time.
+Its generated storms have up to three customers, each with up to three queues, in shuffled rows and
+with names that repeat.
 
-Everything is held in memory: 4 million bundles took about 7 seconds and 1.6 GB. The time also grows
+Everything is held in memory: 4 million bundles took about 16 seconds and 1.9 GB. The time also grows
 with the separate outages that each bundle lives through: 200,000 bundles with 2,000 each took 4
 seconds.
