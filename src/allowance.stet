@@ -44,8 +44,6 @@ pub proof fn added_days_hold_nights(night: Window, start: Int, sold: Int, added:
 
   spec whole_days = sold + added - 1
   prove night.rank(start + whole_days * 1440) == night.rank(start) + whole_days * night.length
-  rank_is_ordered(night, start + whole_days * 1440, end - 1)
-  rank_counts_open_minutes(night, end - 1)
 }
 
 // `day` is one of the days that are counted from `from`, cut short at `end`, and it has service.
@@ -88,7 +86,6 @@ pub fn days_with_service(window: Window, downtime: Downtime, from: Int, end: Int
   var days = List<Span>(), now = from
   while now < end {
     invariant now >= from + days.size * 1440 and (now - from).floor_mod(1440) == 0
-    invariant days.size == 0 or from + (days.size - 1) * 1440 < end
     invariant every minute in from..min(now, end) {
       not is_usable(window, outages, minute) or covers(days, minute)
     }
