@@ -99,6 +99,7 @@ In a customer's text, the proofs stop at what's included:
 ## What's only tested
 - Reading the options, and turning the files' text into rows and times, to the end of each file.
 - That good rows are accepted, and bad ones refused with their line and exit code.
+- That a row's id is its `purchase_id`, or else its name.
 - Which spellings are the same town, which towns have no customers, and the warnings' words and order.
 - The order of customers and queues, the rows of the three tables, and the words, times and figures
   as they're written in the report and the notices.
