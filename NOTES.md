@@ -1,8 +1,12 @@
 # Notes
 
 ## Open questions about the spec
-- **What if a promo's own name is `Surf1 #2`?** It's written as it is, so in a notice it reads the
-  same as that customer's second `Surf1`. The report and the other tables still tell them apart.
+- **What if keeping a night bundle's expiry would give it more allowances than rule 3 allows?** The
+  run is refused, with that expiry row's line, since giving fewer would break rule 6. It takes a last
+  run that doesn't fit today's queue, as when the row of the bundle ahead has been deleted.
+- **Should a night bundle keep its extension if its outage turns out to have ended by dusk?** It
+  does. Those minutes are taken to come from what it was told (rule 5), and not from a daytime outage
+  (rule 3).
 
 ## Rules that must always hold
 1. A minute without service counts once, however many reports cover it.
@@ -12,13 +16,17 @@
    delayed, its restored allowances never exceed its lost minutes divided by a night's minutes,
    rounded up.
 4. A queued bundle starts just when the one ahead of it ends, and loses nothing by waiting.
-5. My bundle never ends earlier than I was told, even in a rerun with more reports, and is extended
-   no further than its minutes need.
+5. However reports are added, shortened or withdrawn, my bundle never ends earlier than it was sold
+   to, or than the last run told me. Except to keep that expiry, it's extended no further than its
+   minutes need.
 6. Every added day on which I have service comes with my daily allowance, and no day gets two.
 7. Each of my purchases comes out exactly once, in its place in its queue, extended by my own town's
    outages. What it's called never changes its times or allowances. My notice names each one that
    changed.
 8. Every customer's town either has an outage row or is named in exactly one warning.
+9. Applying each run's changes in turn leaves exactly the latest expiries and allowances, with nothing
+   credited twice or missed.
+10. A run that's given the same input and its own tables has no changes, and texts nobody.
 
 ## Other rules
 - A midnight bundle ends at a midnight: the first by which it has had its minutes. So a short outage,
@@ -28,8 +36,12 @@
 - Night is 22:00 to 06:00, unless `--night` says otherwise.
 - A queue waits through the day for a night bundle whose extension reaches into the next night.
   Neither bundle works on the day between.
-- A rerun replaces the earlier results. With more reports it can take back a restored allowance,
-  though never an expiry.
+- A rerun can take back a restored allowance. If a delay moves an added day, or `daily_mb` is
+  corrected, the old allowance is canceled and a new one granted.
+- A bundle keeps the last run's lost minutes only along with its expiry. One that would now end at
+  just that time has its present lost minutes, and those alone aren't a change.
+- A row of the last run is malformed if it has a negative count, an `mb` of 0, or a period that doesn't
+  end after it starts. Tables with just their headers are still a last run.
 - A notice has no limit on its length, so it may not fit in one SMS.
 - An outage or a bundle includes its first minute, and not the minute at which it ends.
 - A night bundle of N nights is sold with N whole nights' minutes. One that starts at 23:00 has the
@@ -44,8 +56,8 @@
   warning of a town with no customers quotes a name that isn't one plain word.
 - Customers, names and ids match by their exact text, less any spaces and tabs around it. A customer
   with an invisible character, a doubled space or a space such as a no-break one is refused.
-- An outage needs an end, at least a minute after its start. A time with seconds or a zone, or 24:00,
-  is refused.
+- An outage ends at least a minute after its start, so a blank end is refused if the outage starts at
+  or after `--down-until`. A time with seconds or a zone, or 24:00, is refused.
 - If `--night` has the same time twice, night bundles work all day.
 - Columns may come in any order, and extra ones are ignored. A file with no header, or with two
   columns of the same name, is refused. So is a cell of several lines with as many commas as a row
@@ -54,6 +66,9 @@
   circle. Rows may come in any order. An error message calls a bundle by its id.
 - Customers come out in the order that they first appear, and each one's queues in the order of the
   rows that start them.
-- Every customer gets one notice, even if nothing changed. It names only the bundles whose start or
-  expiry moved, and calls a midnight expiry "the end of" the day before. A date has its year, unless
-  that's the year in which the customer's first bundle started.
+- Every customer gets one notice in the report, even if nothing changed, and one in the notices table
+  if there's no last run. It names only the bundles whose start or expiry has moved since the sale,
+  and calls a midnight expiry "the end of" the day before. A date has its year, unless that's the year
+  in which the customer's first bundle started.
+- A promo whose own name is `Surf1 #2` is written as it is, so in a notice it reads the same as that
+  customer's second `Surf1`. The report and the other tables tell them apart.
