@@ -6,7 +6,7 @@ import ./customers
 import ./outages { Outages }
 import ./report
 import ./settlement { Settlement, settle }
-import ./sheet { Invalid }
+import ./sheet { Invalid, Time }
 import ./tables { Table }
 import ./towns
 import ./window { Window, usual_night }
@@ -17,11 +17,16 @@ data Options {
   // CSV with customer, town, bundle, kind, length, daily_mb, start, behind, and maybe purchase_id
   bundles: cli.File,
   night: Window = usual_night,  // when night bundles work
+  down_until: Time?,            // the end of each outage whose end is blank
   table: Table?,                // print one table in place of the report
 }
 
 Options is cli.Cli {
-  outages as "OUTAGES", bundles as "BUNDLES", night as "--night FROM-TO", table as "--csv"
+  outages as "OUTAGES",
+  bundles as "BUNDLES",
+  night as "--night FROM-TO",
+  down_until as "--down-until TIME",
+  table as "--csv"
 }
 
 data Failure { exit_code: u8, message: Text }
@@ -102,7 +107,7 @@ fn run(options: Options) {
   // given.
   claim before print_results(settlements, table) {
     table == options.table
-      and last Outages.parse returned storm
+      and last Outages.parse(_, options.down_until) returned storm
       and last customers.parse returned everyone
       and settlements.size == everyone.size
       and every at, customer in everyone {
@@ -110,7 +115,7 @@ fn run(options: Options) {
       }
   }
 
-  outages = read_file(options.outages, text => Outages.parse(text))
+  outages = read_file(options.outages, text => Outages.parse(text, options.down_until))
   settlements = read_file(options.bundles, text => {
     customers.parse(text).map(customer => settle(customer, outages, options.night))
   })

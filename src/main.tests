@@ -358,6 +358,50 @@ test "a reader that goes away ends the tool with 141" with scenarios {
   })
 }
 
+const still_down = """
+  town,start,end
+  Virac,2026-11-01 14:00,
+  Naga,2026-11-01 19:00,2026-11-01 21:00
+  """
+
+const first_day_bundles = """
+  customer,town,bundle,kind,length,daily_mb,start,behind
+  0917,Virac,Surf2,hours,48,1024,2026-11-01 08:00,
+  0917,Virac,Chat1,hours,24,,,Surf2
+  0918,Naga,Araw2,midnight,2,500,2026-11-01 18:00,
+  0919,Virac,Owl1,night,1,2048,2026-10-31 20:00,
+  """
+
+const first_day = `outages bundles --down-until "2026-11-02 08:00"`
+
+fn on_first_day(scene: fn()) {
+  with_example(() => {
+    write_file("outages", still_down)
+    write_file("bundles", first_day_bundles)
+    scene()
+  })
+}
+
+test "every notice in a town that's still down says that repairs are going on" with scenarios {
+  notices = """
+    customer,notice
+    0917,"Sorry for the outage in Virac. Surf2 gets 18h back and lasts until 4 Nov 02:00, with 1024 MB a day for 1 extra day. Chat1 now starts 4 Nov 02:00 and lasts until 5 Nov 02:00. Repairs are still going on."
+    0918,"Sorry for the outage in Naga. Araw2 gets 2h back and lasts until the end of 3 Nov, with 500 MB a day for 1 extra day."
+    0919,"No outage in Virac cost you bundle time, so your expiry stays the same. Repairs are still going on."
+    """
+  on_first_day(() => {
+    expect run_command("{first_day} --csv notices") == printed(notices)
+  })
+}
+
+test "a blank end needs --down-until, with a whole time" with scenarios {
+  on_first_day(() => {
+    expect run_command("outages bundles")
+      == refused(1, "outages: end: must be a time such as 2026-11-01 18:30, on line 2")
+    expect run_command("outages bundles --down-until 2026-11-02").exit_code == 2
+  })
+}
+
 fn output_for(storm: Storm, options: Str, warnings: Str) -> Text {
   result = run_command("outages bundles {storm.night_option()}{options}")
   expect result.exit_code == 0

@@ -16,6 +16,8 @@ pub fn for_customer(settlement: Settlement) -> Text {
     }
   }
 
+  claim if settlement.is_still_down { result.ends_with(" Repairs are still going on.") }
+
   implied_year = first_year(settlement)
   numbers = numbers_by_name(settlement.outcomes)
   var changes = List<Text>()
@@ -29,11 +31,14 @@ pub fn for_customer(settlement: Settlement) -> Text {
     if describe_change(outcome, numbers[at], implied_year) is some(change) { changes.push(change) }
   }
 
-  if changes.is_empty() {
-    return "No outage in {settlement.town} cost you bundle time, so your expiry stays the same."
+  var notice = if changes.is_empty() {
+    "No outage in {settlement.town} cost you bundle time, so your expiry stays the same."
+  } else {
+    "Sorry for the outage in {settlement.town}. {changes.join(" ")}"
   }
 
-  "Sorry for the outage in {settlement.town}. {changes.join(" ")}"
+  if settlement.is_still_down { notice.add(" Repairs are still going on.") }
+  notice
 }
 
 // The year in which the customer's first bundle started. The outage came between that start and

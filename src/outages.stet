@@ -8,11 +8,13 @@ import ./sheet { Time }
 // A longer row is taken to have a mistyped date.
 const max_outage_days = 180
 
-data Report { town: Name, start: Time, end: Time }
+// A blank end means that the town is still down.
+data Report { town: Name, start: Time, end: Time? }
 
 Report is csv.Csv
 
-data Town { name: Text, downtime: Downtime }
+data Reported { name: Text, spans: List<Span> = [], has_blank_end: Bool = false }
+data Town { name: Text, downtime: Downtime, is_still_down: Bool }
 
 // Each town is under its `town_key`.
 pub type Outages { towns: Map<Text, Town>, unaffected: Downtime }
@@ -25,17 +27,28 @@ pub spec fn Outages.is_down(self, key: Text, minute: Int) -> Bool {
 pub fn Outages.has_reports(self, key: Str) -> Bool { @towns.has(key) }
 
 // One of the reports that have been read has the town with this key down in this minute.
-spec fn is_reported(key: Text, minute: Int) -> Bool {
+spec fn is_reported(key: Text, minute: Int, down_until: Time?) -> Bool {
   any csv.Reader.decode<Report> returned report {
-    town_key(report.town) == key and report.start.minute <= minute < report.end.minute
+    town_key(report.town) == key
+      and (report.end else down_until) is some(end)
+      and report.start.minute <= minute < end.minute
   }
 }
 
-pub fn Outages.parse(text: Str) -> Outages {
+spec fn has_blank_end(key: Text) -> Bool {
+  any csv.Reader.decode<Report> returned report {
+    town_key(report.town) == key and report.end is none
+  }
+}
+
+// A blank end is taken as `down_until`, and is refused if there's none.
+pub fn Outages.parse(text: Str, down_until: Time? = none) -> Outages {
   // A town is down in just the minutes that one of its own reports covers.
   claim if succeeds {
     every key: Text {
-      every minute: Int { result.is_down(key, minute) == is_reported(key, minute) }
+      every minute: Int {
+        result.is_down(key, minute) == is_reported(key, minute, down_until)
+      }
     }
   }
 
@@ -46,38 +59,49 @@ pub fn Outages.parse(text: Str) -> Outages {
     }
   }
 
-  // No one row, whatever is mistyped in it, gives away more than 180 days.
   claim if succeeds {
-    every csv.Reader.decode<Report> returned report {
-      report.end.minute - report.start.minute <= 180 * 1440
+    every key: Text {
+      (result.towns.get(key)?.is_still_down else false) == has_blank_end(key)
     }
   }
 
-  reports = read_reports(text)
+  // No one row, whatever is mistyped in it, gives away more than 180 days.
+  claim if succeeds {
+    every csv.Reader.decode<Report> returned report {
+      (report.end else down_until) is some(end) and end.minute - report.start.minute <= 180 * 1440
+    }
+  }
+
+  reports = read_reports(text, down_until)
   var towns = Map<Text, Town>()
-  for key, (name, spans) in reports {
+  for key, reported in reports {
     invariant every each: Text {
       towns.has(each) == (reports.has(each) and not _rest.has(each))
     }
 
     invariant every each, town in towns {
-      every minute: Int {
-        covers(town.downtime.spans, minute) == covers(reports[each].1, minute)
+      town.is_still_down == reports[each].has_blank_end and every minute: Int {
+        covers(town.downtime.spans, minute) == covers(reports[each].spans, minute)
       }
     }
 
-    towns[key] = Town { name, downtime: Downtime.of(spans) }
+    towns[key] = Town {
+      name: reported.name,
+      downtime: Downtime.of(reported.spans),
+      is_still_down: reported.has_blank_end,
+    }
   }
 
   Outages { towns, unaffected: Downtime.of([]) }
 }
 
-// Each town's name and reported spans, under its key.
-fn read_reports(text: Str) -> Map<Text, (Text, List<Span>)> {
+// Each town's reports, under its key.
+fn read_reports(text: Str, down_until: Time?) -> Map<Text, Reported> {
   claim if succeeds {
     every key: Text {
       every minute: Int {
-        (result.get(key) is some(town) and covers(town.1, minute)) == is_reported(key, minute)
+        (result.get(key) is some(town) and covers(town.spans, minute))
+          == is_reported(key, minute, down_until)
       }
     }
   }
@@ -89,18 +113,28 @@ fn read_reports(text: Str) -> Map<Text, (Text, List<Span>)> {
     }
   }
 
-  var reports = Map<Text, (Text, List<Span>)>()
+  claim if succeeds {
+    every key: Text {
+      (result.get(key)?.has_blank_end else false) == has_blank_end(key)
+    }
+  }
+
+  var reports = Map<Text, Reported>()
   sheet.each_row<Report>(text, (report, line) => {
-    if report.end.minute <= report.start.minute {
+    end = (report.end else down_until) else fail sheet.invalid(line, "end: {Time.misfit}")
+
+    if end.minute <= report.start.minute {
       fail sheet.invalid(line, "the outage must end after it starts")
     }
 
-    if report.end.minute - report.start.minute > max_outage_days * minutes_per_day {
+    if end.minute - report.start.minute > max_outage_days * minutes_per_day {
       fail sheet.invalid(line, "an outage can't be longer than {max_outage_days} days")
     }
 
-    span = Span { start: report.start.minute, end: report.end.minute }
-    reports.get_or_insert(town_key(report.town), (report.town, [])).1.push(span)
+    span = Span { start: report.start.minute, end: end.minute }
+    edit town = reports.get_or_insert(town_key(report.town), Reported { name: report.town })
+    town.spans.push(span)
+    if report.end is none { town.has_blank_end = true }
   })
 
   reports
@@ -113,6 +147,10 @@ pub fn Outages.in_town(self, town: Str) -> read Downtime {
 
   found = @towns.get(town_key(town)) else return @unaffected
   found.downtime
+}
+
+pub fn Outages.is_still_down(self, town: Str) -> Bool {
+  @towns.get(town_key(town))?.is_still_down else false
 }
 
 // The towns that have outages and aren't among these, spelled as they were first reported.

@@ -1,8 +1,8 @@
 import ./calendar
 import ./samples { at, span }
 
-fn refusal(text: Str) -> Text {
-  _ = Outages.parse(text) catch e { return e.message }
+fn refusal(text: Str, down_until: Time? = none) -> Text {
+  _ = Outages.parse(text, down_until) catch e { return e.message }
   "accepted"
 }
 
@@ -74,4 +74,38 @@ test "a row is refused only if it's longer than 180 days by itself, wherever and
   } else {
     expect refusal(text) == "an outage can't be longer than 180 days, on line 3"
   }
+}
+
+test "a blank end is taken as the time given, and rows that have an end are untouched" {
+  text = """
+    town,start,end
+    VIRAC,2026-11-01 14:00, \t
+    Virac,2026-11-04 09:00,2026-11-04 10:00
+    Naga,2026-11-01 19:00,2026-11-05 21:00
+    """
+  outages = Outages.parse(text, Time { minute: at("03 08:00") })
+  expect outages.in_town("Virac").spans
+    == [span("01 14:00", "03 08:00"), span("04 09:00", "04 10:00")]
+  expect outages.in_town("Naga").spans == [span("01 19:00", "05 21:00")]
+  expect ["virac", "Naga", "Bato"].map(town => outages.is_still_down(town)) == [true, false, false]
+}
+
+test "an outage with a blank end has the same limits on its length" {
+  (minutes, expected) = each(
+    (-1, "the outage must end after it starts, on line 2"),
+    (0, "the outage must end after it starts, on line 2"),
+    (1, "accepted"),
+    (180 * 1440, "accepted"),
+    (180 * 1440 + 1, "an outage can't be longer than 180 days, on line 2"),
+  )
+  down_until = Time { minute: at("01 14:00") + minutes }
+  expect refusal("town,start,end\nVirac,2026-11-01 14:00,", down_until) == expected
+}
+
+test "only a blank end is filled in, and not a mistyped or missing one" {
+  down_until = Time { minute: at("03 08:00") }
+  expect refusal("town,start,end\nVirac,2026-11-01 14:00,soon", down_until)
+    == "end: must be a time such as 2026-11-01 18:30, on line 2"
+  expect refusal("town,start\nVirac,2026-11-01 14:00", down_until)
+    == `the header has no column "end", on line 1`
 }

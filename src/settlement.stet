@@ -8,7 +8,7 @@ import ./sheet { Invalid }
 import ./window { Window }
 
 pub data Outcome { bundle: Bundle, extension: Extension }
-pub data Settlement { customer: Text, town: Text, outcomes: List<Outcome> }
+pub data Settlement { customer: Text, town: Text, is_still_down: Bool, outcomes: List<Outcome> }
 
 pub spec fn Outcome.is_fair(self, night: Window, outages: [Span]) -> Bool {
   @extension.is_fair(@bundle.plan, @bundle.plan.window(night), outages)
@@ -17,7 +17,9 @@ pub spec fn Outcome.is_fair(self, night: Window, outages: [Span]) -> Bool {
 pub fn settle(customer: Customer, outages: Outages, night: Window) -> Settlement {
   claim if fails { Queue.extend failed _ }
   claim if succeeds {
-    result.customer == customer.id and result.town == customer.town
+    result.customer == customer.id
+      and result.town == customer.town
+      and result.is_still_down == outages.is_still_down(customer.town)
   }
 
   // Each bundle of each queue comes out once, in order.
@@ -64,5 +66,6 @@ pub fn settle(customer: Customer, outages: Outages, night: Window) -> Settlement
     }
   }
 
-  Settlement { customer: customer.id, town: customer.town, outcomes }
+  is_still_down = outages.is_still_down(customer.town)
+  Settlement { customer: customer.id, town: customer.town, is_still_down, outcomes }
 }
