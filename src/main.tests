@@ -402,6 +402,20 @@ test "a blank end needs --down-until, with a whole time" with scenarios {
   })
 }
 
+test "with no last run, the changes are from the bundles as they were sold" with scenarios {
+  changes = """
+    customer,bundle,action,from,until,mb
+    0917,Surf2,move,2026-11-01 08:00,2026-11-04 02:00,
+    0917,Surf2,grant,2026-11-03 08:00,2026-11-04 02:00,1024
+    0917,Chat1,move,2026-11-04 02:00,2026-11-05 02:00,
+    0918,Araw2,move,2026-11-01 18:00,2026-11-04 00:00,
+    0918,Araw2,grant,2026-11-03 00:00,2026-11-04 00:00,500
+    """
+  on_first_day(() => {
+    expect run_command("{first_day} --csv changes") == printed(changes)
+  })
+}
+
 fn output_for(storm: Storm, options: Str, warnings: Str) -> Text {
   result = run_command("outages bundles {storm.night_option()}{options}")
   expect result.exit_code == 0

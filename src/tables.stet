@@ -1,13 +1,16 @@
 // The results as CSV, for the carrier's other systems.
 import csv
 import ./calendar { format }
+import ./changes { Changes }
 import ./notice
-import ./settlement { Settlement }
+import ./settlement { Outcome, Settlement }
+import ./terms { Terms }
 
 pub table Table | header: Str {
   expiries      | "customer,bundle,old_start,old_expiry,new_start,new_expiry,sold_minutes,lost_minutes,restored_days"
   allowances    | "customer,bundle,from,until,mb"
   notices       | "customer,notice"
+  changes       | "customer,bundle,action,from,until,mb"
 }
 
 // One customer's rows.
@@ -17,6 +20,7 @@ pub fn Table.rows(self, settlement: Settlement) -> Text {
     :expiries => write_expiries(edit writer, settlement)
     :allowances => write_allowances(edit writer, settlement)
     :notices => writer.write_row([settlement.customer, notice.for_customer(settlement)])
+    :changes => write_changes(edit writer, settlement)
   }
 
   writer.take_text()
@@ -57,6 +61,39 @@ fn write_allowances(edit writer: csv.Writer, settlement: Settlement) {
         format(day.start),
         format(day.end),
         "{daily_mb}",
+      ])
+    }
+  }
+}
+
+fn changes_to(outcome: Outcome) -> Changes {
+  told = Terms { period: outcome.extension.sold }
+  Changes.between(told, Terms.of(outcome.bundle.plan, outcome.extension))
+}
+
+fn write_changes(edit writer: csv.Writer, settlement: Settlement) {
+  for outcome in settlement.outcomes {
+    changes = changes_to(outcome)
+    write_purchase_changes(edit writer, settlement.customer, outcome.bundle.id, changes)
+  }
+}
+
+fn write_purchase_changes(edit writer: csv.Writer, customer: Str, id: Str, changes: Changes) {
+  if changes.moved is some(period) {
+    writer.write_row([customer, id, "move", format(period.start), format(period.end), ""])
+  }
+
+  actions = [("cancel", changes.canceled), ("resize", changes.resized), ("grant", changes.granted)]
+  for (action, allowances) in actions {
+    for from in allowances.keys().sorted() {
+      allowance = allowances[from]
+      writer.write_row([
+        customer,
+        id,
+        action,
+        format(from),
+        format(allowance.until),
+        "{allowance.mb}",
       ])
     }
   }
