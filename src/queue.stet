@@ -3,6 +3,7 @@ import ./calendar { Minute }
 import ./downtime { Downtime }
 import ./extension { Extension }
 import ./plan { Plan }
+import ./promise { Promise, extend_as_promised, is_due }
 import ./service { usable_minutes }
 import ./window { Window }
 
@@ -15,25 +16,33 @@ pub data Queue { start: Minute, bundles: List<Bundle> }
 // The bundle with this id would end after the year 9999.
 pub data PastCalendar { bundle: Text }
 
-// Returns an extension for each bundle, in order.
-pub fn Queue.extend(self, night: Window, downtime: Downtime) -> List<Extension> {
+// Takes what was promised of each bundle, and returns an extension for each, in order.
+pub fn Queue.extend(
+  self,
+  night: Window,
+  downtime: Downtime,
+  promises: [Promise?],
+) -> List<Extension> {
+  require promises.size == @bundles.size
   claim if succeeds { result.size == @bundles.size }
 
   // It only refuses a bundle that would end in the year 10000 or later.
   claim if fails {
-    last extension.extend returned late and late.extended.end >= 2_932_897 * 1440
+    last extend_as_promised returned late and late.extended.end >= 2_932_897 * 1440
   }
 
-  // Each bundle is extended by its own plan, so all that `extension.extend` claims holds of it.
+  // Each bundle is extended by its own plan and promise, so all that `extend_as_promised` claims
+  // holds of it.
   claim if succeeds {
     every i, each in result {
       each.sold.start <= each.extended.start
-        and each == extension.extend(
+        and each == extend_as_promised(
           @bundles[i].plan,
           night,
           downtime,
           each.sold.start,
           each.extended.start,
+          promises[i],
         )
     }
   }
@@ -43,15 +52,17 @@ pub fn Queue.extend(self, night: Window, downtime: Downtime) -> List<Extension> 
     every i, each in result {
       plan = @bundles[i].plan
       each.sold == plan.period(night, each.sold.start)
-        and each.is_fair(plan, plan.window(night), downtime.spans)
+        and is_due(each, promises[i], plan, plan.window(night), downtime.spans)
     }
   }
 
   // A daytime outage may delay a night bundle, but never gives it another usable minute, or more
-  // allowances than the nights that it lost, rounded up.
+  // allowances than the nights that it lost, rounded up. Only a promise can.
   claim if succeeds {
     every i, each in result {
-      if @bundles[i].plan.kind == :night {
+      is_kept =
+        promises[i] is some(told) and told.is_kept_by(each, @bundles[i].plan, night, downtime.spans)
+      if @bundles[i].plan.kind == :night and not is_kept {
         usable_minutes(night, downtime.spans, each.extended.start, each.extended.end)
             == @bundles[i].plan.length * night.length
           and each.restored_days.size <= each.lost_minutes.ceil_div(night.length)
@@ -73,13 +84,13 @@ pub fn Queue.extend(self, night: Window, downtime: Downtime) -> List<Extension> 
 
   var extensions = List<Extension>()
   var sold_start: Int = @start, start: Int = @start
-  for bundle in @bundles {
+  for at, bundle in @bundles {
     invariant match extensions.last() {
       some(last) => sold_start == last.sold.end and start == last.extended.end
       none => sold_start == @start and start == @start
     }
 
-    next = extension.extend(bundle.plan, night, downtime, sold_start, start)
+    next = extend_as_promised(bundle.plan, night, downtime, sold_start, start, promises[at])
     sold_start = next.sold.end
     start = Minute.of(next.extended.end) else fail PastCalendar { bundle: bundle.id }
     extensions.push(next)

@@ -3,27 +3,32 @@ import ./allowance { is_day_with_service }
 import ./downtime { Downtime, Span, covers }
 import ./extension { Extension, extend, minutes_lost, usable_minutes_grow }
 import ./plan { Plan }
+import ./promise { Promise, is_due }
 import ./queue { Queue }
 import ./service { is_usable, usable_minutes }
 import ./window { Window }
 
-// An expiry that a customer has been told is never taken back.
+// More reports never bring an expiry forward, even if the run with fewer isn't given as the last.
 pub proof fn more_reports_never_shorten(
   queue: Queue,
   night: Window,
   fewer: Downtime,
   more: Downtime,
+  promises: [Promise?],
 ) {
+  require promises.size == queue.bundles.size
   require every minute: Int {
     not covers(fewer.spans, minute) or covers(more.spans, minute)
   }
 
-  claim if queue.extend(night, fewer) returns told and queue.extend(night, more) returns now {
+  claim if queue.extend(night, fewer, promises) returns told
+      and queue.extend(night, more, promises) returns now {
     every at in 0..queue.bundles.size { told[at].extended.end <= now[at].extended.end }
   }
 
-  if queue.extend(night, fewer) returns told and queue.extend(night, more) returns now {
-    queue_ends_no_sooner(queue, night, fewer, more, told, now, queue.bundles.size)
+  if queue.extend(night, fewer, promises) returns told
+      and queue.extend(night, more, promises) returns now {
+    queue_ends_no_sooner(queue, night, fewer, more, promises, told, now, queue.bundles.size)
   }
 }
 
@@ -32,6 +37,7 @@ proof fn queue_ends_no_sooner(
   night: Window,
   fewer: Downtime,
   more: Downtime,
+  promises: [Promise?],
   told: [Extension],
   now: [Extension],
   count: Int,
@@ -40,8 +46,9 @@ proof fn queue_ends_no_sooner(
     not covers(fewer.spans, minute) or covers(more.spans, minute)
   }
 
-  require queue.extend(night, fewer) returns first and first == told
-  require queue.extend(night, more) returns second and second == now
+  require promises.size == queue.bundles.size
+  require queue.extend(night, fewer, promises) returns first and first == told
+  require queue.extend(night, more, promises) returns second and second == now
   require 0 <= count <= queue.bundles.size
   claim every at in 0..count {
     told[at].sold == now[at].sold and told[at].extended.end <= now[at].extended.end
@@ -51,9 +58,17 @@ proof fn queue_ends_no_sooner(
 
   if count > 0 {
     at = count - 1
-    queue_ends_no_sooner(queue, night, fewer, more, told, now, at)
+    queue_ends_no_sooner(queue, night, fewer, more, promises, told, now, at)
     plan = queue.bundles[at].plan
-    ends_no_sooner(plan, plan.window(night), fewer.spans, more.spans, told[at], now[at])
+    ends_no_sooner(
+      plan,
+      plan.window(night),
+      fewer.spans,
+      more.spans,
+      promises[at],
+      told[at],
+      now[at],
+    )
   }
 }
 
@@ -63,6 +78,7 @@ proof fn ends_no_sooner(
   window: Window,
   fewer: [Span],
   more: [Span],
+  promise: Promise?,
   told: Extension,
   now: Extension,
 ) {
@@ -70,21 +86,19 @@ proof fn ends_no_sooner(
     not is_usable(window, more, minute) or is_usable(window, fewer, minute)
   }
 
-  require told.is_fair(plan, window, fewer) and now.is_fair(plan, window, more)
+  require is_due(told, promise, plan, window, fewer) and is_due(now, promise, plan, window, more)
   require told.sold == now.sold and told.extended.start <= now.extended.start
   claim told.extended.end <= now.extended.end
 
   step = if plan.kind == :midnight { 1440 } else { 1 }
-  has_no_more_minutes(
-    window, fewer, more, told.extended.start, now.extended.start, now.extended.end,
-  )
-  usable_minutes_grow(
-    window,
-    fewer,
-    told.extended.start,
-    now.extended.end,
-    told.extended.end - step,
-  )
+  has_minutes_at = if now.is_fair(plan, window, more) {
+    now.extended.end
+  } else {
+    now.extended.end - 1 - (now.extended.end - 1).floor_mod(step)
+  }
+
+  has_no_more_minutes(window, fewer, more, told.extended.start, now.extended.start, has_minutes_at)
+  usable_minutes_grow(window, fewer, told.extended.start, has_minutes_at, told.extended.end - step)
 }
 
 proof fn has_no_more_minutes(
@@ -132,8 +146,8 @@ pub proof fn daytime_outages_make_no_difference(
   if extend(plan, night, one, sold_start, start) returns first
       and extend(plan, night, other, sold_start, start) returns second {
     window = plan.window(night)
-    ends_no_sooner(plan, window, one.spans, other.spans, first, second)
-    ends_no_sooner(plan, window, other.spans, one.spans, second, first)
+    ends_no_sooner(plan, window, one.spans, other.spans, none, first, second)
+    ends_no_sooner(plan, window, other.spans, one.spans, none, second, first)
     loses_the_same(window, one.spans, other.spans, first.sold_minutes, start, first.extended.end)
   }
 }
@@ -151,16 +165,23 @@ proof fn loses_the_same(window: Window, one: [Span], other: [Span], owed: Int, f
 }
 
 // What a purchase is called never changes its times or allowances.
-pub proof fn names_make_no_difference(one: Queue, other: Queue, night: Window, downtime: Downtime) {
-  require one.start == other.start and one.bundles.size == other.bundles.size
+pub proof fn names_make_no_difference(
+  one: Queue,
+  other: Queue,
+  night: Window,
+  downtime: Downtime,
+  promises: [Promise?],
+) {
+  require one.start == other.start and one.bundles.size == other.bundles.size == promises.size
   require every at, bundle in one.bundles { bundle.plan == other.bundles[at].plan }
-  claim if one.extend(night, downtime) returns first
-      and other.extend(night, downtime) returns second {
+  claim if one.extend(night, downtime, promises) returns first
+      and other.extend(night, downtime, promises) returns second {
     first == second
   }
 
-  if one.extend(night, downtime) returns first and other.extend(night, downtime) returns second {
-    extends_the_same(one, other, night, downtime, first, second, one.bundles.size)
+  if one.extend(night, downtime, promises) returns first
+      and other.extend(night, downtime, promises) returns second {
+    extends_the_same(one, other, night, downtime, promises, first, second, one.bundles.size)
   }
 }
 
@@ -169,18 +190,20 @@ proof fn extends_the_same(
   other: Queue,
   night: Window,
   downtime: Downtime,
+  promises: [Promise?],
   first: [Extension],
   second: [Extension],
   count: Int,
 ) {
   require one.start == other.start and 0 <= count <= one.bundles.size == other.bundles.size
+  require promises.size == one.bundles.size
   require every at, bundle in one.bundles { bundle.plan == other.bundles[at].plan }
-  require one.extend(night, downtime) returns ones and ones == first
-  require other.extend(night, downtime) returns others and others == second
+  require one.extend(night, downtime, promises) returns ones and ones == first
+  require other.extend(night, downtime, promises) returns others and others == second
   claim every at in 0..count { first[at] == second[at] }
   decreases count
 
   if count > 0 {
-    extends_the_same(one, other, night, downtime, first, second, count - 1)
+    extends_the_same(one, other, night, downtime, promises, first, second, count - 1)
   }
 }

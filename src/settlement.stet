@@ -3,6 +3,7 @@ import ./customers { Customer }
 import ./downtime { Span }
 import ./extension { Extension }
 import ./outages { Outages }
+import ./promise { Promise }
 import ./queue { Bundle, Queue }
 import ./sheet { Invalid }
 import ./window { Window }
@@ -13,6 +14,8 @@ pub data Settlement { customer: Text, town: Text, is_still_down: Bool, outcomes:
 pub spec fn Outcome.is_fair(self, night: Window, outages: [Span]) -> Bool {
   @extension.is_fair(@bundle.plan, @bundle.plan.window(night), outages)
 }
+
+fn no_promises(queue: Queue) -> List<Promise?> { queue.bundles.map(_ => none) }
 
 pub fn settle(customer: Customer, outages: Outages, night: Window) -> Settlement {
   claim if fails { Queue.extend failed _ }
@@ -30,8 +33,9 @@ pub fn settle(customer: Customer, outages: Outages, night: Window) -> Settlement
 
   // It comes with the extension that its queue gives it, by the outages in the customer's town.
   claim if succeeds {
-    result.outcomes.map(outcome => outcome.extension)
-      == customer.queues.flat_map(queue => queue.extend(night, outages.in_town(customer.town)))
+    result.outcomes.map(outcome => outcome.extension) == customer.queues.flat_map(
+      queue => queue.extend(night, outages.in_town(customer.town), no_promises(queue))
+    )
   }
 
   // So nobody is left short of what they were sold.
@@ -48,10 +52,10 @@ pub fn settle(customer: Customer, outages: Outages, night: Window) -> Settlement
     invariant outcomes.map(outcome => outcome.bundle)
       == customer.queues[..done].flat_map(each => each.bundles)
     invariant outcomes.map(outcome => outcome.extension) == customer.queues[..done].flat_map(
-      each => each.extend(night, outages.in_town(customer.town))
+      each => each.extend(night, outages.in_town(customer.town), no_promises(each))
     )
 
-    extensions = queue.extend(night, downtime) catch e {
+    extensions = queue.extend(night, downtime, no_promises(queue)) catch e {
       fail Invalid { message: "{customer.id}'s bundle {e.bundle} would end after the year 9999" }
     }
 

@@ -1,0 +1,80 @@
+// What a customer was told stands, even if the reports have shrunk since.
+import ./allowance { days_with_service, end_of_sold_days }
+import ./downtime { Downtime, Span }
+import ./extension { Extension, extend }
+import ./plan { Plan }
+import ./service { usable_minutes }
+import ./window { Window }
+
+// What the last run said of a bundle.
+pub data Promise { expiry: Int, lost_minutes: Int }
+
+// It has the promised expiry and lost minutes, though it would have had its minutes if it ended a
+// step sooner. A midnight bundle's steps are the midnights.
+pub spec fn Promise.is_kept_by(
+  self,
+  extension: Extension,
+  plan: Plan,
+  window: Window,
+  outages: [Span],
+) -> Bool {
+  last = @expiry - 1
+  sooner = if plan.kind == :midnight { last - last.floor_mod(1440) } else { last }
+
+  extension.extended.end == @expiry
+    and extension.lost_minutes == @lost_minutes
+    and extension.sold_minutes
+      == usable_minutes(window, [], extension.sold.start, extension.sold.end)
+    and usable_minutes(window, outages, extension.extended.start, sooner) >= extension.sold_minutes
+}
+
+// It ends no earlier than was promised, and otherwise no later than its minutes need.
+pub spec fn is_due(
+  extension: Extension,
+  promise: Promise?,
+  plan: Plan,
+  window: Window,
+  outages: [Span],
+) -> Bool {
+  is_fair = extension.is_fair(plan, window, outages)
+  told = promise else return is_fair
+  told.is_kept_by(extension, plan, window, outages)
+    or (is_fair and extension.extended.end >= told.expiry)
+}
+
+// This is `extend`, unless that would take back some of the promised time.
+pub fn extend_as_promised(
+  plan: Plan,
+  night: Window,
+  downtime: Downtime,
+  sold_start: Int,
+  start: Int,
+  promise: Promise?,
+) -> Extension {
+  require sold_start <= start
+  claim result.sold == plan.period(night, sold_start) and result.extended.start == start
+  claim is_due(result, promise, plan, plan.window(night), downtime.spans)
+  claim result.has_its_allowances(plan, plan.window(night), downtime.spans)
+  claim (promise is some(told)
+      and told.is_kept_by(result, plan, plan.window(night), downtime.spans))
+    or result == extend(plan, night, downtime, sold_start, start)
+
+  // Whatever was promised or reported, the customer is never left short.
+  claim result.extended.end >= result.sold.end
+  claim if promise is some(told) { result.extended.end >= told.expiry }
+  claim usable_minutes(plan.window(night), downtime.spans, start, result.extended.end)
+    >= plan.minutes(night, sold_start)
+
+  needed = extend(plan, night, downtime, sold_start, start)
+  told = promise else return needed
+  if needed.extended.end >= told.expiry { return needed }
+
+  restored_days = if plan.daily_mb is none {
+    List<Span>()
+  } else {
+    days_with_service(plan.window(night), downtime, end_of_sold_days(plan, start), told.expiry)
+  }
+
+  extended = Span { start, end: told.expiry }
+  Extension { ..needed, extended, lost_minutes: told.lost_minutes, restored_days }
+}
