@@ -1,4 +1,4 @@
-// What the two input files have in common: their rows, times and errors.
+// What the input files have in common: their rows, times and errors.
 import csv
 import ./calendar { Minute }
 

@@ -1,0 +1,133 @@
+// Reads what each purchase was last told, from the two tables that the last run printed.
+import csv
+import ./downtime { Span }
+import ./names { Name }
+import ./sheet { Time }
+import ./terms { Allowance, Terms }
+
+type Count = Int where it >= 0, "can't be negative"
+type Amount = Int where it > 0, "must be more than 0"
+
+data ExpiryRow {
+  customer: Name,
+  bundle: Name,
+  old_start: Time,
+  old_expiry: Time,
+  new_start: Time,
+  new_expiry: Time,
+  sold_minutes: Count,
+  lost_minutes: Count,
+  restored_days: Count,
+}
+
+data AllowanceRow { customer: Name, bundle: Name, from: Time, until: Time, mb: Amount }
+
+ExpiryRow is csv.Csv
+AllowanceRow is csv.Csv
+
+// A purchase's expiry row, with its allowance rows.
+data Entry {
+  line: Int,
+  old_start: Int,
+  old_expiry: Int,
+  sold_minutes: Int,
+  lost_minutes: Int,
+  restored_days: Int,
+  terms: Terms,
+}
+
+// Each purchase is under its customer and its id.
+pub type LastRun { entries: Map<(Text, Text), Entry> }
+
+spec fn Entry.is_from(self, row: ExpiryRow) -> Bool {
+  @old_start == row.old_start.minute
+    and @old_expiry == row.old_expiry.minute
+    and @sold_minutes == row.sold_minutes
+    and @lost_minutes == row.lost_minutes
+    and @restored_days == row.restored_days
+    and @terms.period.start == row.new_start.minute
+    and @terms.period.end == row.new_expiry.minute
+}
+
+// Reads the expiries, which is all that it takes to settle the customers.
+pub fn LastRun.parse(text: Str) -> LastRun {
+  // Every row is recorded as it's written, and nothing else is.
+  claim if succeeds {
+    every csv.Reader.decode<ExpiryRow> returned row {
+      result.entries.get((row.customer, row.bundle)) is some(entry) and entry.is_from(row)
+    }
+  }
+
+  claim if succeeds {
+    every key, entry in result.entries {
+      entry.terms.allowances.size == 0 and any csv.Reader.decode<ExpiryRow> returned row {
+        row.customer == key.0 and row.bundle == key.1
+      }
+    }
+  }
+
+  var entries = Map<(Text, Text), Entry>()
+  sheet.each_row<ExpiryRow>(text, (row, line) => {
+    if row.new_expiry.minute <= row.new_start.minute {
+      fail sheet.invalid(line, "new_expiry must be after new_start")
+    }
+
+    if entries.has((row.customer, row.bundle)) {
+      fail sheet.invalid(line, "{purchase(row.customer, row.bundle)} already has an expiry row")
+    }
+
+    entries[(row.customer, row.bundle)] = Entry {
+      line,
+      old_start: row.old_start.minute,
+      old_expiry: row.old_expiry.minute,
+      sold_minutes: row.sold_minutes,
+      lost_minutes: row.lost_minutes,
+      restored_days: row.restored_days,
+      terms: Terms { period: Span { start: row.new_start.minute, end: row.new_expiry.minute } },
+    }
+  })
+
+  LastRun { entries }
+}
+
+pub fn LastRun.add_allowances(edit self, text: Str) {
+  // Every row is recorded as it's written, under its own purchase.
+  claim if succeeds {
+    every csv.Reader.decode<AllowanceRow> returned row {
+      @entries.get((row.customer, row.bundle)) is some(entry)
+        and entry.terms.allowances.get(row.from.minute) is some(allowance)
+        and allowance.until == row.until.minute
+        and allowance.mb == row.mb
+    }
+  }
+
+  sheet.each_row<AllowanceRow>(text, (row, line) => {
+    if row.until.minute <= row.from.minute { fail sheet.invalid(line, "until must be after from") }
+
+    edit entry = @entries.get((row.customer, row.bundle))
+      else fail sheet.invalid(line, "{purchase(row.customer, row.bundle)} has no expiry row")
+
+    if entry.terms.allowances.has(row.from.minute) {
+      problem = "{purchase(row.customer, row.bundle)} already has an allowance from {row.from}"
+      fail sheet.invalid(line, problem)
+    }
+
+    entry.terms.allowances[row.from.minute] = Allowance { until: row.until.minute, mb: row.mb }
+  })
+}
+
+// An allowance that's missing from its table would be granted again. A failure is an expiry row's.
+pub fn LastRun.check_counts(self) {
+  claim succeeds
+    == every _, entry in @entries { entry.restored_days == entry.terms.allowances.size }
+
+  for (customer, id), entry in @entries {
+    if entry.restored_days != entry.terms.allowances.size {
+      rows = entry.terms.allowances.size.with_noun("allowance row", "allowance rows")
+      problem = "restored_days is {entry.restored_days}, but {purchase(customer, id)} has {rows}"
+      fail sheet.invalid(entry.line, problem)
+    }
+  }
+}
+
+fn purchase(customer: Str, id: Str) -> Text { "{customer}'s bundle {id}" }

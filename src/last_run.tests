@@ -1,0 +1,83 @@
+import ./samples { at, span }
+
+const expiries_header = "customer,bundle,old_start,old_expiry,new_start,new_expiry,sold_minutes,lost_minutes,restored_days"
+
+const surf =
+  "0917,Surf2,2026-11-01 08:00,2026-11-03 08:00,2026-11-01 08:00,2026-11-05 02:00,2880,2520,2"
+
+const first_day = "0917,Surf2,2026-11-03 08:00,2026-11-04 08:00,1024"
+const second_day = "0917,Surf2,2026-11-04 08:00,2026-11-05 02:00,1024"
+
+fn read_tables(expiries: [Str], allowances: [Str]) -> LastRun {
+  var last_run = LastRun.parse("{expiries_header}\n{expiries.join("\n")}")
+  last_run.add_allowances("customer,bundle,from,until,mb\n{allowances.join("\n")}")
+  last_run.check_counts()
+  last_run
+}
+
+fn refusal(expiries: [Str], allowances: [Str]) -> Text {
+  _ = read_tables(expiries, allowances) catch e { return e.message }
+  "accepted"
+}
+
+test "allowances go to their own customer's purchase, in whatever order they come" {
+  last_run = read_tables(
+    [surf.replace("0917", "0918"), surf],
+    [
+      second_day,
+      first_day.replace("0917", "0918"),
+      second_day.replace("0917", "0918").replace("1024", "5"),
+      first_day,
+    ],
+  )
+  expect last_run.entries[("0917", "Surf2")].terms == Terms {
+    period: span("01 08:00", "05 02:00"),
+    allowances: Map.of_pairs([
+      (at("03 08:00"), Allowance { until: at("04 08:00"), mb: 1024 }),
+      (at("04 08:00"), Allowance { until: at("05 02:00"), mb: 1024 }),
+    ]),
+  }
+}
+
+test "a table needs its header, but no rows" {
+  expect refusal([], []) == "accepted"
+  expect LastRun.parse("") fails sheet.Invalid {
+    message: `the header has no column "customer", on line 1`,
+  }
+}
+
+test "a malformed expiry row is refused" {
+  (good, bad, problem) = each(
+    ("0917", "", "customer: can't be blank or hold control characters"),
+    ("2026-11-05 02:00", "", "new_expiry: must be a time such as 2026-11-01 18:30"),
+    ("2026-11-05 02:00", "2026-11-01 08:00", "new_expiry must be after new_start"),
+    (",2520", ",-1", "lost_minutes: can't be negative"),
+    (",2520", "", "a row has a different number of cells than the header"),
+  )
+  expect refusal([surf.replace(good, bad)], [first_day, second_day]) == "{problem}, on line 2"
+}
+
+test "a malformed allowance row is refused" {
+  (good, bad, problem) = each(
+    ("2026-11-04 08:00", "soon", "from: must be a time such as 2026-11-01 18:30"),
+    ("2026-11-05 02:00", "2026-11-04 08:00", "until must be after from"),
+    ("1024", "0", "mb: must be more than 0"),
+  )
+  expect refusal([surf], [first_day, second_day.replace(good, bad)]) == "{problem}, on line 3"
+}
+
+test "a second expiry row is refused, and so is a second allowance with the same start" {
+  expect refusal([surf, surf], []) == "0917's bundle Surf2 already has an expiry row, on line 3"
+  expect refusal([surf], [first_day, first_day.replace("1024", each("1024", "500"))])
+    == "0917's bundle Surf2 already has an allowance from 2026-11-03 08:00, on line 3"
+}
+
+test "the two tables have to agree" {
+  third_day = "0917,Surf2,2026-11-05 08:00,2026-11-06 08:00,1024"
+  expect refusal([surf], [first_day])
+    == "restored_days is 2, but 0917's bundle Surf2 has 1 allowance row, on line 2"
+  expect refusal([surf], [first_day, second_day, third_day])
+    == "restored_days is 2, but 0917's bundle Surf2 has 3 allowance rows, on line 2"
+  expect refusal([surf], [first_day, second_day.replace("0917", "0918")])
+    == "0918's bundle Surf2 has no expiry row, on line 3"
+}
