@@ -1,7 +1,13 @@
 // Reads what each purchase was last told, from the two tables that the last run printed.
 import csv
+import ./calendar
+import ./changes { Changes }
 import ./downtime { Span }
+import ./extension { Extension }
 import ./names { Name }
+import ./promise { Promise }
+import ./queue { Queue }
+import ./settlement { Outcome, Settlement }
 import ./sheet { Time }
 import ./terms { Allowance, Terms }
 
@@ -38,6 +44,27 @@ data Entry {
 
 // Each purchase is under its customer and its id.
 pub type LastRun { entries: Map<(Text, Text), Entry> }
+
+pub fn LastRun.absent() -> LastRun { LastRun { entries: Map() } }
+
+pub fn LastRun.promise(self, customer: Str, id: Str) -> Promise? {
+  entry = try @entries.get((customer, id))
+  Promise { expiry: entry.terms.period.end, lost_minutes: entry.lost_minutes }
+}
+
+// What was promised of each of the queue's bundles.
+pub fn LastRun.promises(self, customer: Str, queue: Queue) -> List<Promise?> {
+  queue.bundles.map(bundle => @promise(customer, bundle.id))
+}
+
+// A purchase that has no expiry row counts as told its sold times.
+pub fn LastRun.changes(self, customer: Str, outcome: Outcome) -> Changes {
+  now = Terms.of(outcome.bundle.plan, outcome.extension)
+  match @entries.get((customer, outcome.bundle.id)) {
+    some(entry) => Changes.between(entry.terms, now)
+    none => Changes.between(Terms { period: outcome.extension.sold }, now)
+  }
+}
 
 spec fn Entry.is_from(self, row: ExpiryRow) -> Bool {
   @old_start == row.old_start.minute
@@ -88,6 +115,50 @@ pub fn LastRun.parse(text: Str) -> LastRun {
   })
 
   LastRun { entries }
+}
+
+// Refuses an expiry row that isn't about one of these purchases, as it was sold.
+pub fn LastRun.check_sales(self, settlements: [Settlement]) {
+  claim if succeeds {
+    every key, entry in @entries {
+      any settlement in settlements {
+        settlement.customer == key.0 and any outcome in settlement.outcomes {
+          outcome.bundle.id == key.1
+            and entry.old_start == outcome.extension.sold.start
+            and entry.old_expiry == outcome.extension.sold.end
+            and entry.sold_minutes == outcome.extension.sold_minutes
+        }
+      }
+    }
+  }
+
+  var extensions = Map<(Str, Str), read Extension>()
+  for settlement in settlements {
+    for outcome in settlement.outcomes {
+      extensions[(settlement.customer, outcome.bundle.id)] = outcome.extension
+    }
+  }
+
+  for (customer, id), entry in @entries {
+    extension = extensions.get((customer, id))
+      else fail sheet.invalid(entry.line, "{purchase(customer, id)} isn't among the bundles")
+
+    if entry.difference_from(extension) is some(difference) {
+      fail sheet.invalid(entry.line, "the bundles now give {purchase(customer, id)} {difference}")
+    }
+  }
+}
+
+fn Entry.difference_from(self, extension: Extension) -> Text? {
+  if @old_start != extension.sold.start {
+    "an old_start of {calendar.format(extension.sold.start)}"
+  } else if @old_expiry != extension.sold.end {
+    "an old_expiry of {calendar.format(extension.sold.end)}"
+  } else if @sold_minutes != extension.sold_minutes {
+    "{extension.sold_minutes} sold_minutes"
+  } else {
+    none
+  }
 }
 
 pub fn LastRun.add_allowances(edit self, text: Str) {

@@ -1,8 +1,9 @@
-// The command: reads the two files, settles every customer, and prints the results.
+// The command: reads the files, settles every customer, and prints the results.
 import cli
 import io
 import system
 import ./customers
+import ./last_run { LastRun }
 import ./outages { Outages }
 import ./report
 import ./settlement { Settlement, settle }
@@ -18,8 +19,12 @@ data Options {
   bundles: cli.File,
   night: Window = usual_night,  // when night bundles work
   down_until: Time?,            // the end of each outage whose end is blank
+  last_expiries: cli.File?,     // the expiries table of the last run that was applied
+  last_allowances: cli.File?,   // that run's allowances table
   table: Table?,                // print one table in place of the report
 }
+  where (last_expiries is none) == (last_allowances is none),
+    "give both --last-expiries and --last-allowances, or neither"
 
 Options is cli.Cli {
   outages as "OUTAGES",
@@ -33,19 +38,25 @@ data Failure { exit_code: u8, message: Text }
 
 fn read_file<T: Owned>(file: cli.File, parse: fn(Str) -> T fails Invalid) -> T {
   text = io.read_text(file.path()) catch e { fail Failure { exit_code: 2, message: "{e}" } }
-  parse(text) catch e {
+  blame(file, () => parse(text))
+}
+
+// Reports a failure as a mistake in this file.
+fn blame<T: Owned>(file: cli.File, work: fn() -> T fails Invalid) -> T {
+  work() catch e {
     fail Failure { exit_code: 1, message: "{file}: {e.message}" }
   }
 }
 
-fn print_table(table: Table, settlements: [Settlement]) {
+fn print_table(table: Table, settlements: [Settlement], last_run: LastRun) {
   claim if succeeds {
-    io.printed() == "{table.header}\n".bytes + settlements.flat_map(each => table.rows(each).bytes)
+    io.printed()
+      == "{table.header}\n".bytes + settlements.flat_map(each => table.rows(each, last_run).bytes)
   }
 
   io.with_stdout(add => {
     add("{table.header}\n")
-    for settlement in settlements { add(table.rows(settlement)) }
+    for settlement in settlements { add(table.rows(settlement, last_run)) }
   })
 }
 
@@ -62,11 +73,11 @@ fn print_report(first: Settlement, rest: [Settlement]) {
   })
 }
 
-fn print_results(settlements: [Settlement], table: Table?) {
+fn print_results(settlements: [Settlement], table: Table?, last_run: LastRun) {
   // It prints each customer once, in order, and nothing else.
   claim if succeeds and table is some(chosen) {
     io.printed()
-      == "{chosen.header}\n".bytes + settlements.flat_map(each => chosen.rows(each).bytes)
+      == "{chosen.header}\n".bytes + settlements.flat_map(each => chosen.rows(each, last_run).bytes)
   }
 
   claim if succeeds and table is none and settlements.size > 0 {
@@ -77,7 +88,7 @@ fn print_results(settlements: [Settlement], table: Table?) {
 
   {
     if table is some(chosen) {
-      print_table(chosen, settlements)
+      print_table(chosen, settlements, last_run)
     } else if settlements.size > 0 {
       print_report(settlements[0], settlements[1..])
     }
@@ -105,23 +116,34 @@ fn run(options: Options) {
 
   // What's printed is each customer who was read, settled by the outages and the night that were
   // given.
-  claim before print_results(settlements, table) {
+  claim before print_results(settlements, table, told) {
     table == options.table
       and last Outages.parse(_, options.down_until) returned storm
       and last customers.parse returned everyone
       and settlements.size == everyone.size
       and every at, customer in everyone {
-        settlements[at] == settle(customer, storm, options.night)
+        settlements[at] == settle(customer, storm, options.night, told)
       }
   }
 
   outages = read_file(options.outages, text => Outages.parse(text, options.down_until))
+  var last_run = match options.last_expiries {
+    some(file) => read_file(file, text => LastRun.parse(text))
+    none => LastRun.absent()
+  }
+
   settlements = read_file(options.bundles, text => {
-    customers.parse(text).map(customer => settle(customer, outages, options.night))
+    customers.parse(text).map(customer => settle(customer, outages, options.night, last_run))
   })
 
+  if (options.last_expiries, options.last_allowances) is (some(expiries), some(allowances)) {
+    blame(expiries, () => last_run.check_sales(settlements))
+    read_file(allowances, text => last_run.add_allowances(text))
+    blame(expiries, () => last_run.check_counts())
+  }
+
   warn(towns.unmatched(outages, settlements.map(settlement => settlement.town)))
-  print_results(settlements, options.table)
+  print_results(settlements, options.table, last_run)
 }
 
 fn main() -> u8 {

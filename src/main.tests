@@ -416,6 +416,160 @@ test "with no last run, the changes are from the bundles as they were sold" with
   })
 }
 
+const last_run_options = "--last-expiries expiries --last-allowances allowances"
+const second_day = `outages bundles --down-until "2026-11-03 08:00" ` + last_run_options
+
+// `expiries` and `allowances` are rows, without their headers.
+fn write_last_run(expiries: Str, allowances: Str) {
+  write_file("expiries", "{Table.expiries.header}\n{expiries}")
+  write_file("allowances", "{Table.allowances.header}\n{allowances}")
+}
+
+const surf_and_chat_expiries = """
+  0917,Surf2,2026-11-01 08:00,2026-11-03 08:00,2026-11-01 08:00,2026-11-04 02:00,2880,1080,1
+  0917,Chat1,2026-11-03 08:00,2026-11-04 08:00,2026-11-04 02:00,2026-11-05 02:00,1440,0,0
+  """
+
+const surf_allowance = "0917,Surf2,2026-11-03 08:00,2026-11-04 02:00,1024"
+
+// Virac is still down, and someone there has bought a bundle since the first day.
+fn on_second_day(scene: fn()) {
+  expiries = """
+    {surf_and_chat_expiries}
+    0918,Araw2,2026-11-01 18:00,2026-11-03 00:00,2026-11-01 18:00,2026-11-04 00:00,1800,120,1
+    0919,Owl1,2026-10-31 20:00,2026-11-01 06:00,2026-10-31 20:00,2026-11-01 06:00,480,0,0
+    """
+  on_first_day(() => {
+    write_file("bundles", "{first_day_bundles}\n0920,Virac,Go1,hours,24,,2026-11-02 06:00,")
+    write_last_run(expiries, "{surf_allowance}\n0918,Araw2,2026-11-03 00:00,2026-11-04 00:00,500")
+    scene()
+  })
+}
+
+test "the second day's changes are only what the first day didn't give" with scenarios {
+  changes = """
+    customer,bundle,action,from,until,mb
+    0917,Surf2,move,2026-11-01 08:00,2026-11-05 02:00,
+    0917,Surf2,resize,2026-11-03 08:00,2026-11-04 08:00,1024
+    0917,Surf2,grant,2026-11-04 08:00,2026-11-05 02:00,1024
+    0917,Chat1,move,2026-11-05 02:00,2026-11-06 02:00,
+    0920,Go1,move,2026-11-02 06:00,2026-11-04 08:00,
+    """
+  on_second_day(() => {
+    expect run_command("{second_day} --csv changes") == printed(changes)
+  })
+}
+
+const surf_and_chat = """
+  0917,Virac,Surf2,hours,48,1024,2026-11-01 08:00,
+  0917,Virac,Chat1,hours,24,,,Surf2
+  """
+
+// The first day took Virac to be down all night, but its service came back that evening.
+fn after_early_repair(scene: fn()) {
+  with_example(() => {
+    write_file("outages", virac_outage)
+    write_file("bundles", bundles_header + surf_and_chat)
+    write_last_run(surf_and_chat_expiries, surf_allowance)
+    scene()
+  })
+}
+
+test "what was told stands, and the next in the queue is still owed its minutes" with scenarios {
+  report = """
+    0917, Virac
+      Surf2: lost 18h
+        was  2026-11-01 08:00 to 2026-11-03 08:00
+        now  2026-11-01 08:00 to 2026-11-04 02:00
+        plus 1024 MB for 2026-11-03 08:00 to 2026-11-04 02:00
+      Chat1: lost 3h
+        was  2026-11-03 08:00 to 2026-11-04 08:00
+        now  2026-11-04 02:00 to 2026-11-05 05:00
+      Notice: Sorry for the outage in Virac. Surf2 gets 18h back and lasts until 4 Nov 02:00, with 1024 MB a day for 1 extra day. Chat1 now starts 4 Nov 02:00, gets 3h back and lasts until 5 Nov 05:00.
+    """
+  after_early_repair(() => {
+    write_file("outages", "{virac_outage}Virac,2026-11-04 10:00,2026-11-04 13:00")
+    expect run_command("outages bundles {last_run_options}") == printed(report)
+  })
+}
+
+test "a longer delay cancels an allowance whose day is now a sold one" with scenarios {
+  bundles = """
+    0917,Virac,Surf1,hours,24,1024,2026-11-01 08:00,
+    0917,Virac,Araw1,midnight,1,500,,Surf1
+    """
+  expiries = """
+    0917,Surf1,2026-11-01 08:00,2026-11-02 08:00,2026-11-01 08:00,2026-11-02 10:00,1440,120,1
+    0917,Araw1,2026-11-02 08:00,2026-11-03 00:00,2026-11-02 10:00,2026-11-04 00:00,960,0,1
+    """
+  allowances = """
+    0917,Surf1,2026-11-02 08:00,2026-11-02 10:00,1024
+    0917,Araw1,2026-11-03 00:00,2026-11-04 00:00,500
+    """
+  changes = """
+    customer,bundle,action,from,until,mb
+    0917,Surf1,move,2026-11-01 08:00,2026-11-03 08:00,
+    0917,Surf1,resize,2026-11-02 08:00,2026-11-03 08:00,1024
+    0917,Araw1,move,2026-11-03 08:00,2026-11-04 00:00,
+    0917,Araw1,cancel,2026-11-03 00:00,2026-11-04 00:00,500
+    """
+  with_example(() => {
+    write_file("outages", "town,start,end\nVirac,2026-11-01 14:00,2026-11-02 14:00")
+    write_file("bundles", bundles_header + bundles)
+    write_last_run(expiries, allowances)
+    expect run_command("outages bundles {last_run_options} --csv changes") == printed(changes)
+  })
+}
+
+test "an expiry row is refused unless the bundles still give its purchase as it was sold"
+    with scenarios {
+  (sold, changed, problem) = each(
+    ("Surf2", "Surf3", "0917's bundle Surf2 isn't among the bundles"),
+    ("0917", "0918", "0917's bundle Surf2 isn't among the bundles"),
+    ("08:00", "09:00", "the bundles now give 0917's bundle Surf2 an old_start of 2026-11-01 09:00"),
+    (",48,", ",66,", "the bundles now give 0917's bundle Surf2 an old_expiry of 2026-11-04 02:00"),
+  )
+  after_early_repair(() => {
+    write_file("bundles", bundles_header + surf_and_chat.replace(sold, changed))
+    expect run_command("outages bundles {last_run_options} --csv changes")
+      == refused(1, "expiries: {problem}, on line 2")
+  })
+}
+
+test "a last run with another night is refused, even if its night ended at the same time"
+    with scenarios {
+  on_second_day(() => {
+    expect run_command("{second_day} --night 23:00-06:00")
+      == refused(1, "expiries: the bundles now give 0919's bundle Owl1 420 sold_minutes, on line 5")
+  })
+}
+
+test "where the last run's tables disagree, the row's own file is named" with scenarios {
+  after_early_repair(() => {
+    write_last_run(surf_and_chat_expiries, "")
+    expect run_command("outages bundles {last_run_options} --csv changes") == refused(
+      1,
+      "expiries: restored_days is 1, but 0917's bundle Surf2 has 0 allowance rows, on line 2",
+    )
+
+    write_last_run("", surf_allowance)
+    expect run_command("outages bundles {last_run_options}")
+      == refused(1, "allowances: 0917's bundle Surf2 has no expiry row, on line 2")
+  })
+}
+
+test "the last run needs both of its tables" with scenarios {
+  after_early_repair(() => {
+    result = run_command(
+      "outages bundles {each("--last-expiries expiries", "--last-allowances allowances")}"
+    )
+    expect result.exit_code == 2 and result.stdout == ""
+    expect result.stderr.contains("give both --last-expiries and --last-allowances, or neither")
+    expect run_command("outages bundles --last-expiries expiries --last-allowances x")
+      == refused(2, `"x": no such file or folder`)
+  })
+}
+
 fn output_for(storm: Storm, options: Str, warnings: Str) -> Text {
   result = run_command("outages bundles {storm.night_option()}{options}")
   expect result.exit_code == 0

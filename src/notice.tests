@@ -1,4 +1,5 @@
 import ./customers
+import ./last_run { LastRun }
 import ./outages { Outages }
 import ./samples
 import ./settlement { settle }
@@ -7,7 +8,7 @@ fn notice_for(bundles: [Str], outage: Str) -> Text {
   rows = bundles.map(bundle => "0917,Virac,{bundle}").join("\n")
   customers = customers.parse("customer,town,bundle,kind,length,daily_mb,start,behind\n{rows}")
   outages = Outages.parse("town,start,end\nVirac,{outage}")
-  for_customer(settle(customers[0], outages, samples.night))
+  for_customer(settle(customers[0], outages, samples.night, LastRun.absent()))
 }
 
 test "a notice gives the time returned, the expiry and the allowances" {

@@ -2,8 +2,9 @@
 import ./customers { Customer }
 import ./downtime { Span }
 import ./extension { Extension }
+import ./last_run { LastRun }
 import ./outages { Outages }
-import ./promise { Promise }
+import ./promise { Promise, is_due }
 import ./queue { Bundle, Queue }
 import ./sheet { Invalid }
 import ./window { Window }
@@ -11,13 +12,16 @@ import ./window { Window }
 pub data Outcome { bundle: Bundle, extension: Extension }
 pub data Settlement { customer: Text, town: Text, is_still_down: Bool, outcomes: List<Outcome> }
 
-pub spec fn Outcome.is_fair(self, night: Window, outages: [Span]) -> Bool {
-  @extension.is_fair(@bundle.plan, @bundle.plan.window(night), outages)
+pub spec fn Outcome.is_due(self, promise: Promise?, night: Window, outages: [Span]) -> Bool {
+  is_due(@extension, promise, @bundle.plan, @bundle.plan.window(night), outages)
 }
 
-fn no_promises(queue: Queue) -> List<Promise?> { queue.bundles.map(_ => none) }
-
-pub fn settle(customer: Customer, outages: Outages, night: Window) -> Settlement {
+pub fn settle(
+  customer: Customer,
+  outages: Outages,
+  night: Window,
+  last_run: LastRun,
+) -> Settlement {
   claim if fails { Queue.extend failed _ }
   claim if succeeds {
     result.customer == customer.id
@@ -34,14 +38,22 @@ pub fn settle(customer: Customer, outages: Outages, night: Window) -> Settlement
   // It comes with the extension that its queue gives it, by the outages in the customer's town.
   claim if succeeds {
     result.outcomes.map(outcome => outcome.extension) == customer.queues.flat_map(
-      queue => queue.extend(night, outages.in_town(customer.town), no_promises(queue))
+      queue => queue.extend(
+        night,
+        outages.in_town(customer.town),
+        last_run.promises(customer.id, queue),
+      )
     )
   }
 
-  // So nobody is left short of what they were sold.
+  // So nobody is left short of what they were sold, or of what they were last told.
   claim if succeeds {
     every outcome in result.outcomes {
-      outcome.is_fair(night, outages.in_town(customer.town).spans)
+      outcome.is_due(
+        last_run.promise(customer.id, outcome.bundle.id),
+        night,
+        outages.in_town(customer.town).spans,
+      )
     }
   }
 
@@ -52,10 +64,14 @@ pub fn settle(customer: Customer, outages: Outages, night: Window) -> Settlement
     invariant outcomes.map(outcome => outcome.bundle)
       == customer.queues[..done].flat_map(each => each.bundles)
     invariant outcomes.map(outcome => outcome.extension) == customer.queues[..done].flat_map(
-      each => each.extend(night, outages.in_town(customer.town), no_promises(each))
+      each => each.extend(
+        night,
+        outages.in_town(customer.town),
+        last_run.promises(customer.id, each),
+      )
     )
 
-    extensions = queue.extend(night, downtime, no_promises(queue)) catch e {
+    extensions = queue.extend(night, downtime, last_run.promises(customer.id, queue)) catch e {
       fail Invalid { message: "{customer.id}'s bundle {e.bundle} would end after the year 9999" }
     }
 

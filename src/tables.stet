@@ -2,9 +2,9 @@
 import csv
 import ./calendar { format }
 import ./changes { Changes }
+import ./last_run { LastRun }
 import ./notice
-import ./settlement { Outcome, Settlement }
-import ./terms { Terms }
+import ./settlement { Settlement }
 
 pub table Table | header: Str {
   expiries      | "customer,bundle,old_start,old_expiry,new_start,new_expiry,sold_minutes,lost_minutes,restored_days"
@@ -14,13 +14,13 @@ pub table Table | header: Str {
 }
 
 // One customer's rows.
-pub fn Table.rows(self, settlement: Settlement) -> Text {
+pub fn Table.rows(self, settlement: Settlement, last_run: LastRun) -> Text {
   var writer = csv.Writer.for_programs(',', line_ending: :lf)
   match self {
     :expiries => write_expiries(edit writer, settlement)
     :allowances => write_allowances(edit writer, settlement)
     :notices => writer.write_row([settlement.customer, notice.for_customer(settlement)])
-    :changes => write_changes(edit writer, settlement)
+    :changes => write_changes(edit writer, settlement, last_run)
   }
 
   writer.take_text()
@@ -66,14 +66,9 @@ fn write_allowances(edit writer: csv.Writer, settlement: Settlement) {
   }
 }
 
-fn changes_to(outcome: Outcome) -> Changes {
-  told = Terms { period: outcome.extension.sold }
-  Changes.between(told, Terms.of(outcome.bundle.plan, outcome.extension))
-}
-
-fn write_changes(edit writer: csv.Writer, settlement: Settlement) {
+fn write_changes(edit writer: csv.Writer, settlement: Settlement, last_run: LastRun) {
   for outcome in settlement.outcomes {
-    changes = changes_to(outcome)
+    changes = last_run.changes(settlement.customer, outcome)
     write_purchase_changes(edit writer, settlement.customer, outcome.bundle.id, changes)
   }
 }
