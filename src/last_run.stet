@@ -43,9 +43,9 @@ data Entry {
 }
 
 // Each purchase is under its customer and its id.
-pub type LastRun { entries: Map<(Text, Text), Entry> }
+pub type LastRun { is_given: Bool, entries: Map<(Text, Text), Entry> }
 
-pub fn LastRun.absent() -> LastRun { LastRun { entries: Map() } }
+pub fn LastRun.absent() -> LastRun { LastRun { is_given: false, entries: Map() } }
 
 pub fn LastRun.promise(self, customer: Str, id: Str) -> Promise? {
   entry = try @entries.get((customer, id))
@@ -74,6 +74,12 @@ spec fn Entry.is_from(self, row: ExpiryRow) -> Bool {
     and @restored_days == row.restored_days
     and @terms.period.start == row.new_start.minute
     and @terms.period.end == row.new_expiry.minute
+}
+
+// Everyone is texted on a first run. After that, only those who have something to apply are.
+pub fn LastRun.should_text(self, settlement: Settlement) -> Bool {
+  not @is_given
+    or settlement.outcomes.any(outcome => not @changes(settlement.customer, outcome).is_empty())
 }
 
 // Reads the expiries, which is all that it takes to settle the customers.
@@ -114,7 +120,7 @@ pub fn LastRun.parse(text: Str) -> LastRun {
     }
   })
 
-  LastRun { entries }
+  LastRun { is_given: true, entries }
 }
 
 // Refuses an expiry row that isn't about one of these purchases, as it was sold.

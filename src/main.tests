@@ -460,6 +460,27 @@ test "the second day's changes are only what the first day didn't give" with sce
   })
 }
 
+test "on the second day, only those with changes are texted, and with their totals" with scenarios {
+  notices = """
+    customer,notice
+    0917,"Sorry for the outage in Virac. Surf2 gets 42h back and lasts until 5 Nov 02:00, with 1024 MB a day for 2 extra days. Chat1 now starts 5 Nov 02:00 and lasts until 6 Nov 02:00. Repairs are still going on."
+    0920,Sorry for the outage in Virac. Go1 gets 26h back and lasts until 4 Nov 08:00. Repairs are still going on.
+    """
+  on_second_day(() => {
+    expect run_command("{second_day} --csv notices") == printed(notices)
+    expect run_command(second_day).stdout.count("  Notice: ") == 4
+  })
+}
+
+test "tables with no rows are still a last run, so someone who lost nothing isn't texted"
+    with scenarios {
+  on_first_day(() => {
+    write_last_run("", "")
+    notices = run_command("{first_day} {last_run_options} --csv notices").stdout
+    expect notices.lines().map(line => "{line.cut(',').0}") == ["customer", "0917", "0918"]
+  })
+}
+
 const surf_and_chat = """
   0917,Virac,Surf2,hours,48,1024,2026-11-01 08:00,
   0917,Virac,Chat1,hours,24,,,Surf2

@@ -19,7 +19,9 @@ pub fn Table.rows(self, settlement: Settlement, last_run: LastRun) -> Text {
   match self {
     :expiries => write_expiries(edit writer, settlement)
     :allowances => write_allowances(edit writer, settlement)
-    :notices => writer.write_row([settlement.customer, notice.for_customer(settlement)])
+    :notices => if last_run.should_text(settlement) {
+      writer.write_row([settlement.customer, notice.for_customer(settlement)])
+    }
     :changes => write_changes(edit writer, settlement, last_run)
   }
 
