@@ -40,6 +40,8 @@
   corrected, the old allowance is canceled and a new one granted.
 - A bundle keeps the last run's lost minutes only along with its expiry. One that would now end at
   just that time has its present lost minutes, and those alone aren't a change.
+- If the bundle ahead has no row in the last run, a bundle may start earlier than it was told, and still
+  keeps its expiry. With no delay left and no lost minutes, its notice says "now lasts until".
 - A row of the last run is malformed if it has a negative count, an `mb` of 0, or a period that doesn't
   end after it starts. Tables with just their headers are still a last run.
 - A notice has no limit on its length, so it may not fit in one SMS.

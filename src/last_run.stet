@@ -10,6 +10,7 @@ import ./queue { Queue }
 import ./settlement { Outcome, Settlement }
 import ./sheet { Time }
 import ./terms { Allowance, Terms }
+import ./window { Window }
 
 type Count = Int where it >= 0, "can't be negative"
 type Amount = Int where it > 0, "must be more than 0"
@@ -164,6 +165,33 @@ fn Entry.difference_from(self, extension: Extension) -> Text? {
     "{extension.sold_minutes} sold_minutes"
   } else {
     none
+  }
+}
+
+// A night bundle that starts earlier than it was told to has more added days before its kept
+// expiry. It can't be given their allowances if it lost no nights, and can't be denied them, so
+// it's refused.
+pub fn LastRun.check_nights(self, settlements: [Settlement], night: Window) {
+  claim succeeds == every settlement in settlements {
+    every outcome in settlement.outcomes {
+      if outcome.bundle.plan.kind == :night {
+        outcome.extension.restored_days.size
+          <= outcome.extension.lost_minutes.ceil_div(night.length)
+      }
+    }
+  }
+
+  for settlement in settlements {
+    for outcome in settlement.outcomes {
+      if outcome.bundle.plan.kind != :night { continue }
+      nights_lost = outcome.extension.lost_minutes.ceil_div(night.length)
+      if outcome.extension.restored_days.size <= nights_lost { continue }
+
+      (customer, id) = (settlement.customer, outcome.bundle.id)
+      entry = @entries.get((customer, id)) else panic("only a kept expiry adds that many days")
+      problem = "{purchase(customer, id)} would get more allowances than the nights that it lost"
+      fail sheet.invalid(entry.line, problem)
+    }
   }
 }
 

@@ -140,6 +140,7 @@ fn run(options: Options) {
     blame(expiries, () => last_run.check_sales(settlements))
     read_file(allowances, text => last_run.add_allowances(text))
     blame(expiries, () => last_run.check_counts())
+    blame(expiries, () => last_run.check_nights(settlements, options.night))
   }
 
   warn(towns.unmatched(outages, settlements.map(settlement => settlement.town)))

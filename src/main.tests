@@ -579,6 +579,38 @@ test "where the last run's tables disagree, the row's own file is named" with sc
   })
 }
 
+// The last run had Owl1 delayed by two hours, but the row of the bundle ahead of it is missing, and
+// the outage has been withdrawn.
+fn notices_without_delay(daily_mb: Str) -> CommandResult {
+  bundles = """
+    0917,Virac,Half,hours,12,,2026-11-01 09:00,
+    0917,Virac,Owl1,night,1,{daily_mb},,Half
+    """
+  write_file("outages", "town,start,end\nVirac,2026-10-01 10:00,2026-10-01 12:00")
+  write_file("bundles", bundles_header + bundles)
+  write_last_run(
+    "0917,Owl1,2026-11-01 21:00,2026-11-02 06:00,2026-11-01 23:00,2026-11-02 23:00,480,0,0",
+    "",
+  )
+  run_command("outages bundles {last_run_options} --csv notices")
+}
+
+test "a bundle keeps the expiry of a delay that it no longer has" with scenarios {
+  with_example(() => {
+    expect notices_without_delay("") == printed(
+      "customer,notice\n0917,Sorry for the outage in Virac. Owl1 now lasts until 2 Nov 23:00."
+    )
+  })
+}
+
+test "a kept expiry can't give a night bundle an allowance for a night that it didn't lose"
+    with scenarios {
+  problem = "0917's bundle Owl1 would get more allowances than the nights that it lost"
+  with_example(() => {
+    expect notices_without_delay("500") == refused(1, "expiries: {problem}, on line 2")
+  })
+}
+
 test "the last run needs both of its tables" with scenarios {
   after_early_repair(() => {
     result = run_command(

@@ -91,7 +91,9 @@ fn describe_change(outcome: Outcome, number: Int, implied_year: Int?) -> Text? {
     sentence.add("gets {duration(extension.lost_minutes)} back")
   }
 
-  sentence.add(" and lasts until {short_expiry(extension.extended.end, implied_year)}")
+  // A bundle can keep the expiry of a delay that it no longer has.
+  sentence.add(if is_delayed or extension.lost_minutes > 0 { " and" } else { "now" })
+  sentence.add(" lasts until {short_expiry(extension.extended.end, implied_year)}")
   if outcome.bundle.plan.daily_mb is some(daily_mb) and not extension.restored_days.is_empty() {
     days = extension.restored_days.size.with_noun("extra day", "extra days")
     sentence.add(", with {daily_mb} MB a day for {days}")
