@@ -1,6 +1,6 @@
 // These tests run the real main on a simulated machine.
 import server/scenarios { CommandResult, run_command, start_command, write_file }
-import ./model { Storm }
+import ./model { Expected, Revision, Storm }
 
 const example_outages: Str = embed "../example/outages.csv"
 const example_bundles: Str = embed "../example/bundles.csv"
@@ -623,25 +623,52 @@ test "the last run needs both of its tables" with scenarios {
   })
 }
 
-fn output_for(storm: Storm, options: Str, warnings: Str) -> Text {
-  result = run_command("outages bundles {storm.night_option()}{options}")
+fn output_for(options: Str, warnings: Str) -> Text {
+  result = run_command("outages bundles {options}")
   expect result.exit_code == 0
   expect result.stderr == warnings
   result.stdout
 }
 
-fn rows_of(table: Str, storm: Storm, warnings: Str) -> Text {
-  output_for(storm, " --csv {table}", warnings).cut('\n').1 else panic("a table has a header")
+fn rows_of(table: Str, options: Str, warnings: Str) -> Text {
+  output_for("{options} --csv {table}", warnings).cut('\n').1 else panic("a table has a header")
+}
+
+fn write_storm(storm: Storm) {
+  write_file("outages", storm.outages_file())
+  write_file("bundles", storm.bundles_file())
+}
+
+fn expect_output(options: Str, expected: Expected) {
+  expect rows_of("expiries", options, expected.warnings) == expected.expiries
+  expect rows_of("allowances", options, expected.warnings) == expected.allowances
+  expect rows_of("notices", options, expected.warnings) == expected.notices
+  expect rows_of("changes", options, expected.warnings) == expected.changes
+  expect output_for(options, expected.warnings) == expected.report
 }
 
 test "all the output matches a model that goes a minute at a time" (storm: Storm) with scenarios {
-  expected = storm.expected()
   with_example(() => {
-    write_file("outages", storm.outages_file())
-    write_file("bundles", storm.bundles_file())
-    expect rows_of("expiries", storm, expected.warnings) == expected.expiries
-    expect rows_of("allowances", storm, expected.warnings) == expected.allowances
-    expect rows_of("notices", storm, expected.warnings) == expected.notices
-    expect output_for(storm, "", expected.warnings) == expected.report
+    write_storm(storm)
+    expect_output(storm.options(), storm.expected())
+  })
+}
+
+type Revisions = List<Revision> where 1 <= it.size <= 3
+
+test "each later run matches the model, as reports change and more is bought" (
+  first: Storm,
+  revisions: Revisions,
+) with scenarios {
+  set_time_limit(120s)
+  with_example(() => {
+    var storm = copy first, expected = first.with_fewer_purchases().expected()
+    for revision in revisions {
+      write_last_run(expected.expiries, expected.allowances)
+      storm = storm.revised(revision)
+      write_storm(storm)
+      expected = storm.expected(expected.stories)
+      expect_output("{storm.options()} {last_run_options}", expected)
+    }
   })
 }

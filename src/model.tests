@@ -18,7 +18,7 @@ type Hours = Int where 1 <= it <= 60
 type Hour = Int where 0 <= it < 24
 type Megabytes = Int where 1 <= it <= 4096
 
-data Outage { town: Town, spelling: Spelling, first: Instant, second: Instant }
+data Outage { town: Town, spelling: Spelling, first: Instant, second: Instant, is_unrepaired: Bool }
 data Bundle { naming: Naming, kind: Kind, hours: Hours, days: Count, daily_mb: Megabytes? }
 type Bundles = List<Bundle> where 1 <= it.size <= 3
 data Queue { start: Instant, bundles: Bundles }
@@ -45,10 +45,39 @@ table Month   | number: Str | word: Str {
 pub data Storm {
   season: Season,
   outages: List<Outage>,
+  down_until: Instant?,
   customers: Customers,
   dusk: Hour,
   dawn: Hour,
   shuffle_seed: u8,
+}
+
+// How the reports change by the next run. The oldest are withdrawn, and the next gets a new end.
+pub data Revision {
+  withdrawn: Nudge,
+  corrected_end: Instant?,
+  added: List<Outage>,
+  down_until: Instant?,
+}
+
+pub fn Storm.revised(self, revision: Revision) -> Storm {
+  var outages = copy @outages[min(revision.withdrawn, @outages.size)..]
+  if revision.corrected_end is some(second) and outages.size > 0 {
+    outages[0] = Outage { ..outages[0], second, is_unrepaired: false }
+  }
+
+  Storm { ..self, outages: outages + revision.added, down_until: revision.down_until }
+}
+
+// The storm before its last customer came, and before any queue had its third bundle.
+pub fn Storm.with_fewer_purchases(self) -> Storm {
+  var storm = copy self
+  if storm.customers.size > 1 { _ = storm.customers.pop() }
+  for edit customer in storm.customers {
+    for edit queue in customer.queues { queue.bundles.truncate(2) }
+  }
+
+  storm
 }
 
 // The tables are without their headers.
@@ -56,13 +85,21 @@ pub data Expected {
   expiries: Text = "",
   allowances: Text = "",
   notices: Text = "",
+  changes: Text = "",
   report: Text = "",
   warnings: Text = "",
+  stories: Stories = Stories {},
 }
 
 fn Instant.minute(self) -> Int { 1440 + @slot * 120 + @nudge - 1 }
 fn Outage.start(self) -> Int { min(@first.minute(), @second.minute()) }
 fn Outage.end(self) -> Int { max(max(@first.minute(), @second.minute()), @start() + 1) }
+
+// The time that the outage's blank end stands for. One that starts too late for that has an end.
+fn Storm.assumed_end(self, outage: Outage) -> Int? {
+  until = try @down_until?.minute()
+  if outage.is_unrepaired and outage.start() < until { until } else { none }
+}
 
 fn Bundle.length(self) -> Int {
   if @kind == :hours { @hours } else { @days }
@@ -99,13 +136,18 @@ fn Season.day_in_words(self, minute: Int, first_start: Int) -> Text {
   "{day} {month.word}{year}"
 }
 
-pub fn Storm.night_option(self) -> Text { "--night {@dusk.zero_pad(2)}:00-{@dawn.zero_pad(2)}:00" }
+pub fn Storm.options(self) -> Text {
+  night = "--night {@dusk.zero_pad(2)}:00-{@dawn.zero_pad(2)}:00"
+  until = @down_until else return night
+  "{night} --down-until '{@season.clock(until.minute())}'"
+}
 
 pub fn Storm.outages_file(self) -> Text {
   var text = "town,start,end\n"
   for outage in @outages {
     town = outage.town.spelled(outage.spelling)
-    text.add("{town},{@season.clock(outage.start())},{@season.clock(outage.end())}\n")
+    end = if @assumed_end(outage) is none { @season.clock(outage.end()) } else { "" }
+    text.add("{town},{@season.clock(outage.start())},{end}\n")
   }
 
   text
@@ -171,7 +213,9 @@ fn Storm.works_at(self, bundle: Bundle, minute: Int) -> Bool {
 fn Storm.down_minutes(self, town: Town) -> List<Bool> {
   var is_down = List.filled(30 * 1440, false)
   for outage in @outages.filter(each => each.town == town) {
-    for minute in outage.start()..outage.end() { is_down[minute] = true }
+    for minute in outage.start()..(@assumed_end(outage) else outage.end()) {
+      is_down[minute] = true
+    }
   }
 
   is_down
@@ -203,10 +247,15 @@ fn Storm.sell(self, bundle: Bundle, start: Int) -> Sale {
 data Day { start: Int, end: Int, has_service: Bool }
 data Life { end: Int, lost: Int = 0, days: List<Day> = [] }
 
-fn Storm.live(self, bundle: Bundle, start: Int, owed: Int, is_down: [Bool]) -> Life {
+fn Storm.live(self, bundle: Bundle, start: Int, owed: Int, is_down: [Bool], told: Life?) -> Life {
   var life = Life { end: start }, used = 0
-  while used < owed or (bundle.kind == :midnight and life.end % 1440 != 0) {
+  var kept_lost: Int? = none
+  loop {
     now = life.end
+    if used >= owed and (bundle.kind != :midnight or now % 1440 == 0) {
+      if told is some(last) and now < last.end { kept_lost = last.lost } else { break }
+    }
+
     if starts_a_day(bundle, start, now) {
       life.days.push(Day { start: now, end: now, has_service: false })
     }
@@ -223,7 +272,7 @@ fn Storm.live(self, bundle: Bundle, start: Int, owed: Int, is_down: [Bool]) -> L
     life.end += 1
   }
 
-  life
+  Life { ..life, lost: kept_lost else life.lost }
 }
 
 // What became of one bundle.
@@ -240,8 +289,15 @@ data Story {
 
 data Allowance { day: Day, mb: Int }
 
+// What a run said of each customer's bundles.
+pub type Stories { by_customer: Map<Int, List<Story>> = Map() }
+
+fn Stories.find(self, customer: Int, id: Str) -> Story? {
+  (try @by_customer.get(customer)).first_where(story => story.id == id)
+}
+
 // A customer's queues come in the order of the rows that start them.
-fn Storm.stories(self, id: Int) -> List<Story> {
+fn Storm.stories(self, id: Int, last_run: Stories?) -> List<Story> {
   customer = @customers[id]
   is_down = @down_minutes(customer.town)
   var stories = List<Story>()
@@ -250,11 +306,11 @@ fn Storm.stories(self, id: Int) -> List<Story> {
     var old_start = queue.start.minute(), start = queue.start.minute()
     for position, bundle in queue.bundles {
       sale = @sell(bundle, old_start)
-      life = @live(bundle, start, sale.minutes, is_down)
+      purchase = Row { ..first, position }.id()
+      life = @live(bundle, start, sale.minutes, is_down, last_run?.find(id, purchase)?.life)
       allowances = life.days[sale.days..]
         .filter(day => day.has_service)
         .filter_map(day => bundle.daily_mb.map(mb => Allowance { day, mb }))
-      purchase = Row { ..first, position }.id()
       name = bundle.name(purchase)
       earlier_namesakes = stories.count(story => story.name == name)
       stories.push(Story {
@@ -340,6 +396,31 @@ fn Story.report_entry(self, season: Season) -> Text {
   entry
 }
 
+fn is_same(one: Allowance, other: Allowance) -> Bool {
+  one.day.start == other.day.start and one.mb == other.mb
+}
+
+// The bundle's rows in the changes, from their third column on.
+fn Story.changes(self, last: Story?, season: Season) -> List<Text> {
+  var rows = List<Text>()
+  if @start != (last?.start else @old_start) or @life.end != (last?.life.end else @sale.end) {
+    rows.push("move,{season.clock(@start)},{season.clock(@life.end)},")
+  }
+
+  had = last?.allowances else List<Allowance>()
+  gone = had.filter(was => not @allowances.any(now => is_same(was, now)))
+  resized =
+    @allowances.filter(now => had.any(was => is_same(was, now) and was.day.end != now.day.end))
+  added = @allowances.filter(now => not had.any(was => is_same(was, now)))
+  for (action, allowances) in [("cancel", gone), ("resize", resized), ("grant", added)] {
+    for each in allowances {
+      rows.push("{action},{season.clock(each.day.start)},{season.clock(each.day.end)},{each.mb}")
+    }
+  }
+
+  rows
+}
+
 fn Expected.add_bundle(edit self, id: Int, story: Story, season: Season) {
   times = [story.old_start, story.sale.end, story.start, story.life.end]
   @expiries.add("c{id},{story.id},{times.map(at => season.clock(at)).join(",")},")
@@ -375,17 +456,28 @@ fn Storm.warnings(self, customers: [Customer]) -> Text {
 }
 
 // Customers come in the order that they first appear.
-pub fn Storm.expected(self) -> Expected {
+pub fn Storm.expected(self, last_run: Stories? = none) -> Expected {
   var expected = Expected {}, ids = List<Int>()
   for row in @rows() { ids.push_unique(row.customer) }
   expected.warnings = @warnings(ids.map(id => @customers[id]))
   for id in ids {
     spelled = @customers[id].town.spelled(@customers[id].spelling)
     town = spelled.trim()
-    stories = @stories(id)
-    notice = notice_of(stories, town, @season)
+    stories = @stories(id, last_run)
+    changes = stories.flat_map(story => {
+      story.changes(last_run?.find(id, story.id), @season).map(row => "c{id},{story.id},{row}\n")
+    })
+
+    expected.changes.add(changes.join(""))
+    expected.stories.by_customer[id] = stories
+
+    var notice = notice_of(stories, town, @season)
+    if @outages.any(each => each.town == @customers[id].town and @assumed_end(each) is not none) {
+      notice.add(" Repairs are still going on.")
+    }
+
     cell = if notice.has(',') { "\"{notice}\"" } else { "{notice}" }
-    expected.notices.add("c{id},{cell}\n")
+    if last_run is none or changes.size > 0 { expected.notices.add("c{id},{cell}\n") }
 
     if id != ids[0] { expected.report.add("\n") }
     expected.report.add("c{id}, {town}\n")
