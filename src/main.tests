@@ -1,5 +1,6 @@
 // These tests run the real main on a simulated machine.
 import server/scenarios { CommandResult, run_command, start_command, write_file }
+import ./carrier { Carrier }
 import ./model { Expected, Revision, Storm }
 
 const example_outages: Str = embed "../example/outages.csv"
@@ -299,6 +300,20 @@ test "a table gives names back as they were, quoted only as CSV needs" with scen
   })
 }
 
+test "names that need quotes are read back from the last run's tables" with scenarios {
+  bundle = `"+63,917",Virac,Go,hours,24,5,2026-11-01 08:00,,"=T ""5"", Plús"`
+  with_example(() => {
+    write_file("outages", virac_outage)
+    write_file("bundles", header_with_ids + bundle)
+    for table in ["expiries", "allowances"] {
+      write_file("{table}", run_command("outages bundles --csv {table}").stdout)
+    }
+
+    expect run_command("outages bundles {last_run_options} --csv changes")
+      == printed("customer,bundle,action,from,until,mb")
+  })
+}
+
 test "files saved by a spreadsheet, with a byte order mark and CR LF, read the same"
     with scenarios {
   with_example(() => {
@@ -514,6 +529,18 @@ test "what was told stands, and the next in the queue is still owed its minutes"
   })
 }
 
+test "the last run's allowances are canceled in order, if the bundle now has none" with scenarios {
+  expiry =
+    "0917,Surf2,2026-11-01 08:00,2026-11-03 08:00,2026-11-01 08:00,2026-11-05 02:00,2880,2520,2"
+  days = ["2026-11-03 08:00,2026-11-04 08:00,1024", "2026-11-04 08:00,2026-11-05 02:00,1024"]
+  after_early_repair(() => {
+    write_file("bundles", "{bundles_header}0917,Virac,Surf2,hours,48,,2026-11-01 08:00,")
+    write_last_run(expiry, "0917,Surf2,{days[1]}\n0917,Surf2,{days[0]}")
+    expect rows_of("changes", last_run_options, "")
+      == "0917,Surf2,cancel,{days[0]}\n0917,Surf2,cancel,{days[1]}\n"
+  })
+}
+
 test "a longer delay cancels an allowance whose day is now a sold one" with scenarios {
   bundles = """
     0917,Virac,Surf1,hours,24,1024,2026-11-01 08:00,
@@ -669,6 +696,38 @@ test "each later run matches the model, as reports change and more is bought" (
       write_storm(storm)
       expected = storm.expected(expected.stories)
       expect_output("{storm.options()} {last_run_options}", expected)
+    }
+  })
+}
+
+// Applies one day's changes, and leaves that run's tables as the last run.
+fn run_day(edit carrier: Carrier, storm: Storm, last_run: Str) {
+  write_storm(storm)
+  options = "{storm.options()} {last_run}"
+  warnings = run_command("outages bundles {options}").stderr
+  expiries = rows_of("expiries", options, warnings)
+  allowances = rows_of("allowances", options, warnings)
+  carrier.sell(expiries)
+  carrier.apply(rows_of("changes", options, warnings))
+  expect carrier == Carrier.of(expiries, allowances)
+
+  write_last_run(expiries, allowances)
+  again = "{storm.options()} {last_run_options}"
+  expect rows_of("changes", again, warnings) == "" and rows_of("notices", again, warnings) == ""
+  expect rows_of("expiries", again, warnings) == expiries
+}
+
+test "applying each day's changes leaves that day's tables, and a repeated run has nothing to add" (
+  first: Storm,
+  revisions: Revisions,
+) with scenarios {
+  set_time_limit(120s)
+  with_example(() => {
+    var carrier = Carrier.of("", ""), storm = copy first
+    run_day(edit carrier, first.with_fewer_purchases(), "")
+    for revision in revisions {
+      storm = storm.revised(revision)
+      run_day(edit carrier, storm, last_run_options)
     }
   })
 }
