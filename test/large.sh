@@ -25,6 +25,17 @@ awk -v customers="$customers" 'BEGIN {
 "$PROGRAM" outages.csv bundles.csv > report
 expect_equal "$(grep -c 'Surf gets 2h back and lasts until 4 Nov 10:00' report)" "$customers"
 
+# The next day, the outages are withdrawn but for one, which is still going on.
+"$PROGRAM" outages.csv bundles.csv --csv expiries > last-expiries.csv
+"$PROGRAM" outages.csv bundles.csv --csv allowances > last-allowances.csv
+last_run="--last-expiries last-expiries.csv --last-allowances last-allowances.csv"
+printf 'town,start,end\nTown 0,2026-11-01 10:00,\n' > next-day.csv
+"$PROGRAM" next-day.csv bundles.csv --down-until "2026-11-01 13:00" $last_run --csv changes \
+  > changes 2> warnings
+expect_equal "$(grep -c 'Surf,resize,2026-11-04 08:00,2026-11-04 11:00,1024' changes)" \
+  "$((customers / 1000))"
+expect_equal "$(grep -c '' changes)" "$((1 + 3 * customers / 1000))"
+
 # The same customers, all in a town that's misspelled.
 sed 's/,Town [0-9]*,/,Virak,/' bundles.csv > misspelled.csv
 "$PROGRAM" outages.csv misspelled.csv --csv allowances > allowances 2> warnings
@@ -55,3 +66,14 @@ sed '1s/bundle/bundle,purchase_id/; s/Virac,/Virac,Surf,/' bundles.csv > purchas
 "$PROGRAM" outages.csv purchases.csv --csv notices > notices
 expect_equal "$(grep -o 'Surf #100000 .*' notices)" \
   'Surf #100000 now starts 30 May 9011 15:00 and lasts until 30 May 9011 16:00."'
+
+# Its own tables leave nothing to apply.
+cp expiries last-expiries.csv
+cp allowances last-allowances.csv
+"$PROGRAM" outages.csv purchases.csv $last_run --csv changes > changes
+expect_equal "$(tail -n +2 changes)" ""
+
+# With the last 400 years withdrawn, the first bundle keeps its expiry and gains their days.
+grep -v '^Virac,8[6-9]' outages.csv > withdrawn.csv
+"$PROGRAM" withdrawn.csv purchases.csv $last_run --csv changes > changes
+expect_equal "$(tail -n +2 changes | cut -d , -f 2,3 | uniq -c | tr -d ' ')" "146097b0,grant"
