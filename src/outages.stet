@@ -14,10 +14,10 @@ data Report { town: Name, start: Time, end: Time? }
 Report is csv.Csv
 
 data Reported { name: Text, spans: List<Span> = [], has_blank_end: Bool = false }
-data Town { name: Text, downtime: Downtime, is_still_down: Bool }
+data Town { name: Text, downtime: Downtime }
 
 // Each town is under its `town_key`.
-pub type Outages { towns: Map<Text, Town>, unaffected: Downtime }
+pub type Outages { towns: Map<Text, Town>, still_down: Set<Text>, unaffected: Downtime }
   claim @unaffected.spans.size == 0
 
 pub spec fn Outages.is_down(self, key: Text, minute: Int) -> Bool {
@@ -60,9 +60,7 @@ pub fn Outages.parse(text: Str, down_until: Time? = none) -> Outages {
   }
 
   claim if succeeds {
-    every key: Text {
-      (result.towns.get(key)?.is_still_down else false) == has_blank_end(key)
-    }
+    every key: Text { result.still_down.has(key) == has_blank_end(key) }
   }
 
   // No one row, whatever is mistyped in it, gives away more than 180 days.
@@ -73,26 +71,27 @@ pub fn Outages.parse(text: Str, down_until: Time? = none) -> Outages {
   }
 
   reports = read_reports(text, down_until)
-  var towns = Map<Text, Town>()
+  var towns = Map<Text, Town>(), still_down = Set<Text>()
   for key, reported in reports {
     invariant every each: Text {
       towns.has(each) == (reports.has(each) and not _rest.has(each))
     }
 
+    invariant every each: Text {
+      still_down.has(each) == (towns.has(each) and reports[each].has_blank_end)
+    }
+
     invariant every each, town in towns {
-      town.is_still_down == reports[each].has_blank_end and every minute: Int {
+      every minute: Int {
         covers(town.downtime.spans, minute) == covers(reports[each].spans, minute)
       }
     }
 
-    towns[key] = Town {
-      name: reported.name,
-      downtime: Downtime.of(reported.spans),
-      is_still_down: reported.has_blank_end,
-    }
+    towns[key] = Town { name: reported.name, downtime: Downtime.of(reported.spans) }
+    if reported.has_blank_end { still_down.add(key) }
   }
 
-  Outages { towns, unaffected: Downtime.of([]) }
+  Outages { towns, still_down, unaffected: Downtime.of([]) }
 }
 
 // Each town's reports, under its key.
@@ -150,7 +149,8 @@ pub fn Outages.in_town(self, town: Str) -> read Downtime {
 }
 
 pub fn Outages.is_still_down(self, town: Str) -> Bool {
-  @towns.get(town_key(town))?.is_still_down else false
+  // Working out a key for every customer takes time, which most runs can save.
+  not @still_down.is_empty() and @still_down.has(town_key(town))
 }
 
 // The towns that have outages and aren't among these, spelled as they were first reported.
