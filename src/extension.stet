@@ -96,6 +96,12 @@ pub fn extend(
     }
   }
 
+  claim if plan.kind == :night {
+    night.is_open(result.extended.end - 1)
+      and night.rank(result.extended.end) - night.rank(start)
+        == result.sold_minutes + result.lost_minutes
+  }
+
   // A bundle that's reported as unchanged lost nothing, and one that has changed has a reason to.
   claim (result.extended == result.sold) == (start == sold_start and result.lost_minutes == 0)
   claim if result.extended == result.sold { result.restored_days.size == 0 }

@@ -139,19 +139,47 @@ pub fn LastRun.check_sales(self, settlements: [Settlement]) {
     }
   }
 
-  var extensions = Map<(Str, Str), read Extension>()
-  for settlement in settlements {
-    for outcome in settlement.outcomes {
-      extensions[(settlement.customer, outcome.bundle.id)] = outcome.extension
-    }
-  }
-
+  extensions = by_purchase(settlements)
   for (customer, id), entry in @entries {
     extension = extensions.get((customer, id))
       else fail sheet.invalid(entry.line, "{purchase(customer, id)} isn't among the bundles")
 
     if entry.difference_from(extension) is some(difference) {
       fail sheet.invalid(entry.line, "the bundles now give {purchase(customer, id)} {difference}")
+    }
+  }
+}
+
+fn by_purchase(settlements: [Settlement]) -> Map<(Str, Str), read Extension> {
+  claim every key, extension in result { has_purchase(settlements, key.0, key.1, extension) }
+
+  var extensions = Map<(Str, Str), read Extension>()
+  for settlement in settlements {
+    invariant every key, extension in extensions {
+      has_purchase(settlements, key.0, key.1, extension)
+    }
+
+    for outcome in settlement.outcomes {
+      invariant every key, extension in extensions {
+        has_purchase(settlements, key.0, key.1, extension)
+      }
+
+      extensions[(settlement.customer, outcome.bundle.id)] = outcome.extension
+    }
+  }
+
+  extensions
+}
+
+spec fn has_purchase(
+  settlements: [Settlement],
+  customer: Str,
+  id: Str,
+  extension: Extension,
+) -> Bool {
+  any settlement in settlements {
+    settlement.customer == customer and any outcome in settlement.outcomes {
+      outcome.bundle.id == id and outcome.extension == extension
     }
   }
 }
@@ -204,6 +232,22 @@ pub fn LastRun.add_allowances(edit self, text: Str) {
         and allowance.until == row.until.minute
         and allowance.mb == row.mb
     }
+  }
+
+  // No allowance is recorded that wasn't read, and the times that were told stay as they are.
+  claim if succeeds {
+    every key, entry in @entries {
+      every from, _ in entry.terms.allowances {
+        (old @entries)[key].terms.allowances.has(from)
+          or any csv.Reader.decode<AllowanceRow> returned row {
+            row.customer == key.0 and row.bundle == key.1 and row.from.minute == from
+          }
+      }
+    }
+  }
+
+  claim every key: (Text, Text) {
+    @entries.get(key)?.terms.period == (old @entries).get(key)?.terms.period
   }
 
   sheet.each_row<AllowanceRow>(text, (row, line) => {

@@ -114,16 +114,31 @@ fn warn(unmatched: towns.Unmatched) {
 fn run(options: Options) {
   claim if succeeds { print_results returned _ and print_results.calls.size == 1 }
 
-  // What's printed is each customer who was read, settled by the outages and the night that were
-  // given.
-  claim before print_results(settlements, table, told) {
+  // What's printed is each customer who was read, settled by the outages, the night and the last
+  // expiries that were given.
+  claim before print_results(settlements, table, _) {
     table == options.table
       and last Outages.parse(_, options.down_until) returned storm
       and last customers.parse returned everyone
       and settlements.size == everyone.size
-      and every at, customer in everyone {
-        settlements[at] == settle(customer, storm, options.night, told)
+      and if options.last_expiries is none {
+        every at, customer in everyone {
+          settlements[at] == settle(customer, storm, options.night, LastRun.absent())
+        }
+      } else {
+        last LastRun.parse returned told and every at, customer in everyone {
+          settlements[at] == settle(customer, storm, options.night, told)
+        }
       }
+  }
+
+  // Nothing is printed from a last run until all of it has been read and checked.
+  claim before print_results(settlements, _, _) {
+    options.last_expiries is none
+      or (LastRun.check_sales(_, settlements) returned _
+        and LastRun.add_allowances returned _
+        and LastRun.check_counts returned _
+        and LastRun.check_nights(_, settlements, options.night) returned _)
   }
 
   outages = read_file(options.outages, text => Outages.parse(text, options.down_until))

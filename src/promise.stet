@@ -1,13 +1,25 @@
 // What a customer was told stands, even if the reports have shrunk since.
-import ./allowance { days_with_service, end_of_sold_days }
+import ./allowance { added_days_hold_nights, days_with_service, end_of_sold_days }
 import ./downtime { Downtime, Span }
-import ./extension { Extension, extend }
+import ./extension { Extension, extend, usable_minutes_grow }
 import ./plan { Plan }
 import ./service { usable_minutes }
 import ./window { Window }
 
 // What the last run said of a bundle.
 pub data Promise { expiry: Int, lost_minutes: Int }
+
+pub spec fn Promise.of(extension: Extension) -> Promise {
+  Promise { expiry: extension.extended.end, lost_minutes: extension.lost_minutes }
+}
+
+// A night bundle that starts at `start` is promised no more night minutes than it's `owed` and
+// lost.
+pub spec fn Promise.is_earned(self, night: Window, start: Int, owed: Int) -> Bool {
+  @lost_minutes >= 0
+    and night.is_open(@expiry - 1)
+    and night.rank(@expiry) - night.rank(start) <= owed + @lost_minutes
+}
 
 // It has the promised expiry and lost minutes, though it would have had its minutes if it ended a
 // step sooner. A midnight bundle's steps are the midnights.
@@ -42,6 +54,19 @@ pub spec fn is_due(
     or (is_fair and extension.extended.end >= told.expiry)
 }
 
+// A night bundle has earned its expiry, and has no allowance for a night that it didn't lose.
+pub spec fn is_earned(extension: Extension, night: Window) -> Bool {
+  Promise.of(extension).is_earned(night, extension.extended.start, extension.sold_minutes)
+    and extension.restored_days.size <= extension.lost_minutes.ceil_div(night.length)
+}
+
+// That holds unless what it was promised wasn't earned.
+pub spec fn stays_earned(extension: Extension, promise: Promise?, night: Window) -> Bool {
+  is_earned(extension, night)
+    or (promise is some(told)
+      and not told.is_earned(night, extension.extended.start, extension.sold_minutes))
+}
+
 // This is `extend`, unless that would take back some of the promised time.
 pub fn extend_as_promised(
   plan: Plan,
@@ -65,6 +90,8 @@ pub fn extend_as_promised(
   claim usable_minutes(plan.window(night), downtime.spans, start, result.extended.end)
     >= plan.minutes(night, sold_start)
 
+  claim plan.kind != :night or stays_earned(result, promise, night)
+
   needed = extend(plan, night, downtime, sold_start, start)
   told = promise else return needed
   if needed.extended.end >= told.expiry { return needed }
@@ -75,6 +102,35 @@ pub fn extend_as_promised(
     days_with_service(plan.window(night), downtime, end_of_sold_days(plan, start), told.expiry)
   }
 
+  proof earns_its_days(told, night, start, plan.length, needed.sold_minutes, restored_days.size)
+
+  // It had its minutes by the end that it needed, which is at least a step before the expiry.
+  spec window = plan.window(night)
+  spec last = told.expiry - 1
+  spec sooner = if plan.kind == :midnight { last - last.floor_mod(1440) } else { last }
+  prove needed.extended.end <= sooner
+  proof usable_minutes_grow(window, downtime.spans, start, needed.extended.end, sooner)
+  proof usable_minutes_grow(window, downtime.spans, start, sooner, told.expiry)
+
   extended = Span { start, end: told.expiry }
   Extension { ..needed, extended, lost_minutes: told.lost_minutes, restored_days }
+}
+
+proof fn earns_its_days(
+  told: Promise,
+  night: Window,
+  start: Int,
+  nights: Int,
+  owed: Int,
+  added: Int,
+) {
+  claim if told.is_earned(night, start, owed)
+      and owed == nights * night.length
+      and start + (nights + added - 1) * 1440 < told.expiry {
+    added <= told.lost_minutes.ceil_div(night.length)
+  }
+
+  if night.is_open(told.expiry - 1) and start + (nights + added - 1) * 1440 < told.expiry {
+    added_days_hold_nights(night, start, nights, added, told.expiry)
+  }
 }

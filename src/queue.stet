@@ -3,7 +3,7 @@ import ./calendar { Minute }
 import ./downtime { Downtime }
 import ./extension { Extension }
 import ./plan { Plan }
-import ./promise { Promise, extend_as_promised, is_due }
+import ./promise { Promise, extend_as_promised, is_due, stays_earned }
 import ./service { usable_minutes }
 import ./window { Window }
 
@@ -47,12 +47,19 @@ pub fn Queue.extend(
     }
   }
 
-  // Lemmas can't suppose that those calls return, so the main fact is repeated for them.
+  // Lemmas can't suppose that those calls return, so the main facts are repeated for them.
   claim if succeeds {
     every i, each in result {
       plan = @bundles[i].plan
       each.sold == plan.period(night, each.sold.start)
         and is_due(each, promises[i], plan, plan.window(night), downtime.spans)
+        and each.has_its_allowances(plan, plan.window(night), downtime.spans)
+    }
+  }
+
+  claim if succeeds {
+    every i, each in result {
+      @bundles[i].plan.kind != :night or stays_earned(each, promises[i], night)
     }
   }
 
