@@ -38,6 +38,7 @@ pub fn for_customer(settlement: Settlement) -> Text {
   }
 
   if settlement.is_still_down { notice.add(" Repairs are still going on.") }
+  prove notice.starts_with("No outage") == changes.is_empty()
   notice
 }
 

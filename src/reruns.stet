@@ -1,6 +1,6 @@
 // What can and can't change when the command is run again, with other reports or names, or with
 // its own tables.
-import ./allowance { is_day_with_service }
+import ./allowance { are_days_with_service, end_of_sold_days }
 import ./downtime { Downtime, Span, covers }
 import ./extension { Extension, extend, minutes_lost, usable_minutes_grow }
 import ./plan { Plan }
@@ -150,7 +150,31 @@ pub proof fn daytime_outages_make_no_difference(
     ends_no_sooner(plan, window, one.spans, other.spans, none, first, second)
     ends_no_sooner(plan, window, other.spans, one.spans, none, second, first)
     loses_the_same(window, one.spans, other.spans, first.sold_minutes, start, first.extended.end)
+    if plan.daily_mb is not none {
+      (from, end) = (end_of_sold_days(plan, start), first.extended.end)
+      has_the_same_days(
+        first.restored_days, second.restored_days, window, one.spans, other.spans, from, end,
+      )
+    }
   }
+}
+
+proof fn has_the_same_days(
+  first: [Span],
+  second: [Span],
+  window: Window,
+  one: [Span],
+  other: [Span],
+  from: Int,
+  end: Int,
+) {
+  require every minute: Int {
+    is_usable(window, one, minute) == is_usable(window, other, minute)
+  }
+
+  require are_days_with_service(first, window, one, from, end)
+  require are_days_with_service(second, window, other, from, end)
+  claim every day in first { second.has(day) }
 }
 
 proof fn loses_the_same(window: Window, one: [Span], other: [Span], owed: Int, from: Int, to: Int) {
