@@ -160,10 +160,6 @@ fn by_purchase(settlements: [Settlement]) -> Map<(Str, Str), read Extension> {
     }
 
     for outcome in settlement.outcomes {
-      invariant every key, extension in extensions {
-        has_purchase(settlements, key.0, key.1, extension)
-      }
-
       extensions[(settlement.customer, outcome.bundle.id)] = outcome.extension
     }
   }

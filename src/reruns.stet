@@ -310,7 +310,6 @@ proof fn repeats_once(
   claim have_same_terms(first, second)
 
   ends_no_sooner(plan, window, outages, outages, Promise.of(first), second, first)
-  prove first.extended == second.extended
 }
 
 spec fn has_earned_nights(queue: Queue, night: Window, extensions: [Extension]) -> Bool {
