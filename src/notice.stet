@@ -22,6 +22,11 @@ pub fn for_customer(settlement: Settlement) -> Text {
   numbers = numbers_by_name(settlement.outcomes)
   var changes = List<Text>()
   for at, outcome in settlement.outcomes {
+    // The list is empty only while no bundle has moved.
+    invariant changes.is_empty() == every i in 0..at {
+      settlement.outcomes[i].extension.extended == settlement.outcomes[i].extension.sold
+    }
+
     invariant every i in 0..at {
       if describe_change(settlement.outcomes[i], numbers[i], implied_year) is some(sentence) {
         changes.has(sentence)
