@@ -17,9 +17,9 @@ The first run prints [example/report.txt](example/report.txt), which has entries
         plus 2048 MB for 2026-11-03 20:00 to 2026-11-04 00:30
       Notice: Sorry for the outage in Virac. Owl2 gets 2h 30m back and lasts until 4 Nov 00:30, with 2048 MB a day for 1 extra day.
 
-`--csv expiries`, `--csv allowances` or `--csv notices` prints one table instead. The tables are for
-other programs, so names aren't escaped for a spreadsheet. `--night` sets when night bundles work,
-which is 22:00-06:00 by default.
+`--csv expiries`, `--csv allowances`, `--csv notices` or `--csv changes` prints one table instead. The
+tables are for other programs, so names aren't escaped for a spreadsheet. `--night` sets when night
+bundles work, which is 22:00-06:00 by default.
 
 It exits with 1 for a mistake in a file's rows, 2 for a wrong option or a file that can't be read as
 UTF-8, 3 if output was lost, and 141 if a pipe's reader has gone. After a mistake it prints no
@@ -52,64 +52,145 @@ A customer's bundles may share a name, but not an id, so a promo that's bought t
 the two differ. A notice gives only names: `Surf1`, `Surf1 #2` and so on, counted in the report's
 order, unchanged bundles included.
 
-When more reports come in, run it again with all of them and the bundles **as first sold**. The new
-results replace the earlier ones, so don't grant both runs' allowances.
+## Running it every day
+While a town is still down, leave its outage's `end` blank, as Virac's is in
+[example/still-down.csv](example/still-down.csv). `--down-until` gives the time to take for it, which
+is usually that of your next run. Every notice in that town then closes with "Repairs are still going
+on." On the first day, save all four tables, apply the changes and text the notices:
+
+    for table in expiries allowances changes notices; do
+      tmp/main example/still-down.csv example/bundles.csv --down-until "2026-11-03 08:00" \
+        --csv $table > tmp/day1-$table.csv
+    done
+
+The first customer's changes are:
+
+    customer,bundle,action,from,until,mb
+    09170000001,Surf3,move,2026-11-01 08:00,2026-11-06 02:00,
+    09170000001,Surf3,grant,2026-11-04 08:00,2026-11-05 08:00,1024
+    09170000001,Surf3,grant,2026-11-05 08:00,2026-11-06 02:00,1024
+    09170000001,Chat1,move,2026-11-06 02:00,2026-11-07 02:00,
+
+The next day, give **all the reports**, the bundles **as first sold**, and the last run's expiries
+and allowances:
+
+    for table in expiries allowances changes notices; do
+      tmp/main example/still-down.csv example/bundles.csv --down-until "2026-11-04 08:00" \
+        --last-expiries tmp/day1-expiries.csv --last-allowances tmp/day1-allowances.csv \
+        --csv $table > tmp/day2-$table.csv
+    done
+
+Now the changes are only what's new since the first day:
+
+    customer,bundle,action,from,until,mb
+    09170000001,Surf3,move,2026-11-01 08:00,2026-11-07 02:00,
+    09170000001,Surf3,resize,2026-11-05 08:00,2026-11-06 08:00,1024
+    09170000001,Surf3,grant,2026-11-06 08:00,2026-11-07 02:00,1024
+    09170000001,Chat1,move,2026-11-07 02:00,2026-11-08 02:00,
+    09170000002,Owl2,move,2026-11-01 20:00,2026-11-06 06:00,
+    09170000002,Owl2,cancel,2026-11-03 20:00,2026-11-04 20:00,2048
+    09170000002,Owl2,resize,2026-11-04 20:00,2026-11-05 20:00,2048
+    09170000002,Owl2,grant,2026-11-05 20:00,2026-11-06 06:00,2048
+
+| Action | What to do |
+|-|-|
+| `move` | Give the bundle this start and expiry |
+| `cancel` | Take back this allowance |
+| `resize` | Give the allowance that starts at `from` this new end. It credits no more data |
+| `grant` | Credit this allowance |
+
+The notices table has only the customers who have changes, and their figures are totals since the
+sale. The report, expiries and allowances still give everything, so those two tables serve as
+tomorrow's last run.
+
+**Always give the tables of the last run that you applied. Older tables, or none, would credit things
+twice,** and could take back an expiry. The program can't tell that they're old.
+
+Give both tables or neither. A purchase that isn't in them counts as told its sold times. A row is
+refused if it's malformed or repeated, if the bundles no longer give its purchase as it was sold, or
+if the two tables disagree. So is one that would give a night bundle allowances for nights that it
+didn't lose, which takes a missing or edited row, or a queue that has been rearranged.
 
 ## Rules
 A minute is usable if the bundle works at that hour and the town has service. A bundle runs until it
 has had the usable minutes that it was sold with, and a midnight bundle then runs on to midnight.
 The next in its queue starts at that moment, and is owed the minutes that it would have had with no
 outage. Each added day that has any service gets one full daily allowance.
+
+What was told stands. A bundle that would now end earlier than the last run said keeps that run's
+expiry and lost minutes, even if they came from a mistaken report. Its allowances follow the present
+reports, up to that expiry.
+
 [NOTES.md](NOTES.md) has the finer points, and the choices that the spec left open.
 
 ## What's proved
 The proofs start from the rows as the CSV reader hands them over, and cover the runs that succeed.
 
 From the rows to the results:
-- A town is down in just the minutes that one of its own reports covers, and none counts twice.
+- A town is down in just the minutes that one of its own reports covers, and none counts twice. A
+  blank end counts as `--down-until`, and is never accepted without it.
 - No outage row that's longer than 180 days is accepted.
 - Every purchase comes out exactly once, under its customer, with its id, name, plan and place in its
   queue, and is extended by the outages of that customer's town. No other bundle comes out.
-- A queue gets the same times and allowances whatever its bundles' names and ids are.
+- A queue gets the same times and allowances whatever its bundles' names and ids are, given the same
+  last run for each.
 - Every customer's town either has an outage row or is listed once for a warning, with its number of
   customers. Handing the towns to that check, and printing its list, are only tested.
 - Every customer's part of the report, or of the chosen table, is printed once.
 - Once its rows are accepted, a queue is refused only if a bundle would end after the year 9999.
 
 For each bundle:
-- It ends up with at least its sold minutes, whatever hits its extension. Hours and night bundles
-  get exactly those, and a midnight bundle ends at the first midnight that gives them.
-- It never ends earlier than it was sold to, or than a run with only some of the reports said. A
-  queue has no gaps or overlaps.
+- It ends up with at least its sold minutes, whatever hits its extension.
+- It never ends earlier than it was sold to, than the last run said, or than it would with only some
+  of the reports. A queue has no gaps or overlaps.
+- It keeps the last run's expiry and lost minutes if, and only if, it would otherwise end earlier.
+- If it has a daily allowance, it gets one for each added day with service, and for no other day.
+- However it's delayed, a night bundle's restored allowances never exceed its lost minutes divided by
+  a night's, rounded up. That's proved for a queue's first run, and for each later one that's given
+  all of the one before. For any other last run, it's checked on every run.
+
+For each bundle that doesn't keep an expiry:
+- Hours and night bundles get exactly their sold minutes, anywhere in a queue, and a midnight bundle
+  ends at the first midnight that gives them.
 - Its lost minutes are those in which it would have worked but for an outage, from its new start
   until it has had its sold minutes. Unless its queue delayed it, it's extended by just that much
   working time, which a midnight bundle rounds up to whole days.
 - Outages outside its hours leave it as it was, unless they delay its queue. Given its start, a night
   bundle's expiry, lost minutes and allowances are the same with any daytime outages or none.
-- Anywhere in a queue, and however it's delayed, a night bundle has exactly its nights' usable
-  minutes. Its restored allowances never exceed its lost minutes divided by a night's, rounded up.
-- If it has a daily allowance, it gets one for each added day with service, and for no other day.
+
+From one run to the next:
+- The last run's times and allowances are recorded as they're written. Nothing is printed unless each
+  expiry row is about a purchase as it was sold, and has as many allowances as it says.
+- Applying a purchase's changes to what it was last told leaves exactly its present times and
+  allowances. Nothing that it already has is granted again, and it has no changes if nothing differs.
+- A queue that's given the same outages and its own results gets the same times and allowances.
+- Those stop short of the files. Finding a purchase's last run, writing its changes as rows, and
+  reading back the tables that were printed are only tested.
 
 In a customer's text, the proofs stop at what's included:
 - The notice has a sentence for each bundle whose start or expiry moved, and says that nothing
   changed only when that's so. Bundles of the same name are counted in the report's order.
+- In a town that's still down, it closes by saying that repairs are going on.
 - The report has the notice and an entry for each bundle. A changed bundle's entry has a line for
   each restored allowance.
 
 ## What's only tested
 - Reading the options, and turning the files' text into rows and times, to the end of each file.
 - That good rows are accepted, and bad ones refused with their line and exit code.
+- Who is texted, and that no other town's notices mention repairs.
 - That a row's id is its `purchase_id`, or else its name.
 - Which spellings are the same town, which towns have no customers, and the warnings' words and order.
-- The order of customers and queues, the rows of the three tables, and the words, times and figures
+- The order of customers and queues, the rows of the four tables, and the words, times and figures
   as they're written in the report and the notices.
 - That it doesn't crash or hang. Overflow and indexes are checked at run time where the compiler
   can't rule them out.
 
-The report, all three tables and the warnings are compared with a model that goes a minute at a time.
+The report, all four tables and the warnings are compared with a model that goes a minute at a time.
 Its generated storms have up to three customers, each with up to three queues, in shuffled rows and
-with names that repeat.
+with names that repeat. They run for up to four days, while reports are added, corrected and withdrawn
+and more is bought. Each day's changes are also applied to a stand-in for the carrier, which has to
+end up with that day's tables, and a repeat of each run has to change nothing and text nobody.
 
-Everything is held in memory: 4 million bundles took about 16 seconds and 1.9 GB. The time also grows
-with the separate outages that each bundle lives through: 200,000 bundles with 2,000 each took 4
-seconds.
+Everything is held in memory: 4 million bundles took about 9 seconds and 1.9 GB, or 15 seconds and
+2.8 GB with a last run. The time also grows with the separate outages that each bundle lives through:
+200,000 bundles with 2,000 each took 4 seconds.

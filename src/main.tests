@@ -5,6 +5,8 @@ import ./model { Expected, Revision, Storm }
 
 const example_outages: Str = embed "../example/outages.csv"
 const example_bundles: Str = embed "../example/bundles.csv"
+const example_still_down: Str = embed "../example/still-down.csv"
+const readme: Str = embed "../README.md"
 const example_report: Str = embed "../example/report.txt"
 
 fn with_example(scene: fn()) {
@@ -493,6 +495,21 @@ test "tables with no rows are still a last run, so someone who lost nothing isn'
     write_last_run("", "")
     notices = run_command("{first_day} {last_run_options} --csv notices").stdout
     expect notices.lines().map(line => "{line.cut(',').0}") == ["customer", "0917", "0918"]
+  })
+}
+
+fn indented(lines: [Str]) -> Text { lines.map(line => "    {line}\n").join("") }
+
+test "the two days in README.md give the changes that it shows" with scenarios {
+  first = `--down-until "2026-11-03 08:00"`
+  with_example(() => {
+    write_file("outages", example_still_down)
+    changes = output_for("{first} --csv changes", "")
+    expect readme.contains("\n\n{indented(changes.lines()[..5])}\n")
+
+    write_last_run(rows_of("expiries", first, ""), rows_of("allowances", first, ""))
+    second = `--down-until "2026-11-04 08:00" ` + last_run_options
+    expect readme.contains("\n\n{indented(output_for("{second} --csv changes", "").lines())}\n")
   })
 }
 
