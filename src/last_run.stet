@@ -230,7 +230,7 @@ pub fn LastRun.add_allowances(edit self, text: Str) {
     }
   }
 
-  // No allowance is recorded that wasn't read, and the times that were told stay as they are.
+  // No allowance is recorded that wasn't read, and the told times and counts stay as they are.
   claim if succeeds {
     every key, entry in @entries {
       every from, _ in entry.terms.allowances {
@@ -244,6 +244,7 @@ pub fn LastRun.add_allowances(edit self, text: Str) {
 
   claim every key: (Text, Text) {
     @entries.get(key)?.terms.period == (old @entries).get(key)?.terms.period
+      and @entries.get(key)?.restored_days == (old @entries).get(key)?.restored_days
   }
 
   sheet.each_row<AllowanceRow>(text, (row, line) => {

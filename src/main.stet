@@ -141,6 +141,8 @@ fn run(options: Options) {
         and LastRun.check_nights(_, settlements, options.night) returned _)
   }
 
+  claim before LastRun.check_counts(_) { LastRun.add_allowances returned _ }
+
   outages = read_file(options.outages, text => Outages.parse(text, options.down_until))
   var last_run = match options.last_expiries {
     some(file) => read_file(file, text => LastRun.parse(text))

@@ -149,6 +149,8 @@ pub fn Outages.in_town(self, town: Str) -> read Downtime {
 }
 
 pub fn Outages.is_still_down(self, town: Str) -> Bool {
+  claim result == @still_down.has(town_key(town))
+
   // Working out a key for every customer takes time, which most runs can save.
   not @still_down.is_empty() and @still_down.has(town_key(town))
 }
