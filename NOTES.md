@@ -1,12 +1,11 @@
 # Notes
 
 ## Open questions about the spec
-- **What if keeping a night bundle's expiry would give it more allowances than rule 3 allows?** The
-  run is refused, with that expiry row's line, since giving fewer would break rule 6. It takes a last
-  run that doesn't fit today's queue, as when the row of the bundle ahead has been deleted.
-- **Should a night bundle keep its extension if its outage turns out to have ended by dusk?** It
-  does. Those minutes are taken to come from what it was told (rule 5), and not from a daytime outage
-  (rule 3).
+- **With `--sms`, may a customer get more than one text?** They do, but only if ending the notice at
+  160 characters would leave a changed bundle unnamed, which rule 7 forbids. With short names, that
+  takes six changed bundles. The first text is just what the ticket's steps give, and the other bundles
+  follow in further texts, so rule 11 holds too. To send only the first, rule 7 needs an exception, and
+  some customers won't hear of a new expiry.
 
 ## Rules that must always hold
 1. A minute without service counts once, however many reports cover it.
@@ -27,6 +26,9 @@
 9. Applying each run's changes in turn leaves exactly the latest expiries and allowances, with nothing
    credited twice or missed.
 10. A run that's given the same input and its own tables has no changes, and texts nobody.
+11. With `--sms`, no text that's sent to me is longer than 160 characters, and a notice that already
+    fits is left word for word.
+12. `--sms` never changes my times or allowances, or whether I'm texted.
 
 ## Other rules
 - A midnight bundle ends at a midnight: the first by which it has had its minutes. So a short outage,
@@ -38,13 +40,23 @@
   Neither bundle works on the day between.
 - A rerun can take back a restored allowance. If a delay moves an added day, or `daily_mb` is
   corrected, the old allowance is canceled and a new one granted.
+- A night bundle keeps its extension even if its outage turns out to have ended by dusk. Those minutes
+  come from what it was told (rule 5), and not from a daytime outage (rule 3).
+- If keeping a night bundle's expiry would give it more allowances than rule 3 allows, the run is
+  refused, with that expiry row's line.
 - A bundle keeps the last run's lost minutes only along with its expiry. One that would now end at
   just that time has its present lost minutes, and those alone aren't a change.
 - If the bundle ahead has no row in the last run, a bundle may start earlier than it was told, and still
   keeps its expiry. With no delay left and no lost minutes, its notice says "now lasts until".
 - A row of the last run is malformed if it has a negative count, an `mb` of 0, or a period that doesn't
   end after it starts. Tables with just their headers are still a last run.
-- A notice has no limit on its length, so it may not fit in one SMS.
+- Without `--sms`, a notice has no limit on its length. With it, one of more than 160 code points is
+  shortened until it fits: first each bundle's sentence to its name and expiry, then by leaving out the
+  apology, and then by ending it after the last whole sentence that fits, or else cutting it at 160.
+- A full stop in a name, as in `Sto. Tomas`, doesn't end a sentence. "No outage in …" isn't an apology,
+  so it's never left out. "Repairs are still going on." never gets a text of its own.
+- A sentence that's cut loses its end, which may be part of its expiry. Only a bundle's name, with its
+  number, runs on into another text. No text begins or ends with a space, even a no-break one.
 - An outage or a bundle includes its first minute, and not the minute at which it ends.
 - A night bundle of N nights is sold with N whole nights' minutes. One that starts at 23:00 has the
   hour that it missed on one more night, and so ends at 23:00.
