@@ -1,0 +1,69 @@
+fn ends(subject: Str) -> Sentence { Sentence { subject, rest: " ends." } }
+
+fn letters(count: Int) -> Text { "ñ".repeat(count) }
+
+test "160 code points fit, however many bytes they have, and 161 don't" {
+  letter = each("n", "ñ", "🌀", "\u{303}")
+  expect fits(letter.repeat(160)) and not fits(letter.repeat(161))
+}
+
+test "a sentence joins the text before it only if all of it fits" {
+  expect pack([ends("A"), ends(letters(146))], "") == ["A ends. {letters(146)} ends."]
+  expect pack([ends("A"), ends(letters(147))], "") == ["A ends.", "{letters(147)} ends."]
+}
+
+test "sentences stay in order, even if a later one would fit in an earlier text" {
+  expect pack([ends("A"), ends(letters(150)), ends("B"), ends("C")], "")
+    == ["A ends.", "{letters(150)} ends.", "B ends. C ends."]
+}
+
+test "a full stop in a subject doesn't end its sentence" {
+  expect pack([ends(letters(140)), ends("Sto. Niño")], "")
+    == ["{letters(140)} ends.", "Sto. Niño ends."]
+}
+
+test "the closing ends the last text if there's room, and never gets one of its own" {
+  expect pack([ends(letters(149))], " Bye.") == ["{letters(149)} ends. Bye."]
+  expect pack([ends(letters(150))], " Bye.") == ["{letters(150)} ends."]
+  expect pack([ends(letters(150)), ends("A")], " Bye.") == ["{letters(150)} ends.", "A ends. Bye."]
+}
+
+test "a sentence that's too long is cut, and nothing is added after the cut" {
+  expect pack([ends(letters(155))], " Bye.") == ["{letters(155)} ends"]
+  expect pack([ends(letters(160)), ends("A")], "") == [letters(160), "A ends."]
+}
+
+test "a subject that's too long runs on into the next text" {
+  expect pack([ends(letters(161))], "") == [letters(160), "ñ ends."]
+  expect pack([ends(letters(320))], "") == [letters(160), letters(160)]
+}
+
+test "no text begins or ends with a space" {
+  space = each(" ", "\u{a0}", "\u{3000}")
+  expect pack([ends(letters(159))], "") == [letters(159)]
+  expect pack([ends("{space.repeat(200)}A")], "") == ["A ends."]
+  expect pack([ends("A{space.repeat(400)}B")], "") == ["A", "B ends."]
+}
+
+// Runs of letters and spaces, so that subjects are often too long and cuts often land on a space.
+type RunLength = Int where 0 <= it <= 170
+data Subject { indent: RunLength, first: RunLength, gap: RunLength, second: RunLength }
+
+test "every subject arrives in order, in texts that fit and have no space at either end" (
+  subjects: List<Subject>,
+) {
+  sentences = subjects.map(each => {
+    gap = " ".repeat(each.gap)
+    ends("{"\u{a0}".repeat(each.indent)}A{letters(each.first)}{gap}{letters(each.second)}Z")
+  })
+
+  texts = pack(sentences, " bye.")
+  for text in texts {
+    chars = text.char_list()
+    expect 1 <= chars.size <= 160
+    expect not chars[0].is_space() and not chars[chars.size - 1].is_space()
+  }
+
+  expect texts.flat_map(text => text.char_list()).filter(char => char is 'A' | 'ñ' | 'Z')
+    == sentences.flat_map(each => each.subject.char_list()).filter(char => not char.is_space())
+}
