@@ -2,6 +2,22 @@
 import time
 import ./calendar { Minute, minutes_per_day, minutes_per_hour }
 import ./settlement { Outcome, Settlement }
+import ./sms { Sentence }
+
+// What the customer is sent. That's one text, unless one SMS can't name all that has changed.
+pub fn texts(settlement: Settlement, is_sms: Bool) -> List<Text> {
+  notice = for_customer(settlement)
+  if is_sms and not sms.fits(notice) { shorten(settlement) } else { [notice] }
+}
+
+fn shorten(settlement: Settlement) -> List<Text> {
+  sentences = brief_changes(settlement)
+  if sentences.is_empty() { return [sms.cut(nothing_lost(settlement.town))] }
+
+  changes = sentences.map(sentence => sentence.text()).join(" ")
+  brief = "{apology(settlement.town)} {changes}{closing(settlement)}"
+  if sms.fits(brief) { [brief] } else { sms.pack(sentences, closing(settlement)) }
+}
 
 pub fn for_customer(settlement: Settlement) -> Text {
   // A customer is told that nothing changed only if that's so.
@@ -37,14 +53,24 @@ pub fn for_customer(settlement: Settlement) -> Text {
   }
 
   var notice = if changes.is_empty() {
-    "No outage in {settlement.town} cost you bundle time, so your expiry stays the same."
+    nothing_lost(settlement.town)
   } else {
-    "Sorry for the outage in {settlement.town}. {changes.join(" ")}"
+    "{apology(settlement.town)} {changes.join(" ")}"
   }
 
-  if settlement.is_still_down { notice.add(" Repairs are still going on.") }
+  notice.add(closing(settlement))
   prove notice.starts_with("No outage") == changes.is_empty()
   notice
+}
+
+fn apology(town: Str) -> Text { "Sorry for the outage in {town}." }
+
+fn nothing_lost(town: Str) -> Text {
+  "No outage in {town} cost you bundle time, so your expiry stays the same."
+}
+
+fn closing(settlement: Settlement) -> Str {
+  if settlement.is_still_down { " Repairs are still going on." } else { "" }
 }
 
 // The year in which the customer's first bundle started. The outage came between that start and
@@ -85,8 +111,8 @@ fn describe_change(outcome: Outcome, number: Int, implied_year: Int?) -> Text? {
   extension = outcome.extension
   if extension.extended == extension.sold { return none }
 
-  var sentence = "{outcome.bundle.name} "
-  if number > 1 { sentence.add("#{number} ") }
+  var sentence = numbered(outcome.bundle.name, number)
+  sentence.add(" ")
   is_delayed = extension.extended.start != extension.sold.start
   if is_delayed {
     sentence.add("now starts {short_time(extension.extended.start, implied_year)}")
@@ -106,6 +132,31 @@ fn describe_change(outcome: Outcome, number: Int, implied_year: Int?) -> Text? {
   }
 
   "{sentence}."
+}
+
+// Just the name and the expiry of each bundle that has changed.
+fn brief_changes(settlement: Settlement) -> List<Sentence> {
+  implied_year = first_year(settlement)
+  numbers = numbers_by_name(settlement.outcomes)
+  var sentences = List<Sentence>()
+  for at, outcome in settlement.outcomes {
+    if outcome.extension.extended != outcome.extension.sold {
+      sentences.push(brief_change(outcome, numbers[at], implied_year))
+    }
+  }
+
+  sentences
+}
+
+fn brief_change(outcome: Outcome, number: Int, implied_year: Int?) -> Sentence {
+  Sentence {
+    subject: numbered(outcome.bundle.name, number),
+    rest: " lasts until {short_expiry(outcome.extension.extended.end, implied_year)}.",
+  }
+}
+
+fn numbered(name: Str, number: Int) -> Text {
+  if number > 1 { "{name} #{number}" } else { name }
 }
 
 pub fn duration(total_minutes: Int) -> Text {

@@ -4,11 +4,15 @@ import ./outages { Outages }
 import ./samples
 import ./settlement { settle }
 
-fn notice_for(bundles: [Str], outage: Str) -> Text {
-  rows = bundles.map(bundle => "0917,Virac,{bundle}").join("\n")
+fn settled(town: Str, bundles: [Str], outage: Str) -> Settlement {
+  rows = bundles.map(bundle => "0917,{town},{bundle}").join("\n")
   customers = customers.parse("customer,town,bundle,kind,length,daily_mb,start,behind\n{rows}")
-  outages = Outages.parse("town,start,end\nVirac,{outage}")
-  for_customer(settle(customers[0], outages, samples.night, LastRun.absent()))
+  outages = Outages.parse("town,start,end\n{town},{outage}")
+  settle(customers[0], outages, samples.night, LastRun.absent())
+}
+
+fn notice_for(bundles: [Str], outage: Str) -> Text {
+  for_customer(settled("Virac", bundles, outage))
 }
 
 test "a notice gives the time returned, the expiry and the allowances" {
@@ -103,4 +107,64 @@ test "a customer reads each time in a notice as the right one, however far off i
   second = notice.cut_text(". B ").1 else panic("B isn't in the notice")
   expect time_read_after("now starts ", second, year) == first_end
   expect time_read_after("lasts until ", second, year) == first_end + queued * 60
+}
+
+// The texts for a queue of one-day bundles, whose first lost two hours in a town that's still down.
+fn sms_for(town: Str, names: [Str], start: Str = "2026-11-01 08:00") -> List<Text> {
+  bundles = List.filled_by(names.size, at => {
+    "{names[at]},hours,24,,{if at == 0 { "{start}," } else { ",{names[at - 1]}" }}"
+  })
+
+  settlement = settled(town, bundles, "2026-11-01 10:00,2026-11-01 12:00")
+  texts(Settlement { ..settlement, is_still_down: true }, is_sms: true)
+}
+
+test "each step is taken only if the notice is still over 160 characters" {
+  (length, expected) = each(
+    (59, "Sorry for the outage in Virac. X gets 2h back and lasts until 2 Nov 10:00. Repairs"),
+    (60, "Sorry for the outage in Virac. X lasts until 2 Nov 10:00. Repairs"),
+    (76, "Sorry for the outage in Virac. X lasts until 2 Nov 10:00. Repairs"),
+    (77, "X lasts until 2 Nov 10:00. Repairs"),
+    (107, "X lasts until 2 Nov 10:00. Repairs"),
+    (108, "X lasts until 2 Nov 10:00."),
+    (135, "X lasts until 2 Nov 10:00."),
+    (136, "X lasts until 2 Nov 10:00"),
+    (141, "X lasts until 2 Nov"),
+    (160, "X"),
+  )
+  name = "ñ".repeat(length)
+  expect sms_for("Virac", [name])
+    == [expected.replace("X", name).replace("Repairs", "Repairs are still going on.")]
+}
+
+test "an apology is left out whole, even if the town has a full stop" {
+  expect sms_for("Sto. Tomas", ["Surf1", "Chat1", "Call1", "Play1"]) == [
+    "Surf1 lasts until 2 Nov 10:00. Chat1 lasts until 3 Nov 10:00. Call1 lasts until 4 Nov 10:00. "
+      + "Play1 lasts until 5 Nov 10:00. Repairs are still going on.",
+  ]
+}
+
+test "a changed bundle that one text has no room for is named in the next" {
+  expect sms_for("Virac", ["Surf1", "Chat1", "Call1", "Play1", "Work1", "Game1"]) == [
+    "Surf1 lasts until 2 Nov 10:00. Chat1 lasts until 3 Nov 10:00. Call1 lasts until 4 Nov 10:00. "
+      + "Play1 lasts until 5 Nov 10:00. Work1 lasts until 6 Nov 10:00.",
+    "Game1 lasts until 7 Nov 10:00. Repairs are still going on.",
+  ]
+}
+
+test "a notice that nothing changed loses its closing, and then is cut" {
+  (length, ending) = each(
+    (66, " cost you bundle time, so your expiry stays the same. Repairs are still going on."),
+    (67, " cost you bundle time, so your expiry stays the same."),
+    (94, " cost you bundle time, so your expiry stays the same."),
+    (95, " cost you bundle time, so your expiry stays the same"),
+    (146, ""),
+  )
+  town = "ñ".repeat(length)
+  expect sms_for(town, ["Surf1"], start: "2026-10-01 08:00") == ["No outage in {town}{ending}"]
+}
+
+test "a town that's longer than an SMS doesn't run on into another" {
+  expect sms_for("ñ".repeat(200), ["Surf1"], start: "2026-10-01 08:00")
+    == ["No outage in {"ñ".repeat(147)}"]
 }
