@@ -55,6 +55,7 @@
   apology, and then by ending it after the last whole sentence that fits, or else cutting it at 160.
 - A full stop in a name, as in `Sto. Tomas`, doesn't end a sentence. "No outage in …" isn't an apology,
   so it's never left out. "Repairs are still going on." never gets a text of its own.
+- Each further text has its own row in the notices table, and its own `Notice:` line in the report.
 - A sentence that's cut loses its end, which may be part of its expiry. Only a bundle's name, with its
   number, runs on into another text. No text begins or ends with a space, even a no-break one.
 - An outage or a bundle includes its first minute, and not the minute at which it ends.

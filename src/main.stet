@@ -21,6 +21,7 @@ data Options {
   down_until: Time?,            // the end of each outage whose end is blank
   last_expiries: cli.File?,     // the expiries table of the last run that was applied
   last_allowances: cli.File?,   // that run's allowances table
+  is_sms: Bool,                 // shorten notices to 160 characters
   table: Table?,                // print one table in place of the report
 }
   where (last_expiries is none) == (last_allowances is none),
@@ -31,6 +32,7 @@ Options is cli.Cli {
   bundles as "BUNDLES",
   night as "--night FROM-TO",
   down_until as "--down-until TIME",
+  is_sms as "--sms",
   table as "--csv"
 }
 
@@ -48,49 +50,51 @@ fn blame<T: Owned>(file: cli.File, work: fn() -> T fails Invalid) -> T {
   }
 }
 
-fn print_table(table: Table, settlements: [Settlement], last_run: LastRun) {
+fn print_table(table: Table, settlements: [Settlement], last_run: LastRun, is_sms: Bool) {
   claim if succeeds {
     io.printed()
-      == "{table.header}\n".bytes + settlements.flat_map(each => table.rows(each, last_run).bytes)
+      == "{table.header}\n".bytes
+        + settlements.flat_map(each => table.rows(each, last_run, is_sms).bytes)
   }
 
   io.with_stdout(add => {
     add("{table.header}\n")
-    for settlement in settlements { add(table.rows(settlement, last_run)) }
+    for settlement in settlements { add(table.rows(settlement, last_run, is_sms)) }
   })
 }
 
-fn print_report(first: Settlement, rest: [Settlement]) {
+fn print_report(first: Settlement, rest: [Settlement], is_sms: Bool) {
   claim if succeeds {
     io.printed()
-      == report.for_customer(first).bytes
-        + rest.flat_map(each => "\n{report.for_customer(each)}".bytes)
+      == report.for_customer(first, is_sms).bytes
+        + rest.flat_map(each => "\n{report.for_customer(each, is_sms)}".bytes)
   }
 
   io.with_stdout(add => {
-    add(report.for_customer(first))
-    for settlement in rest { add("\n{report.for_customer(settlement)}") }
+    add(report.for_customer(first, is_sms))
+    for settlement in rest { add("\n{report.for_customer(settlement, is_sms)}") }
   })
 }
 
-fn print_results(settlements: [Settlement], table: Table?, last_run: LastRun) {
+fn print_results(settlements: [Settlement], table: Table?, last_run: LastRun, is_sms: Bool) {
   // It prints each customer once, in order, and nothing else.
   claim if succeeds and table is some(chosen) {
     io.printed()
-      == "{chosen.header}\n".bytes + settlements.flat_map(each => chosen.rows(each, last_run).bytes)
+      == "{chosen.header}\n".bytes
+        + settlements.flat_map(each => chosen.rows(each, last_run, is_sms).bytes)
   }
 
   claim if succeeds and table is none and settlements.size > 0 {
     io.printed()
-      == report.for_customer(settlements[0]).bytes
-        + settlements[1..].flat_map(each => "\n{report.for_customer(each)}".bytes)
+      == report.for_customer(settlements[0], is_sms).bytes
+        + settlements[1..].flat_map(each => "\n{report.for_customer(each, is_sms)}".bytes)
   }
 
   {
     if table is some(chosen) {
-      print_table(chosen, settlements, last_run)
+      print_table(chosen, settlements, last_run, is_sms)
     } else if settlements.size > 0 {
-      print_report(settlements[0], settlements[1..])
+      print_report(settlements[0], settlements[1..], is_sms)
     }
   } catch e {
     fail Failure { exit_code: 3, message: "the output is incomplete: {e}" }
@@ -116,8 +120,9 @@ fn run(options: Options) {
 
   // What's printed is each customer who was read, settled by the outages, the night and the last
   // expiries that were given.
-  claim before print_results(settlements, table, _) {
+  claim before print_results(settlements, table, _, is_sms) {
     table == options.table
+      and is_sms == options.is_sms
       and last Outages.parse(_, options.down_until) returned storm
       and last customers.parse returned everyone
       and settlements.size == everyone.size
@@ -133,7 +138,7 @@ fn run(options: Options) {
   }
 
   // Nothing is printed from a last run until all of it has been read and checked.
-  claim before print_results(settlements, _, _) {
+  claim before print_results(settlements, _, _, _) {
     options.last_expiries is none
       or (LastRun.check_sales(_, settlements) returned _
         and LastRun.add_allowances returned _
@@ -161,7 +166,7 @@ fn run(options: Options) {
   }
 
   warn(towns.unmatched(outages, settlements.map(settlement => settlement.town)))
-  print_results(settlements, options.table, last_run)
+  print_results(settlements, options.table, last_run, options.is_sms)
 }
 
 fn main() -> u8 {

@@ -6,7 +6,7 @@ import ./sms { Sentence }
 
 // What the customer is sent. That's one text, unless one SMS can't name all that has changed.
 pub fn texts(settlement: Settlement, is_sms: Bool) -> List<Text> {
-  notice = for_customer(settlement)
+  notice = in_full(settlement)
   if is_sms and not sms.fits(notice) { shorten(settlement) } else { [notice] }
 }
 
@@ -19,7 +19,7 @@ fn shorten(settlement: Settlement) -> List<Text> {
   if sms.fits(brief) { [brief] } else { sms.pack(sentences, closing(settlement)) }
 }
 
-pub fn for_customer(settlement: Settlement) -> Text {
+fn in_full(settlement: Settlement) -> Text {
   // A customer is told that nothing changed only if that's so.
   claim result.starts_with("No outage")
     == every outcome in settlement.outcomes { outcome.extension.extended == outcome.extension.sold }

@@ -5,12 +5,14 @@ import ./notice
 import ./queue { Bundle }
 import ./settlement { Outcome, Settlement }
 
-pub fn for_customer(settlement: Settlement) -> Text {
+pub fn for_customer(settlement: Settlement, is_sms: Bool) -> Text {
   claim every outcome in settlement.outcomes { result.contains(describe(outcome)) }
-  claim result.contains(notice.for_customer(settlement))
+  claim every text in notice.texts(settlement, is_sms) { result.contains(text) }
 
   bundles = settlement.outcomes.map(outcome => describe(outcome)).join("")
-  "{settlement.customer}, {settlement.town}\n{bundles}  Notice: {notice.for_customer(settlement)}\n"
+  var entry = "{settlement.customer}, {settlement.town}\n{bundles}"
+  for text in notice.texts(settlement, is_sms) { entry.add("  Notice: {text}\n") }
+  entry
 }
 
 fn describe(outcome: Outcome) -> Text {

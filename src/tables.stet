@@ -14,13 +14,13 @@ pub table Table | header: Str {
 }
 
 // One customer's rows.
-pub fn Table.rows(self, settlement: Settlement, last_run: LastRun) -> Text {
+pub fn Table.rows(self, settlement: Settlement, last_run: LastRun, is_sms: Bool) -> Text {
   var writer = csv.Writer.for_programs(',', line_ending: :lf)
   match self {
     :expiries => write_expiries(edit writer, settlement)
     :allowances => write_allowances(edit writer, settlement)
     :notices => if last_run.should_text(settlement) {
-      writer.write_row([settlement.customer, notice.for_customer(settlement)])
+      for text in notice.texts(settlement, is_sms) { writer.write_row([settlement.customer, text]) }
     }
     :changes => write_changes(edit writer, settlement, last_run)
   }
