@@ -894,6 +894,8 @@ fn expect_output(options: Str, expected: Expected) {
   expect rows_of("notices", options, expected.warnings) == expected.notices
   expect rows_of("changes", options, expected.warnings) == expected.changes
   expect output_for(options, expected.warnings) == expected.report
+  expect rows_of("notices", "{options} --sms", expected.warnings) == expected.sms_notices
+  expect output_for("{options} --sms", expected.warnings) == expected.sms_report
 }
 
 test "all the output matches a model that goes a minute at a time" (storm: Storm) with scenarios {

@@ -12,7 +12,7 @@ type Spelling = lower | upper | padded
 type Kind = hours | midnight | night
 
 // A bundle has a promo's name, which others may share, or else its id for a name.
-type Naming = surf | chat | blank_id | id_twice
+type Naming = surf | chat | wordy | blank_id | id_twice
 type Count = Int where 1 <= it <= 3
 type Hours = Int where 1 <= it <= 60
 type Hour = Int where 0 <= it < 24
@@ -87,6 +87,8 @@ pub data Expected {
   notices: Text = "",
   changes: Text = "",
   report: Text = "",
+  sms_notices: Text = "",
+  sms_report: Text = "",
   warnings: Text = "",
   stories: Stories = Stories {},
 }
@@ -163,6 +165,7 @@ fn Bundle.name(self, id: Str) -> Text {
   match @naming {
     :surf => "Surf"
     :chat => "Chat"
+    :wordy => "{"Piña Jr. ".repeat(16)}Unli"  // Its sentence never fits an SMS, but the name does.
     :blank_id | :id_twice => id
   }
 }
@@ -341,6 +344,18 @@ fn hours_and_minutes(minutes: Int) -> Text {
   parts.map(((count, unit)) => "{count}{unit}").join(" ")
 }
 
+fn Story.label(self) -> Text {
+  if @earlier_namesakes == 0 { @name } else { "{@name} #{@earlier_namesakes + 1}" }
+}
+
+fn Story.until(self, season: Season, first_start: Int) -> Text {
+  if time_of_day(@life.end) == "00:00" {
+    "the end of {season.day_in_words(@life.end - 1440, first_start)}"
+  } else {
+    "{season.day_in_words(@life.end, first_start)} {time_of_day(@life.end)}"
+  }
+}
+
 fn Story.sentence(self, season: Season, first_start: Int) -> Text {
   var news = List<Text>()
   if @start != @old_start {
@@ -348,20 +363,13 @@ fn Story.sentence(self, season: Season, first_start: Int) -> Text {
   }
 
   if @life.lost > 0 { news.push("gets {hours_and_minutes(@life.lost)} back") }
-  until = if time_of_day(@life.end) == "00:00" {
-    "the end of {season.day_in_words(@life.end - 1440, first_start)}"
-  } else {
-    "{season.day_in_words(@life.end, first_start)} {time_of_day(@life.end)}"
-  }
-
   extra = match @allowances {
     [] => ""
     [only] => ", with {only.mb} MB a day for 1 extra day"
     [first, ..] => ", with {first.mb} MB a day for {@allowances.size} extra days"
   }
 
-  number = if @earlier_namesakes == 0 { "" } else { " #{@earlier_namesakes + 1}" }
-  "{@name}{number} {news.join(", ")} and lasts until {until}{extra}."
+  "{@label()} {news.join(", ")} and lasts until {@until(season, first_start)}{extra}."
 }
 
 fn notice_of(stories: [Story], town: Str, season: Season) -> Text {
@@ -376,6 +384,37 @@ fn notice_of(stories: [Story], town: Str, season: Season) -> Text {
   }
 
   notice
+}
+
+fn fits_an_sms(sentences: [Text]) -> Bool { sentences.join(" ").char_list().size <= 160 }
+
+// The model's towns are short, so only a notice with changes can be too long.
+fn texts_of(notice: Text, stories: [Story], town: Str, season: Season) -> List<Text> {
+  if fits_an_sms([notice]) { return [notice] }
+
+  first_start = stories.map(story => story.old_start).min() else panic("a story has changed")
+  var left = stories
+    .filter(story => story.has_changed())
+    .map(story => "{story.label()} lasts until {story.until(season, first_start)}.")
+  var unnamed = left.size
+  if notice.ends_with("going on.") { left.push("Repairs are still going on.") }
+  with_opening = ["Sorry for the outage in {town}."] + left
+  if fits_an_sms(with_opening) { return [with_opening.join(" ")] }
+
+  var texts = List<Text>()
+  while unnamed > 0 {
+    var count = left.size
+    while count > 1 and not fits_an_sms(left[..count]) { count -= 1 }
+    texts.push(left[..count].join(" ").first_chars(160).trim_end())
+    left.remove_range(0, count)
+    unnamed -= count
+  }
+
+  texts
+}
+
+fn notice_rows(id: Int, texts: [Text]) -> Text {
+  texts.map(text => if text.has(',') { "c{id},\"{text}\"\n" } else { "c{id},{text}\n" }).join("")
 }
 
 fn Story.report_entry(self, season: Season) -> Text {
@@ -429,8 +468,6 @@ fn Expected.add_bundle(edit self, id: Int, story: Story, season: Season) {
     period = "{season.clock(each.day.start)},{season.clock(each.day.end)}"
     @allowances.add("c{id},{story.id},{period},{each.mb}\n")
   }
-
-  @report.add(story.report_entry(season))
 }
 
 // A town that's in just one of the files gets one warning. `customers` are in their file's order.
@@ -476,13 +513,20 @@ pub fn Storm.expected(self, last_run: Stories? = none) -> Expected {
       notice.add(" Repairs are still going on.")
     }
 
-    cell = if notice.has(',') { "\"{notice}\"" } else { "{notice}" }
-    if last_run is none or changes.size > 0 { expected.notices.add("c{id},{cell}\n") }
+    texts = texts_of(notice, stories, town, @season)
+    if last_run is none or changes.size > 0 {
+      expected.notices.add(notice_rows(id, [notice]))
+      expected.sms_notices.add(notice_rows(id, texts))
+    }
 
-    if id != ids[0] { expected.report.add("\n") }
-    expected.report.add("c{id}, {town}\n")
-    for story in stories { expected.add_bundle(id, story, @season) }
-    expected.report.add("  Notice: {notice}\n")
+    var entry = if id == ids[0] { "c{id}, {town}\n" } else { "\nc{id}, {town}\n" }
+    for story in stories {
+      expected.add_bundle(id, story, @season)
+      entry.add(story.report_entry(@season))
+    }
+
+    expected.report.add("{entry}  Notice: {notice}\n")
+    expected.sms_report.add(entry + texts.map(text => "  Notice: {text}\n").join(""))
   }
 
   expected
