@@ -6,11 +6,28 @@ import ./sms { Sentence }
 
 // What the customer is sent. That's one text, unless one SMS can't name all that has changed.
 pub fn texts(settlement: Settlement, is_sms: Bool) -> List<Text> {
+  claim if is_sms {
+    every text in result { text.char_count() <= 160 }
+  }
+
+  claim if not is_sms or in_full(settlement).char_count() <= 160 { result == [in_full(settlement)] }
+  claim result.size > 0
+
+  // Shortening leaves out no bundle that has changed.
+  claim result == [in_full(settlement)] or every at, outcome in settlement.outcomes {
+    number = numbers_by_name(settlement.outcomes)[at]
+    outcome.extension.extended == outcome.extension.sold
+      or brief_change(outcome, number, first_year(settlement)).is_sent_in(result)
+  }
+
   notice = in_full(settlement)
   if is_sms and not sms.fits(notice) { shorten(settlement) } else { [notice] }
 }
 
 fn shorten(settlement: Settlement) -> List<Text> {
+  claim result.size > 0 and every text in result { text.char_count() <= 160 }
+  claim every sentence in brief_changes(settlement) { sentence.is_sent_in(result) }
+
   sentences = brief_changes(settlement)
   if sentences.is_empty() { return [sms.cut(nothing_lost(settlement.town))] }
 
@@ -136,6 +153,12 @@ fn describe_change(outcome: Outcome, number: Int, implied_year: Int?) -> Text? {
 
 // Just the name and the expiry of each bundle that has changed.
 fn brief_changes(settlement: Settlement) -> List<Sentence> {
+  claim every at, outcome in settlement.outcomes {
+    number = numbers_by_name(settlement.outcomes)[at]
+    outcome.extension.extended == outcome.extension.sold
+      or result.has(brief_change(outcome, number, first_year(settlement)))
+  }
+
   implied_year = first_year(settlement)
   numbers = numbers_by_name(settlement.outcomes)
   var sentences = List<Sentence>()
@@ -149,6 +172,8 @@ fn brief_changes(settlement: Settlement) -> List<Sentence> {
 }
 
 fn brief_change(outcome: Outcome, number: Int, implied_year: Int?) -> Sentence {
+  claim result.subject.starts_with(outcome.bundle.name)
+
   Sentence {
     subject: numbered(outcome.bundle.name, number),
     rest: " lasts until {short_expiry(outcome.extension.extended.end, implied_year)}.",

@@ -7,13 +7,14 @@ import ./settlement { Outcome, Settlement }
 
 pub fn for_customer(settlement: Settlement, is_sms: Bool) -> Text {
   claim every outcome in settlement.outcomes { result.contains(describe(outcome)) }
-  claim every text in notice.texts(settlement, is_sms) { result.contains(text) }
+  claim every text in notice.texts(settlement, is_sms) { result.contains(notice_line(text)) }
 
   bundles = settlement.outcomes.map(outcome => describe(outcome)).join("")
-  var entry = "{settlement.customer}, {settlement.town}\n{bundles}"
-  for text in notice.texts(settlement, is_sms) { entry.add("  Notice: {text}\n") }
-  entry
+  notices = notice.texts(settlement, is_sms).map(text => notice_line(text)).join("")
+  "{settlement.customer}, {settlement.town}\n{bundles}{notices}"
 }
+
+fn notice_line(text: Str) -> Text { "  Notice: {text}\n" }
 
 fn describe(outcome: Outcome) -> Text {
   // The entry of a bundle that has changed ends with a line for each of its restored allowances.

@@ -19,13 +19,17 @@ pub fn Table.rows(self, settlement: Settlement, last_run: LastRun, is_sms: Bool)
   match self {
     :expiries => write_expiries(edit writer, settlement)
     :allowances => write_allowances(edit writer, settlement)
-    :notices => if last_run.should_text(settlement) {
-      for text in notice.texts(settlement, is_sms) { writer.write_row([settlement.customer, text]) }
-    }
+    :notices => write_notices(edit writer, settlement, last_run, is_sms)
     :changes => write_changes(edit writer, settlement, last_run)
   }
 
   writer.take_text()
+}
+
+pub proof fn sms_changes_only_notices(table: Table, settlement: Settlement, last_run: LastRun) {
+  require table != :notices
+
+  claim table.rows(settlement, last_run, true) == table.rows(settlement, last_run, false)
 }
 
 fn write_expiries(edit writer: csv.Writer, settlement: Settlement) {
@@ -66,6 +70,25 @@ fn write_allowances(edit writer: csv.Writer, settlement: Settlement) {
       ])
     }
   }
+}
+
+fn write_notices(edit writer: csv.Writer, settlement: Settlement, last_run: LastRun, is_sms: Bool) {
+  // Whether a customer is texted doesn't depend on `is_sms`.
+  claim (csv.Writer.write_row.calls.size > 0) == last_run.should_text(settlement)
+
+  // Each of their texts has one row, in order.
+  claim if last_run.should_text(settlement) {
+    csv.Writer.write_row.calls.size == notice.texts(settlement, is_sms).size
+  }
+
+  claim before csv.Writer.write_row(_, cells) {
+    notice.texts(settlement, is_sms).get(csv.Writer.write_row.calls.size) is some(text)
+      and cells.get(0) == settlement.customer
+      and cells.get(1) == text
+  }
+
+  if not last_run.should_text(settlement) { return }
+  for text in notice.texts(settlement, is_sms) { writer.write_row([settlement.customer, text]) }
 }
 
 fn write_changes(edit writer: csv.Writer, settlement: Settlement, last_run: LastRun) {
