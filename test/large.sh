@@ -24,6 +24,8 @@ awk -v customers="$customers" 'BEGIN {
 }' > bundles.csv
 "$PROGRAM" outages.csv bundles.csv > report
 expect_equal "$(grep -c 'Surf gets 2h back and lasts until 4 Nov 10:00' report)" "$customers"
+"$PROGRAM" outages.csv bundles.csv --sms > report
+expect_equal "$(grep -c 'Notice: Sorry .* Surf lasts until 4 Nov 10:00. Owl lasts' report)" "$customers"
 
 # The next day, the outages are withdrawn but for one, which is still going on.
 "$PROGRAM" outages.csv bundles.csv --csv expiries > last-expiries.csv
@@ -66,6 +68,11 @@ sed '1s/bundle/bundle,purchase_id/; s/Virac,/Virac,Surf,/' bundles.csv > purchas
 "$PROGRAM" outages.csv purchases.csv --csv notices > notices
 expect_equal "$(grep -o 'Surf #100000 .*' notices)" \
   'Surf #100000 now starts 30 May 9011 15:00 and lasts until 30 May 9011 16:00."'
+
+# With --sms, each of them is still named, in texts that fit.
+"$PROGRAM" outages.csv purchases.csv --sms --csv notices | tail -n +2 | cut -d , -f 2 > texts
+expect_equal "$(awk 'length > 160' texts)" ""
+expect_equal "$(grep -o 'Surf[ #0-9]* lasts until' texts | sort -u | grep -c '')" 100000
 
 # Its own tables leave nothing to apply.
 cp expiries last-expiries.csv
