@@ -50,14 +50,12 @@
   keeps its expiry. With no delay left and no lost minutes, its notice says "now lasts until".
 - A row of the last run is malformed if it has a negative count, an `mb` of 0, or a period that doesn't
   end after it starts. Tables with just their headers are still a last run.
-- Without `--sms`, a notice has no limit on its length. With it, one of more than 160 code points is
-  shortened until it fits: first each bundle's sentence to its name and expiry, then by leaving out the
-  apology, and then by ending it after the last whole sentence that fits, or else cutting it at 160.
-- A full stop in a name, as in `Sto. Tomas`, doesn't end a sentence. "No outage in …" isn't an apology,
-  so it's never left out. "Repairs are still going on." never gets a text of its own.
-- Each further text has its own row in the notices table, and its own `Notice:` line in the report.
-- A sentence that's cut loses its end, which may be part of its expiry. Only a bundle's name, with its
-  number, runs on into another text. No text begins or ends with a space, even a no-break one.
+- Without `--sms`, a notice has no limit on its length.
+- With `--sms`, a full stop in a name, as in `Sto. Tomas`, doesn't end a sentence. The opening "No outage
+  in …" is never left out. "Repairs are still going on." closes the last text if there's room, and
+  never gets a text of its own.
+- A sentence that `--sms` cuts loses its end, which may be part of its expiry. Only a bundle's name, with
+  its number, runs on into another text. No text begins or ends with a space, even a no-break one.
 - An outage or a bundle includes its first minute, and not the minute at which it ends.
 - A night bundle of N nights is sold with N whole nights' minutes. One that starts at 23:00 has the
   hour that it missed on one more night, and so ends at 23:00.
@@ -82,8 +80,8 @@
 - Customers come out in the order that they first appear, and each one's queues in the order of the
   rows that start them.
 - Every customer gets one notice in the report, even if nothing changed, and one in the notices table
-  if there's no last run. It names only the bundles whose start or expiry has moved since the sale,
-  and calls a midnight expiry "the end of" the day before. A date has its year, unless that's the year
-  in which the customer's first bundle started.
+  if there's no last run. With `--sms`, it may take several texts. It names only the bundles whose start
+  or expiry has moved since the sale, and calls a midnight expiry "the end of" the day before. A date
+  has its year, unless that's the year in which the customer's first bundle started.
 - A promo whose own name is `Surf1 #2` is written as it is, so in a notice it reads the same as that
   customer's second `Surf1`. The report and the other tables tell them apart.

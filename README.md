@@ -31,6 +31,28 @@ the towns that the storm missed. Warnings don't change the results or the exit c
 
     extend-bundles: warning: Virak has 1 customer but no outages
 
+## Notices that fit an SMS
+With `--sms`, no text in the notices table or the report is longer than 160 characters, counted in
+Unicode code points. The other three tables don't change. A notice that fits is left as it is, and a
+longer one is shortened by these steps, until it fits:
+
+1. Every bundle's sentence is reduced to its name and expiry.
+2. The opening "Sorry for the outage in Virac." is left out.
+3. It ends after the last whole sentence that fits, so "Repairs are still going on." is the first to
+   go. If none fits, it's cut at 160 characters.
+
+The example's first notice has 177 characters:
+
+    Sorry for the outage in Virac. Surf3 gets 12h 30m back and lasts until 4 Nov 20:30, with 1024 MB a day for 1 extra day. Chat1 now starts 4 Nov 20:30 and lasts until 5 Nov 20:30.
+
+With `--sms`, it's:
+
+    Sorry for the outage in Virac. Surf3 lasts until 4 Nov 20:30. Chat1 lasts until 5 Nov 20:30.
+
+**A customer can have several rows in the notices table, so send every row.** A notice has to name
+each bundle that changed. Any that step 3 would leave unnamed follow in further texts, each with its
+own row, and its own `Notice:` line in the report. With short names, one text holds five bundles.
+
 ## Input
 Both files are CSV with a header. Times are Philippine time, to the minute: `2026-11-01 18:30`.
 The outages have `town`, `start` and `end`, and may overlap or end in the future. A row that's longer
@@ -56,7 +78,8 @@ order, unchanged bundles included.
 While a town is still down, leave its outage's `end` blank, as Virac's is in
 [example/still-down.csv](example/still-down.csv). `--down-until` gives the time to take for it, which
 is usually that of your next run. Every notice in that town then closes with "Repairs are still going
-on." On the first day, save all four tables, apply the changes and text the notices:
+on.", unless `--sms` has no room for it. On the first day, save all four tables, apply the changes and
+text the notices:
 
     for table in expiries allowances changes notices; do
       tmp/main example/still-down.csv example/bundles.csv --down-until "2026-11-03 08:00" \
@@ -168,16 +191,23 @@ From one run to the next:
   reading back the tables that were printed are only tested.
 
 In a customer's text, the proofs stop at what's included:
-- The notice has a sentence for each bundle whose start or expiry moved, and says that nothing
+- The full notice has a sentence for each bundle whose start or expiry moved, and says that nothing
   changed only when that's so. Bundles of the same name are counted in the report's order.
 - In a town that's still down, it closes by saying that repairs are going on.
-- The report has the notice and an entry for each bundle. A changed bundle's entry has a line for
+- Without `--sms`, or if it has at most 160 characters, the full notice is the only text.
+- With `--sms`, no text is longer than 160 characters. A shortened notice still has each changed
+  bundle's sentence, whole, unless that sentence alone is longer than 160.
+- `--sms` changes nothing in the expiries, allowances or changes, or in who has a row in the notices
+  table. Someone who is texted has a row for each of their texts.
+- The report has each text and an entry for each bundle. A changed bundle's entry has a line for
   each restored allowance.
 
 ## What's only tested
 - Reading the options, and turning the files' text into rows and times, to the end of each file.
 - That good rows are accepted, and bad ones refused with their line and exit code.
 - Who is texted, and that no other town's notices mention repairs.
+- Which step of `--sms` a notice stops at, where its texts break or are cut, that a bundle whose
+  sentence is cut is still named, and that no text begins or ends with a space.
 - That a row's id is its `purchase_id`, or else its name.
 - Which spellings are the same town, which towns have no customers, and the warnings' words and order.
 - The order of customers and queues, the rows of the four tables, and the words, times and figures
@@ -185,12 +215,13 @@ In a customer's text, the proofs stop at what's included:
 - That it doesn't crash or hang. Overflow and indexes are checked at run time where the compiler
   can't rule them out.
 
-The report, all four tables and the warnings are compared with a model that goes a minute at a time.
-Its generated storms have up to three customers, each with up to three queues, in shuffled rows and
-with names that repeat. They run for up to four days, while reports are added, corrected and withdrawn
-and more is bought. Each day's changes are also applied to a stand-in for the carrier, which has to
-end up with that day's tables, and a repeat of each run has to change nothing and text nobody.
+The report, all four tables and the warnings are compared with a model that goes a minute at a time,
+and so are the report and the notices with `--sms`. Its generated storms have up to three customers,
+each with up to three queues, in shuffled rows and with names that repeat. They run for up to four
+days, while reports are added, corrected and withdrawn and more is bought. Each day's changes are also
+applied to a stand-in for the carrier, which has to end up with that day's tables, and a repeat of
+each run has to change nothing and text nobody.
 
 Everything is held in memory: 4 million bundles took about 9 seconds and 1.9 GB, or 15 seconds and
-2.8 GB with a last run. The time also grows with the separate outages that each bundle lives through:
-200,000 bundles with 2,000 each took 4 seconds.
+2.8 GB with a last run. Shortening every notice with `--sms` adds about 2 seconds. The time also grows
+with the separate outages that each bundle lives through: 200,000 bundles with 2,000 each took 4 seconds.

@@ -865,6 +865,14 @@ test "a notice that nothing changed keeps its opening, and loses its closing" wi
   })
 }
 
+test "README.md shows the example's first notice, before and after it's shortened" with scenarios {
+  with_example(() => {
+    lines = output_for(each("", "--sms"), "").lines().map(line => "{line}")
+    notice = lines.filter_map(line => line.strip_prefix("  Notice: "))[0]
+    expect readme.contains("\n\n{indented([notice])}\n")
+  })
+}
+
 test "--sms takes no value" with scenarios {
   with_example(() => {
     expect run_command("--sms outages bundles").exit_code == 0
