@@ -15,6 +15,10 @@ pub table Table | header: Str {
 
 // One customer's rows.
 pub fn Table.rows(self, settlement: Settlement, last_run: LastRun, is_sms: Bool) -> Text {
+  claim if self == :notices {
+    write_notices.calls.size == 1 and write_notices(_, settlement, last_run, is_sms) called
+  }
+
   var writer = csv.Writer.for_programs(',', line_ending: :lf)
   match self {
     :expiries => write_expiries(edit writer, settlement)
