@@ -147,7 +147,9 @@ reports, up to that expiry.
 [NOTES.md](NOTES.md) has the finer points, and the choices that the spec left open.
 
 ## What's proved
-The proofs start from the rows as the CSV reader hands them over, and cover the runs that succeed.
+The proofs start from the rows that were read from the files, and cover the runs that succeed. They
+take the last run on trust: nothing shows that its tables are the latest, or complete. Finding a
+purchase in those tables is only tested, so each rule below about the last run depends on that.
 
 From the rows to the results:
 - A town is down in just the minutes that one of its own reports covers, and none counts twice. A
@@ -155,12 +157,13 @@ From the rows to the results:
 - No outage row that's longer than 180 days is accepted.
 - Every purchase comes out exactly once, under its customer, with its id, name, plan and place in its
   queue, and is extended by the outages of that customer's town. No other bundle comes out.
-- A queue gets the same times and allowances whatever its bundles' names and ids are, given the same
-  last run for each.
+- A queue gets the same times and allowances whatever its bundles' names and ids are, if each was
+  last told the same.
 - Every customer's town either has an outage row or is listed once for a warning, with its number of
   customers. Handing the towns to that check, and printing its list, are only tested.
 - Every customer's part of the report, or of the chosen table, is printed once.
-- Once its rows are accepted, a queue is refused only if a bundle would end after the year 9999.
+- Apart from mistakes in the files, including a last run that doesn't fit, a queue is refused only if
+  a bundle would end after the year 9999.
 
 For each bundle:
 - It ends up with at least its sold minutes, whatever hits its extension.
@@ -168,11 +171,11 @@ For each bundle:
   of the reports. A queue has no gaps or overlaps.
 - It keeps the last run's expiry and lost minutes if, and only if, it would otherwise end earlier.
 - If it has a daily allowance, it gets one for each added day with service, and for no other day.
-- However it's delayed, a night bundle's restored allowances never exceed its lost minutes divided by
-  a night's, rounded up. That's proved for a queue's first run, and for each later one that's given
-  all of the one before. For any other last run, it's checked on every run.
+- However it's delayed, a night bundle gets at most one restored allowance for each night's worth of
+  minutes that it lost, rounded up. That's proved for a queue's first run, and for later runs of the
+  same queue that are each given the whole run before. Otherwise it's checked on every run.
 
-For each bundle that doesn't keep an expiry:
+For each bundle that isn't keeping the last run's expiry:
 - Hours and night bundles get exactly their sold minutes, anywhere in a queue, and a midnight bundle
   ends at the first midnight that gives them.
 - Its lost minutes are those in which it would have worked but for an outage, from its new start
@@ -185,18 +188,21 @@ From one run to the next:
 - The last run's times and allowances are recorded as they're written. Nothing is printed unless each
   expiry row is about a purchase as it was sold, and has as many allowances as it says.
 - Applying a purchase's changes to what it was last told leaves exactly its present times and
-  allowances. Nothing that it already has is granted again, and it has no changes if nothing differs.
+  allowances, and it has no changes if nothing differs.
+- An allowance isn't granted again while its start and its MB stay the same. If either changes, even
+  by a minute's delay in its queue, it's canceled and granted anew in full.
 - A queue that's given the same outages and its own results gets the same times and allowances.
-- Those stop short of the files. Finding a purchase's last run, writing its changes as rows, and
-  reading back the tables that were printed are only tested.
+- Writing the changes as rows, and reading back the tables that were printed, are only tested.
 
-In a customer's text, the proofs stop at what's included:
-- The full notice has a sentence for each bundle whose start or expiry moved, and says that nothing
-  changed only when that's so. Bundles of the same name are counted in the report's order.
-- In a town that's still down, it closes by saying that repairs are going on.
+In the notices and the report, it's proved which sentences and lines are there. The times and figures
+that are written in them are only tested.
+- The full notice names each bundle whose start or expiry moved, and says that nothing changed only
+  when that's so. Bundles of the same name are counted in the report's order.
+- In a town that's still down, the full notice closes by saying that repairs are going on. `--sms` may
+  leave that out.
 - Without `--sms`, or if it has at most 160 characters, the full notice is the only text.
-- With `--sms`, no text is longer than 160 characters. A shortened notice still has each changed
-  bundle's sentence, whole, unless that sentence alone is longer than 160.
+- With `--sms`, no text is longer than 160 characters. When a notice is shortened, each changed bundle's
+  short sentence (its name and expiry) is whole in one of the texts, unless it alone is over 160.
 - `--sms` changes nothing in the expiries, allowances or changes, or in who has a row in the notices
   table. Someone who is texted has a row for each of their texts.
 - The report has each text and an entry for each bundle. A changed bundle's entry has a line for
