@@ -59,3 +59,81 @@ Each of these was seen, and is what README.md or NOTES.md describes or allows. T
 - Swapped files, a link, pipes, the program piped into itself, and a full or closed output.
 - A queue of 300,000 bundles (2 s), 200,000 unmatched towns (1 s), and 300,000 month-long bundles with
   100,000 reports (6 s, with or without a last run). Nothing crashed or hung.
+
+## 2027-01-07, second review, of commit fb2dbb1
+Two more bugs. Each needs a slip in the input, and then gives a wrong answer with exit 0 and no
+warning. The code hasn't changed since the review above, so its bug is still open too.
+
+### Bug: expiries and allowances from different days are accepted, and data is credited twice
+Virac stays down. Give the last run's expiries with the allowances of the run before it, as happens if
+just one of the two file names is updated:
+
+    run() { tmp/main example/still-down.csv example/bundles.csv --down-until "$@"; }
+    run "2026-11-04 08:00" --csv allowances > tmp/allowances.csv
+    run "2026-11-05 08:00" --csv expiries > tmp/expiries.csv
+    run "2026-11-06 08:00" --last-expiries tmp/expiries.csv --last-allowances tmp/allowances.csv --csv changes
+
+**The right answer** is to refuse them, since README.md says that a row is refused "if the two tables
+disagree". It warns that old tables can't be detected, but these two contradict each other: Surf3's last
+allowance is cut short at an expiry of 7 Nov 02:00, and its expiry row says 8 Nov 02:00. (The ticket
+listed only a wrong count and a missing expiry row. If that's all that's wanted, README.md says too much.)
+
+**What it did:** it printed changes that grant two allowances which the last run had already granted,
+against rule 9, and that cancel one of each bundle's for a second time.
+
+    09170000001,Surf3,grant,2026-11-07 08:00,2026-11-08 08:00,1024
+    09170000002,Owl2,grant,2026-11-06 20:00,2026-11-07 20:00,2048
+
+The next day's pair is accepted too. So is the opposite mix, in which allowances end after their bundle
+has expired. The same slip a day earlier is refused, because Surf3's number of allowances differs then.
+
+### Bug: ditto marks in three neighboring columns still hide a row
+Run these outages with example/bundles.csv:
+
+    town,start,end,cause,crew,status
+    Naga,2026-11-02 09:00,2026-11-02 17:00,wind,A,fixed
+    Virac,2026-11-01 14:00,2026-11-01 15:00,",","
+    Virac,2026-11-02 08:00,2026-11-03 08:00,",","
+
+**The right answer** is to refuse the file, as it does with ditto marks in one or two columns, or else to
+read every row. NOTES.md says that extra columns are ignored, and guards against rows hidden by stray
+quotes. Without those columns, Surf3 gets 25h back and Virac's Owl2 gets 8h.
+
+**What it did:** it dropped the last row, a whole day's outage. Surf3 got 1h back, and Owl2's customer
+was texted "No outage in Virac cost you bundle time". In the bundles, the same marks dropped a customer
+from the results, against rule 7. It takes a file typed by hand: of the 63 ways to put ditto marks in
+three such columns of two rows, 3 do this, and the rest are refused.
+
+### For the owner to decide
+These add to the list above. Each was seen, and is what the pages describe or allow. The worst come first.
+
+1. **The time that's given back may already be over.** A bundle sold until 2 Nov 12:00 loses 09:00 to
+   11:00 that morning. The next morning's run grants 1024 MB for 2 Nov 12:00 to 14:00, and texts "gets 2h
+   back and lasts until 2 Nov 14:00". The customer can use none of it. The program doesn't know when it's
+   run, so any bundle whose new expiry passes before its outage is entered is treated so, and a single run
+   after the typhoon does it to many. Should such time start from the run, or at least get a warning?
+2. **A report that arrives while the four tables are being saved is credited twice.** README.md's loop
+   reads the files four times. With a Naga outage added after the allowances and before the changes,
+   Owl2 was granted 2048 MB that day and again the next. Should one run write all four tables, or
+   README.md say to work from a copy?
+3. **A blank end isn't closed by a later row.** Virac has a row from 1 Nov 14:00 with no end, and another
+   from the same minute that ends at 15:00. It counts as still down, with no warning: by 10 Nov, Surf3 has
+   210h back for a one-hour outage, and rule 5 keeps that. A file that's cut just before its last `end`
+   does the same. Should it warn of a blank end whose town and start also have a finished row?
+4. **Towns with the same name are merged, even if both files have a `province` column.** An outage in San
+   Andres, Catanduanes gave 72h and an allowance to a customer in San Andres, Romblon, with no warning.
+   The province has to be inside the `town` cell, which README.md doesn't say.
+5. **`Surf1 #2` can mean another purchase from one day to the next.** With the newest purchase listed
+   first, the bundle that was texted as "Surf1" became "Surf1 #2", and "Surf1" had the new one's expiry.
+
+### What was tried
+- Five days of the example's daily runs, with tables mixed between days and reports changed partway.
+- Every placing of ditto marks in two or three extra columns, over two or three rows, in seven layouts.
+- Numbers such as `1.000`, `1e3` and `1,024`, spaces before quotes, unnamed columns, and an option given
+  twice (the last is used). None was misread.
+- 20,000 runs with `--sms` and up to three odd cells in the files, about half with a last run. About 2,000
+  were accepted. None crashed, or printed results after a mistake, and every text in a notices table fit.
+- One customer with 300,000 bundles side by side (2 s), a circle of 300,000, a name of 2 million
+  characters, and 100,000 month-long bundles in a town that fails every ten minutes (4 s, and no changes
+  when repeated).
+- 50,000 warnings to a slow reader (none lost), and to a full or closed standard error (results intact).
