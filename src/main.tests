@@ -880,6 +880,52 @@ test "--sms takes no value" with scenarios {
   })
 }
 
+const surf_and_araw = """
+  09170000001,Virac,Surf3,hours,72,1024,2026-11-01 08:00,
+  09170000004,Naga,Araw2,midnight,2,500,2026-11-01 18:00,
+
+  """
+
+test "the last run's expiries are refused with the allowances of the day before" with scenarios {
+  expiries = """
+    09170000001,Surf3,2026-11-01 08:00,2026-11-04 08:00,2026-11-01 08:00,2026-11-08 02:00,4320,5400,3
+    09170000004,Araw2,2026-11-01 18:00,2026-11-03 00:00,2026-11-01 18:00,2026-11-04 00:00,1800,480,1
+
+    """
+  allowances = """
+    09170000001,Surf3,2026-11-04 08:00,2026-11-05 08:00,1024
+    09170000001,Surf3,2026-11-05 08:00,2026-11-06 08:00,1024
+    09170000001,Surf3,2026-11-06 08:00,2026-11-07 02:00,1024
+    09170000004,Araw2,2026-11-03 00:00,2026-11-04 00:00,500
+
+    """
+  options = `--down-until "2026-11-06 08:00" ` + last_run_options
+  problem =
+    "an allowance must last 24 hours, or less if it ends at its new_expiry, 2026-11-08 02:00"
+  with_files(example_still_down, bundles_header + surf_and_araw, () => {
+    write_last_run(expiries, allowances)
+    expect run_command("outages bundles {options} --csv changes")
+      == refused(1, "allowances: {problem}, on line 4")
+  })
+}
+
+test "a purchase's last allowance may end before its expiry" with scenarios {
+  outages = """
+    town,start,end
+    Virac,2026-11-01 14:00,2026-11-01 16:00
+    Virac,2026-11-03 06:00,2026-11-03 12:00
+    """
+  bundles = "{bundles_header}09170000001,Virac,Surf1,hours,24,1024,2026-11-01 08:00,"
+  with_files(outages, bundles, () => {
+    write_last_run(
+      "09170000001,Surf1,2026-11-01 08:00,2026-11-02 08:00,2026-11-01 08:00,2026-11-03 14:00,1440,1800,1\n",
+      "09170000001,Surf1,2026-11-02 08:00,2026-11-03 08:00,1024\n",
+    )
+    expect rows_of("changes", last_run_options, "")
+      == "09170000001,Surf1,grant,2026-11-03 08:00,2026-11-03 14:00,1024\n"
+  })
+}
+
 fn output_for(options: Str, warnings: Str) -> Text {
   result = run_command("outages bundles {options}")
   expect result.exit_code == 0
