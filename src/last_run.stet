@@ -9,7 +9,7 @@ import ./promise { Promise }
 import ./queue { Queue }
 import ./settlement { Outcome, Settlement }
 import ./sheet { Time }
-import ./terms { Allowance, Terms }
+import ./terms { Allowance, Terms, is_day_of }
 import ./window { Window }
 
 type Count = Int where it >= 0, "can't be negative"
@@ -45,6 +45,12 @@ data Entry {
 
 // Each purchase is under its customer and its id.
 pub type LastRun { is_given: Bool, entries: Map<(Text, Text), Entry> }
+  // No allowance is believed that a run with these times couldn't have given.
+  claim every _, entry in @entries {
+    every from, allowance in entry.terms.allowances {
+      is_day_of(entry.terms.period, from, allowance.until)
+    }
+  }
 
 pub fn LastRun.absent() -> LastRun { LastRun { is_given: false, entries: Map() } }
 
