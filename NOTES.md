@@ -29,6 +29,7 @@
 11. With `--sms`, no text that's sent to me is longer than 160 characters, and a notice that already
     fits is left word for word.
 12. `--sms` never changes my times or allowances, or whether I'm texted.
+13. The two tables that one run printed, unaltered, are never refused for an allowance that doesn't fit.
 
 ## Other rules
 - A midnight bundle ends at a midnight: the first by which it has had its minutes. So a short outage,

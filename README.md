@@ -131,8 +131,14 @@ twice,** and could take back an expiry. The program can't tell that they're old.
 
 Give both tables or neither. A purchase that isn't in them counts as told its sold times. A row is
 refused if it's malformed or repeated, if the bundles no longer give its purchase as it was sold, or
-if the two tables disagree. So is one that would give a night bundle allowances for nights that it
-didn't lose, which takes a missing or edited row, or a queue that has been rearranged.
+if a purchase's allowances don't number its `restored_days`. So is one that would give a night bundle
+allowances for nights that it didn't lose, which takes a missing or edited row, or a queue that has
+been rearranged.
+
+An allowance is refused unless it lies between its purchase's `new_start` and `new_expiry`, and lasts
+24 hours, or less if it ends at `new_expiry`. A purchase's last allowance may end before its expiry.
+That catches some mixes of tables from different days, but **a mix whose rows all fit can't be
+detected.**
 
 ## Rules
 A minute is usable if the bundle works at that hour and the town has service. A bundle runs until it
@@ -187,6 +193,8 @@ For each bundle that isn't keeping the last run's expiry:
 From one run to the next:
 - The last run's times and allowances are recorded as they're written. Nothing is printed unless each
   expiry row is about a purchase as it was sold, and has as many allowances as it says.
+- No allowance of the last run is accepted unless it fits its purchase's times, as described above,
+  and every allowance that a run works out passes that check.
 - Applying a purchase's changes to what it was last told leaves exactly its present times and
   allowances, and it has no changes if nothing differs.
 - An allowance isn't granted again while its start and its MB stay the same. If either changes, even

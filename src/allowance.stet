@@ -46,6 +46,11 @@ pub proof fn added_days_hold_nights(night: Window, start: Int, sold: Int, added:
   prove night.rank(start + whole_days * 1440) == night.rank(start) + whole_days * night.length
 }
 
+// An allowance lies within its bundle's period, and lasts 24 hours unless the expiry cuts it short.
+pub spec fn is_day_of(period: Span, from: Int, until: Int) -> Bool {
+  period.start <= from < until and until == min(from + 1440, period.end)
+}
+
 // `day` is one of the days that are counted from `from`, cut short at `end`, and it has service.
 pub spec fn is_day_with_service(
   day: Span,

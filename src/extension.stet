@@ -1,7 +1,7 @@
 // Extends one bundle by the usable time that it lost.
 import ./allowance {
   added_days_hold_nights, are_days_with_service, days_with_service, end_of_sold_days,
-  ends_on_last_sold_day,
+  ends_on_last_sold_day, is_day_of,
 }
 import ./calendar { minutes_per_day }
 import ./downtime { Downtime, Span, covers }
@@ -77,6 +77,7 @@ pub fn extend(
   claim result.sold == plan.period(night, sold_start) and result.extended.start == start
   claim result.is_fair(plan, plan.window(night), downtime.spans)
   claim result.has_its_allowances(plan, plan.window(night), downtime.spans)
+  claim every day in result.restored_days { is_day_of(result.extended, day.start, day.end) }
   claim result.extended.end >= result.sold.end
   claim result.lost_minutes == minutes_lost(
     plan.window(night),

@@ -1,6 +1,7 @@
 // Reads what each purchase was last told, from the two tables that the last run printed.
 import csv
-import ./calendar
+import ./allowance { is_day_of }
+import ./calendar { minutes_per_day }
 import ./changes { Changes }
 import ./downtime { Span }
 import ./extension { Extension }
@@ -9,7 +10,7 @@ import ./promise { Promise }
 import ./queue { Queue }
 import ./settlement { Outcome, Settlement }
 import ./sheet { Time }
-import ./terms { Allowance, Terms, is_day_of }
+import ./terms { Allowance, Terms }
 import ./window { Window }
 
 type Count = Int where it >= 0, "can't be negative"
@@ -264,8 +265,26 @@ pub fn LastRun.add_allowances(edit self, text: Str) {
       fail sheet.invalid(line, problem)
     }
 
+    if row.misfit(entry.terms.period) is some(problem) { fail sheet.invalid(line, problem) }
+
     entry.terms.allowances[row.from.minute] = Allowance { until: row.until.minute, mb: row.mb }
   })
+}
+
+// Why no run could have printed this allowance for a bundle with this period.
+fn AllowanceRow.misfit(self, period: Span) -> Text? {
+  require @from.minute < @until.minute
+  claim (result is none) == is_day_of(period, @from.minute, @until.minute)
+
+  if @from.minute < period.start or @until.minute > period.end {
+    times = "{calendar.format(period.start)} and {calendar.format(period.end)}"
+    "an allowance must lie between its new_start and new_expiry, {times}"
+  } else if @until.minute != min(@from.minute + minutes_per_day, period.end) {
+    expiry = calendar.format(period.end)
+    "an allowance must last 24 hours, or less if it ends at its new_expiry, {expiry}"
+  } else {
+    none
+  }
 }
 
 // An allowance that's missing from its table would be granted again. A failure is an expiry row's.

@@ -73,11 +73,31 @@ test "a second expiry row is refused, and so is a second allowance with the same
 }
 
 test "the two tables have to agree" {
-  third_day = "0917,Surf2,2026-11-05 08:00,2026-11-06 08:00,1024"
+  third_day = "0917,Surf2,2026-11-02 08:00,2026-11-03 08:00,1024"
   expect refusal([surf], [first_day])
     == "restored_days is 2, but 0917's bundle Surf2 has 1 allowance row, on line 2"
   expect refusal([surf], [first_day, second_day, third_day])
     == "restored_days is 2, but 0917's bundle Surf2 has 3 allowance rows, on line 2"
   expect refusal([surf], [first_day, second_day.replace("0917", "0918")])
     == "0918's bundle Surf2 has no expiry row, on line 3"
+}
+
+test "an allowance is refused if it's a minute outside its purchase, or a minute long or short" {
+  outside = "an allowance must lie between its new_start and new_expiry, "
+    + "2026-11-01 08:00 and 2026-11-05 02:00, on line 3"
+  uneven = "an allowance must last 24 hours, or less if it ends at its new_expiry, "
+    + "2026-11-05 02:00, on line 3"
+  (from, until, expected) = each(
+    ("01 07:59", "02 07:59", outside),
+    ("01 08:00", "02 08:00", "accepted"),
+    ("01 08:00", "02 07:59", uneven),
+    ("01 08:00", "02 08:01", uneven),
+    ("04 01:59", "05 02:00", uneven),
+    ("04 02:00", "05 02:00", "accepted"),
+    ("04 02:01", "05 02:01", outside),
+    ("04 08:00", "05 01:59", uneven),
+    ("05 01:59", "05 02:00", "accepted"),
+    ("05 08:00", "06 08:00", outside),
+  )
+  expect refusal([surf], [first_day, "0917,Surf2,2026-11-{from},2026-11-{until},1024"]) == expected
 }

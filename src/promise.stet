@@ -1,5 +1,5 @@
 // What a customer was told stands, even if the reports have shrunk since.
-import ./allowance { added_days_hold_nights, days_with_service, end_of_sold_days }
+import ./allowance { added_days_hold_nights, days_with_service, end_of_sold_days, is_day_of }
 import ./downtime { Downtime, Span }
 import ./extension { Extension, extend, usable_minutes_grow }
 import ./plan { Plan }
@@ -91,6 +91,9 @@ pub fn extend_as_promised(
     >= plan.minutes(night, sold_start)
 
   claim plan.kind != :night or stays_earned(result, promise, night)
+
+  // Each allowance fits the bundle's times, so the next run won't refuse it.
+  claim every day in result.restored_days { is_day_of(result.extended, day.start, day.end) }
 
   needed = extend(plan, night, downtime, sold_start, start)
   told = promise else return needed

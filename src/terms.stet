@@ -8,11 +8,6 @@ pub data Allowance { until: Int, mb: Megabytes }
 // Each allowance is under the minute at which it starts.
 pub data Terms { period: Span, allowances: Map<Int, Allowance> = Map() }
 
-// An allowance lies within its bundle's period, and lasts 24 hours unless the expiry cuts it short.
-pub spec fn is_day_of(period: Span, from: Int, until: Int) -> Bool {
-  period.start <= from < until and until == min(from + 1440, period.end)
-}
-
 pub fn Terms.of(plan: Plan, extension: Extension) -> Terms {
   claim result.period == extension.extended
 
