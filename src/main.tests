@@ -926,6 +926,41 @@ test "a purchase's last allowance may end before its expiry" with scenarios {
   })
 }
 
+test "a blank end is refused once another row has finished its outage" with scenarios {
+  outages = """
+    town,start,end
+    Naga,2026-11-02 09:00,2026-11-02 17:00
+    Virac,2026-11-01 14:00,
+    VIRAC,2026-11-01 14:00,2026-11-01 15:00
+    """
+  problem = "Virac's outage from 2026-11-01 14:00 has a row with an end and this one without, "
+    + "so one of the two must go"
+  with_files(outages, bundles_header + surf_and_araw, () => {
+    expect run_command(`outages bundles --down-until "2026-11-10 08:00" --csv notices`)
+      == refused(1, "outages: {problem}, on line 3")
+  })
+}
+
+test "a blank end is accepted twice, and beside a row of another start or town" with scenarios {
+  outages = """
+    town,start,end,remark
+    Virac,2026-11-01 14:00,,"wind, rain, floods, no power"
+    Virac,2026-11-01 14:00,,
+    Virac,2026-11-01 13:59,2026-11-01 15:00,
+    Naga,2026-11-01 14:00,2026-11-01 19:00,"the ""Centro"" mast"
+    """
+  changes = """
+    customer,bundle,action,from,until,mb
+    09170000001,Surf3,move,2026-11-01 08:00,2026-11-05 02:01,
+    09170000001,Surf3,grant,2026-11-04 08:00,2026-11-05 02:01,1024
+    09170000004,Araw2,move,2026-11-01 18:00,2026-11-04 00:00,
+    09170000004,Araw2,grant,2026-11-03 00:00,2026-11-04 00:00,500
+    """
+  with_files(outages, bundles_header + surf_and_araw, () => {
+    expect run_command("{first_day} --csv changes") == printed(changes)
+  })
+}
+
 fn output_for(options: Str, warnings: Str) -> Text {
   result = run_command("outages bundles {options}")
   expect result.exit_code == 0
