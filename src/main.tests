@@ -977,6 +977,19 @@ fn write_storm(storm: Storm) {
   write_file("bundles", storm.bundles_file())
 }
 
+// Writes the storm's files as a user would, who takes out each blank row that has to be refused.
+fn enter(take storm: Storm) -> Storm {
+  var entered = storm
+  loop {
+    write_storm(entered)
+    stale = entered.first_stale_row() else return entered
+    result = run_command("outages bundles {entered.options()}")
+    expect result.exit_code == 1 and result.stdout == ""
+    expect result.stderr.ends_with("one of the two must go, on line {stale + 2}\n")
+    _ = entered.outages.remove(stale)
+  }
+}
+
 fn expect_output(options: Str, expected: Expected) {
   expect rows_of("expiries", options, expected.warnings) == expected.expiries
   expect rows_of("allowances", options, expected.warnings) == expected.allowances
@@ -989,8 +1002,8 @@ fn expect_output(options: Str, expected: Expected) {
 
 test "all the output matches a model that goes a minute at a time" (storm: Storm) with scenarios {
   with_example(() => {
-    write_storm(storm)
-    expect_output(storm.options(), storm.expected())
+    entered = enter(storm)
+    expect_output(entered.options(), entered.expected())
   })
 }
 
@@ -1002,11 +1015,10 @@ test "each later run matches the model, as reports change and more is bought" (
 ) with scenarios {
   set_time_limit(120s)
   with_example(() => {
-    var storm = copy first, expected = first.with_fewer_purchases().expected()
+    var storm = enter(first), expected = storm.with_fewer_purchases().expected()
     for revision in revisions {
       write_last_run(expected.expiries, expected.allowances)
-      storm = storm.revised(revision)
-      write_storm(storm)
+      storm = enter(storm.revised(revision))
       expected = storm.expected(expected.stories)
       expect_output("{storm.options()} {last_run_options}", expected)
     }
@@ -1036,10 +1048,10 @@ test "applying each day's changes leaves that day's tables, and a repeated run h
 ) with scenarios {
   set_time_limit(120s)
   with_example(() => {
-    var carrier = Carrier.of("", ""), storm = copy first
-    run_day(edit carrier, first.with_fewer_purchases(), "")
+    var carrier = Carrier.of("", ""), storm = enter(first)
+    run_day(edit carrier, storm.with_fewer_purchases(), "")
     for revision in revisions {
-      storm = storm.revised(revision)
+      storm = enter(storm.revised(revision))
       run_day(edit carrier, storm, last_run_options)
     }
   })

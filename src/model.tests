@@ -103,6 +103,15 @@ fn Storm.assumed_end(self, outage: Outage) -> Int? {
   if outage.is_unrepaired and outage.start() < until { until } else { none }
 }
 
+// The place of the first row with a blank end for whose town and start another row has an end.
+pub fn Storm.first_stale_row(self) -> Int? {
+  finished = @outages.filter(outage => @assumed_end(outage) is none)
+  @outages.find_where(outage => {
+    @assumed_end(outage) is not none
+      and finished.any(other => other.town == outage.town and other.start() == outage.start())
+  })
+}
+
 fn Bundle.length(self) -> Int {
   if @kind == :hours { @hours } else { @days }
 }

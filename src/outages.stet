@@ -41,6 +41,14 @@ spec fn has_blank_end(key: Text) -> Bool {
   }
 }
 
+spec fn has_row(key: Text, start: Int, is_finished: Bool) -> Bool {
+  any csv.Reader.decode<Report> returned report {
+    town_key(report.town) == key
+      and report.start.minute == start
+      and (report.end is not none) == is_finished
+  }
+}
+
 // A blank end is taken as `down_until`, and is refused if there's none.
 pub fn Outages.parse(text: Str, down_until: Time? = none) -> Outages {
   // A town is down in just the minutes that one of its own reports covers.
@@ -67,6 +75,15 @@ pub fn Outages.parse(text: Str, down_until: Time? = none) -> Outages {
   claim if succeeds {
     every csv.Reader.decode<Report> returned report {
       (report.end else down_until) is some(end) and end.minute - report.start.minute <= 180 * 1440
+    }
+  }
+
+  // An outage that's known to be over doesn't also count as going on.
+  claim if succeeds {
+    every key: Text {
+      every start: Int {
+        not (has_row(key, start, is_finished: true) and has_row(key, start, is_finished: false))
+      }
     }
   }
 

@@ -109,3 +109,34 @@ test "only a blank end is filled in, and not a mistyped or missing one" {
   expect refusal("town,start\nVirac,2026-11-01 14:00", down_until)
     == `the header has no column "end", on line 1`
 }
+
+// There are few towns and starts, so that rows often share them.
+type Nudge = Int where 0 <= it <= 1
+data Drawn { is_virac: Bool, is_respelled: Bool, late: Nudge, is_blank: Bool }
+
+fn Drawn.town(self) -> Text {
+  name = if @is_virac { "Virac" } else { "San Jose" }
+  if @is_respelled { "{name.upper_ascii().replace(" ", "  ")}\u{200b}" } else { name }
+}
+
+test "the first blank row whose outage has a finished row is refused, and no other file is" (
+  rows: List<Drawn>,
+) {
+  var text = "town,start,end\n"
+  for row in rows {
+    end = if row.is_blank { "" } else { "2026-11-01 15:00" }
+    text.add("{row.town()},2026-11-01 14:0{row.late},{end}\n")
+  }
+
+  first = rows.find_where(row => {
+    row.is_blank and rows.any(other => {
+      not other.is_blank and other.is_virac == row.is_virac and other.late == row.late
+    })
+  })
+
+  result = refusal(text, Time { minute: at("03 08:00") })
+  match first {
+    some(index) => expect result.ends_with("one of the two must go, on line {index + 2}")
+    none => expect result == "accepted"
+  }
+}
