@@ -126,6 +126,10 @@ The notices table has only the customers who have changes, and their figures are
 sale. The report, expiries and allowances still give everything, so those two tables serve as
 tomorrow's last run.
 
+When service comes back, fill in the blank `end`. **A new row doesn't close a blank one.** If a row with
+an end has the same town and start, the blank row is refused, and one of the two must go. With any
+other start, both rows count, and the town is still down. Two blank rows are accepted.
+
 **Always give the tables of the last run that you applied. Older tables, or none, would credit things
 twice,** and could take back an expiry. The program can't tell that they're old.
 
@@ -160,6 +164,7 @@ purchase in those tables is only tested, so each rule below about the last run d
 From the rows to the results:
 - A town is down in just the minutes that one of its own reports covers, and none counts twice. A
   blank end counts as `--down-until`, and is never accepted without it.
+- A blank end is never accepted if a row with the same town and start has an end.
 - No outage row that's longer than 180 days is accepted.
 - Every purchase comes out exactly once, under its customer, with its id, name, plan and place in its
   queue, and is extended by the outages of that customer's town. No other bundle comes out.

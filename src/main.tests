@@ -933,7 +933,7 @@ test "a blank end is refused once another row has finished its outage" with scen
     Virac,2026-11-01 14:00,
     VIRAC,2026-11-01 14:00,2026-11-01 15:00
     """
-  problem = "Virac's outage from 2026-11-01 14:00 has a row with an end and this one without, "
+  problem = "end is blank, but another row with this town and start has an end, "
     + "so one of the two must go"
   with_files(outages, bundles_header + surf_and_araw, () => {
     expect run_command(`outages bundles --down-until "2026-11-10 08:00" --csv notices`)

@@ -13,7 +13,13 @@ data Report { town: Name, start: Time, end: Time? }
 
 Report is csv.Csv
 
-data Reported { name: Text, spans: List<Span> = [], has_blank_end: Bool = false }
+data Reported {
+  name: Text,
+  spans: List<Span> = [],
+  finished_starts: List<Int> = [],
+  blank_lines: Map<Int, Int> = Map(),  // For each start, the first line with it and a blank end.
+}
+
 data Town { name: Text, downtime: Downtime }
 
 // Each town is under its `town_key`.
@@ -88,6 +94,7 @@ pub fn Outages.parse(text: Str, down_until: Time? = none) -> Outages {
   }
 
   reports = read_reports(text, down_until)
+  refuse_stale_rows(reports)
   var towns = Map<Text, Town>(), still_down = Set<Text>()
   for key, reported in reports {
     invariant every each: Text {
@@ -95,7 +102,7 @@ pub fn Outages.parse(text: Str, down_until: Time? = none) -> Outages {
     }
 
     invariant every each: Text {
-      still_down.has(each) == (towns.has(each) and reports[each].has_blank_end)
+      still_down.has(each) == (towns.has(each) and not reports[each].blank_lines.is_empty())
     }
 
     invariant every each, town in towns {
@@ -105,7 +112,7 @@ pub fn Outages.parse(text: Str, down_until: Time? = none) -> Outages {
     }
 
     towns[key] = Town { name: reported.name, downtime: Downtime.of(reported.spans) }
-    if reported.has_blank_end { still_down.add(key) }
+    if not reported.blank_lines.is_empty() { still_down.add(key) }
   }
 
   Outages { towns, still_down, unaffected: Downtime.of([]) }
@@ -131,7 +138,18 @@ fn read_reports(text: Str, down_until: Time?) -> Map<Text, Reported> {
 
   claim if succeeds {
     every key: Text {
-      (result.get(key)?.has_blank_end else false) == has_blank_end(key)
+      (result.get(key) is some(town) and not town.blank_lines.is_empty()) == has_blank_end(key)
+    }
+  }
+
+  claim if succeeds {
+    every csv.Reader.decode<Report> returned report {
+      result.get(town_key(report.town)) is some(town)
+        and if report.end is none {
+          town.blank_lines.has(report.start.minute)
+        } else {
+          town.finished_starts.has(report.start.minute)
+        }
     }
   }
 
@@ -150,10 +168,33 @@ fn read_reports(text: Str, down_until: Time?) -> Map<Text, Reported> {
     span = Span { start: report.start.minute, end: end.minute }
     edit town = reports.get_or_insert(town_key(report.town), Reported { name: report.town })
     town.spans.push(span)
-    if report.end is none { town.has_blank_end = true }
+    if report.end is none {
+      _ = town.blank_lines.get_or_insert(span.start, line)
+    } else {
+      town.finished_starts.push(span.start)
+    }
   })
 
   reports
+}
+
+// A blank end that's left in after its outage has finished would go on earning time.
+fn refuse_stale_rows(reports: Map<Text, Reported>) {
+  claim succeeds == every _, town in reports {
+    every start in town.finished_starts { not town.blank_lines.has(start) }
+  }
+
+  var lines = List<Int>()
+  for _, town in reports {
+    for start in town.finished_starts {
+      if town.blank_lines.get(start) is some(line) { lines.push(line) }
+    }
+  }
+
+  if lines.min() is some(line) {
+    problem = "end is blank, but another row with this town and start has an end"
+    fail sheet.invalid(line, "{problem}, so one of the two must go")
+  }
 }
 
 pub fn Outages.in_town(self, town: Str) -> read Downtime {
