@@ -961,6 +961,21 @@ test "a blank end is accepted twice, and beside a row of another start or town" 
   })
 }
 
+const line_break = "a cell can't hold a line break, since a stray quote could hide rows in it"
+
+test "ditto marks in three extra columns don't hide an outage" with scenarios {
+  outages = """
+    town,start,end,cause,crew,status
+    Naga,2026-11-02 09:00,2026-11-02 17:00,wind,A,fixed
+    Virac,2026-11-01 14:00,2026-11-01 15:00,",","
+    Virac,2026-11-02 08:00,2026-11-03 08:00,",","
+    """
+  with_files(outages, bundles_header + surf_and_araw, () => {
+    expect run_command("outages bundles --csv notices")
+      == refused(1, "outages: {line_break}, on line 3")
+  })
+}
+
 fn output_for(options: Str, warnings: Str) -> Text {
   result = run_command("outages bundles {options}")
   expect result.exit_code == 0
