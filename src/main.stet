@@ -1,5 +1,6 @@
 // The command: reads the files, settles every customer, and prints the results.
 import cli
+import csv
 import io
 import system
 import ./customers
@@ -11,6 +12,11 @@ import ./sheet { Invalid, Time }
 import ./tables { Table }
 import ./towns
 import ./window { Window, usual_night }
+
+// No row of any file is used if it spans lines, since others could be hidden in it.
+claim before csv.Reader.decode(reader, _) {
+  every cell in reader.row { not cell.has('\n') and not cell.has('\r') }
+}
 
 // Extends prepaid bundles by the service time lost in a storm.
 data Options {

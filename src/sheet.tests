@@ -46,3 +46,41 @@ test "whatever the remarks, every line is read as a row, or a stray quote gets t
 test "a remark may have several lines" {
   expect outcome("id,amount,remark\nr1,5,\"wind,\nthen rain\"\nr2,5,") == "r1 r2"
 }
+
+test "however ditto marks fill some extra columns, no row is hidden in another" {
+  width = each(1..=4)
+  (first, second) = (each(0..1 << width), each(0..1 << width))
+  place = each(0..=2)
+  var lines = List<Text>()
+  for (id, amount, dittos) in [("id", "amount", 0), ("r1", "5", first), ("r2", "5", second)] {
+    var cells: List<Text> = [id, amount]
+    for column in 0..width {
+      cells.insert(place, if (dittos >> column & 1) == 1 { `"` } else { "" })
+    }
+
+    lines.push(cells.join(","))
+  }
+
+  result = outcome(lines.join("\n"))
+  expect result == "r1 r2" or (first + second > 0 and result.contains(", on line "))
+}
+
+test "a line break in any cell is refused, with the line on which its row begins" {
+  row = each(0..=2)
+  column = each(0..=2)
+  inside = each("\n", "\r", "\r\n", "\n\n")
+  ending = each("\n", "\r\n")
+
+  // A later mistake in the same row doesn't move the blame to its second line.
+  cell = each(`"x|y"`, `"|x"`, `"x|"`, `"x ""y""|"`, `"x|y"z`).replace("|", inside)
+  var rows: List<List<Text>> = [
+    ["id", "amount", "remark"],
+    ["r1", "5", `"a, ""b"""`],
+    ["r2", "5", ""],
+  ]
+  rows[row][column] = cell
+
+  // Each row comes after a blank line.
+  result = outcome(rows.map(cells => "{ending}{cells.join(",")}{ending}").join(""))
+  expect result.contains(", on line {2 * row + 2}")
+}
