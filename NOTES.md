@@ -29,7 +29,9 @@
 11. With `--sms`, no text that's sent to me is longer than 160 characters, and a notice that already
     fits is left word for word.
 12. `--sms` never changes my times or allowances, or whether I'm texted.
-13. The two tables that one run printed, unaltered, are never refused for an allowance that doesn't fit.
+13. The two tables that one run printed, unaltered, are never refused for an allowance that doesn't fit,
+    or for a line break in a cell.
+14. No row of a file is ever hidden inside another.
 
 ## Other rules
 - A midnight bundle ends at a midnight: the first by which it has had its minutes. So a short outage,
@@ -76,8 +78,7 @@
   itself. Without `--down-until`, it's refused sooner, just for being blank.
 - If `--night` has the same time twice, night bundles work all day.
 - Columns may come in any order, and extra ones are ignored. A file with no header, or with two
-  columns of the same name, is refused. So is a cell of several lines with as many commas as a row
-  has, since stray quotes may have hidden rows in it.
+  columns of the same name, is refused.
 - A customer has one town. Only one bundle may be directly behind another, and a queue can't be a
   circle. Rows may come in any order. An error message calls a bundle by its id.
 - Customers come out in the order that they first appear, and each one's queues in the order of the

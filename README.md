@@ -69,6 +69,11 @@ The bundles have these columns:
 | `behind` | if it's queued, the id of the customer's bundle that it waits for |
 | `purchase_id` | its id. If this column is missing or blank, its id is its name |
 
+A row is one line, in these files and in the last run's tables. A cell that holds a line break (LF or
+CR) is refused, even in a header or an ignored column, since stray quotes such as ditto marks could
+hide rows in it. **That also refuses an honest remark of two lines.** Quoted commas and doubled quotes
+within a line are fine.
+
 A customer's bundles may share a name, but not an id, so a promo that's bought twice needs a
 `purchase_id`. The tables' `bundle` column gives the id, and the report writes `Surf1 (T2):` where
 the two differ. A notice gives only names: `Surf1`, `Surf1 #2` and so on, counted in the report's
@@ -162,6 +167,7 @@ take the last run on trust: nothing shows that its tables are the latest, or com
 purchase in those tables is only tested, so each rule below about the last run depends on that.
 
 From the rows to the results:
+- No row of any file is used if one of its cells holds a line break. For a header, that's only tested.
 - A town is down in just the minutes that one of its own reports covers, and none counts twice. A
   blank end counts as `--down-until`, and is never accepted without it.
 - A blank end is never accepted if a row with the same town and start has an end.

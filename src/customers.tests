@@ -62,11 +62,23 @@ test "a plan that makes no sense is refused" {
 }
 
 test "a name that's blank or would upset a terminal is refused" {
-  name = each("", "\u{a0}", "\u{200b}", "\u{1b}[2J", "\"two\nlines\"")
+  name = each("", "\u{a0}", "\u{200b}", "\u{1b}[2J", "\"two\u{b}lines\"")
   problem = "can't be blank or hold control characters, on line 2"
   expect refusal(["{name},Virac,A,hours,1,,2026-11-01 08:00,"]) == "customer: {problem}"
   expect refusal(["0917,{name},A,hours,1,,2026-11-01 08:00,"]) == "town: {problem}"
   expect refusal(["0917,Virac,{name},hours,1,,2026-11-01 08:00,"]) == "bundle: {problem}"
+}
+
+test "a name or a remark of two lines is refused" {
+  row = each(
+    "X,Virac,A,hours,1,,2026-11-01 08:00,,",
+    "0917,X,A,hours,1,,2026-11-01 08:00,,",
+    "0917,Virac,X,hours,1,,2026-11-01 08:00,,",
+    "0917,Virac,A,hours,1,,2026-11-01 08:00,,X",
+  )
+  rows = ["{first},", row.replace("X", "\"called twice\nno answer\"")]
+  expect refusal(rows, header.replace("behind", "behind,remark"))
+    == "a cell can't hold a line break, since a stray quote could hide rows in it, on line 3"
 }
 
 test "a no-break space doesn't make a second customer" {

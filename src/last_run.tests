@@ -101,3 +101,9 @@ test "an allowance is refused if it's a minute outside its purchase, or a minute
   )
   expect refusal([surf], [first_day, "0917,Surf2,2026-11-{from},2026-11-{until},1024"]) == expected
 }
+
+test "a row of either table is one line" {
+  problem = "a cell can't hold a line break, since a stray quote could hide rows in it, on line 2"
+  expect refusal([surf.replace(",2880", ",\"2880\n\"")], [first_day, second_day]) == problem
+  expect refusal([surf], [first_day.replace("1024", "\"1024\r\""), second_day]) == problem
+}

@@ -56,7 +56,8 @@ test "ditto marks in an extra column don't hide a report" {
     Baras,2026-11-01 10:00,2026-11-01 12:00,"
     Bato,2026-11-01 10:00,2026-11-01 12:00,"
     """
-  expect refusal(text) == "a quoted cell seems to hold the rows after it, on line 3"
+  expect refusal(text)
+    == "a cell can't hold a line break, since a stray quote could hide rows in it, on line 3"
 }
 
 test "a row is refused only if it's longer than 180 days by itself, wherever and whenever it is" {

@@ -30,7 +30,7 @@ pub fn each_row<Row: csv.Csv + Owned>(
   options = csv.RecordOptions { allow_missing: optional_columns, trim_cells: true }
   {
     var reader = csv.named_reader(text, ',')
-    refuse_hidden_rows(reader.names, reader.line)
+    refuse_line_breaks(reader.names, reader.line)
     reader.rename_columns(name => name.trim().lower_ascii())
     for column in csv.column_names<Row>() {
       if not reader.names.has(column) and not optional_columns.has(column) {
@@ -39,22 +39,36 @@ pub fn each_row<Row: csv.Csv + Owned>(
     }
 
     while reader.next() {
-      refuse_hidden_rows(reader.row, reader.line)
+      refuse_line_breaks(reader.row, reader.line)
       handle(reader.decode<Row>(options), reader.line)
     }
   } catch e {
     fail match e {
       Invalid(problem) => problem
-      csv.ParseError(problem) => Invalid { message: "{problem}" }
+      csv.ParseError(problem) => first_mistake(text, problem)
       csv.RecordError(problem) => Invalid { message: "{problem}" }
     }
   }
 }
 
 // Two stray quotes, such as ditto marks, make one cell of all that's between them. In a column
-// that's ignored, nothing else would notice. Such a cell has a line break and a whole row's commas.
-fn refuse_hidden_rows(cells: [Text], line: Int) {
-  if cells.any(cell => cell.has('\n') and cell.count(",") >= cells.size - 1) {
-    fail invalid(line, "a quoted cell seems to hold the rows after it")
+// that's ignored, nothing else would notice. So a row has to be one line.
+fn refuse_line_breaks(cells: [Text], line: Int) {
+  claim succeeds == every cell in cells { not cell.has('\n') and not cell.has('\r') }
+
+  if cells.any(cell => cell.has('\n') or cell.has('\r')) { fail line_break(line) }
+}
+
+// The reader blames the line where it noticed a mistake. If a line before that left a quote open,
+// the first mistake was that line's break.
+fn first_mistake(text: Str, problem: csv.ParseError) -> Invalid {
+  earlier = text.lines().first_items(problem.line - 1)
+  match earlier.find_where(line => line.count("\"") % 2 == 1) {
+    some(at) => line_break(at + 1)
+    none => Invalid { message: "{problem}" }
   }
+}
+
+fn line_break(line: Int) -> Invalid {
+  invalid(line, "a cell can't hold a line break, since a stray quote could hide rows in it")
 }

@@ -43,8 +43,13 @@ test "whatever the remarks, every line is read as a row, or a stray quote gets t
   }
 }
 
-test "a remark may have several lines" {
-  expect outcome("id,amount,remark\nr1,5,\"wind,\nthen rain\"\nr2,5,") == "r1 r2"
+test "even an honest remark of two lines is refused" {
+  expect outcome("id,amount,remark\nr1,5,\"wind,\nthen rain\"\nr2,5,")
+    == "a cell can't hold a line break, since a stray quote could hide rows in it, on line 2"
+}
+
+test "a stray quote within a line keeps its own message" {
+  expect outcome("id,amount,remark\nr1,5,\nr2,5,\"wind\nr3,5,") == "a quote isn't closed, on line 3"
 }
 
 test "however ditto marks fill some extra columns, no row is hidden in another" {
