@@ -976,6 +976,28 @@ test "ditto marks in three extra columns don't hide an outage" with scenarios {
   })
 }
 
+const cut_short = "the table doesn't end with a line break, so it may have been cut short"
+
+test "allowances that have lost their last two bytes are refused" with scenarios {
+  expiries = """
+    09170000001,Surf3,2026-11-01 08:00,2026-11-04 08:00,2026-11-01 08:00,2026-11-06 02:00,4320,2520,2
+    09170000004,Araw2,2026-11-01 18:00,2026-11-03 00:00,2026-11-01 18:00,2026-11-04 00:00,1800,480,1
+
+    """
+  allowances = """
+    customer,bundle,from,until,mb
+    09170000001,Surf3,2026-11-04 08:00,2026-11-05 08:00,1024
+    09170000001,Surf3,2026-11-05 08:00,2026-11-06 02:00,1024
+    09170000004,Araw2,2026-11-03 00:00,2026-11-04 00:00,50
+    """
+  with_files(example_still_down, bundles_header + surf_and_araw, () => {
+    write_last_run(expiries, "")
+    write_file("allowances", allowances)
+    expect run_command("{second_day} --csv changes")
+      == refused(1, "allowances: {cut_short}, on line 4")
+  })
+}
+
 fn output_for(options: Str, warnings: Str) -> Text {
   result = run_command("outages bundles {options}")
   expect result.exit_code == 0
