@@ -92,6 +92,9 @@ pub fn LastRun.should_text(self, settlement: Settlement) -> Bool {
 
 // Reads the expiries, which is all that it takes to settle the customers.
 pub fn LastRun.parse(text: Str) -> LastRun {
+  // The last row is whole, and not just the start of one.
+  claim if succeeds { text.ends_with("\n") }
+
   // Every row is recorded as it's written, and nothing else is.
   claim if succeeds {
     every csv.Reader.decode<ExpiryRow> returned row {
@@ -227,6 +230,9 @@ pub fn LastRun.check_nights(self, settlements: [Settlement], night: Window) {
 }
 
 pub fn LastRun.add_allowances(edit self, text: Str) {
+  // The last row is whole, and not just the start of one.
+  claim if succeeds { text.ends_with("\n") }
+
   // Every row is recorded as it's written, under its own purchase.
   claim if succeeds {
     every csv.Reader.decode<AllowanceRow> returned row {

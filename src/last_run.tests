@@ -1,4 +1,4 @@
-import ./samples { at, span }
+import ./samples { as_printed, at, span }
 
 const expiries_header = "customer,bundle,old_start,old_expiry,new_start,new_expiry,sold_minutes,lost_minutes,restored_days"
 
@@ -9,8 +9,8 @@ const first_day = "0917,Surf2,2026-11-03 08:00,2026-11-04 08:00,1024"
 const second_day = "0917,Surf2,2026-11-04 08:00,2026-11-05 02:00,1024"
 
 fn read_tables(expiries: [Str], allowances: [Str]) -> LastRun {
-  var last_run = LastRun.parse("{expiries_header}\n{expiries.join("\n")}")
-  last_run.add_allowances("customer,bundle,from,until,mb\n{allowances.join("\n")}")
+  var last_run = LastRun.parse(as_printed(expiries_header, expiries))
+  last_run.add_allowances(as_printed("customer,bundle,from,until,mb", allowances))
   last_run.check_counts()
   last_run
 }

@@ -2,6 +2,7 @@
 import server/scenarios { CommandResult, run_command, start_command, write_file }
 import ./carrier { Carrier }
 import ./model { Expected, Revision, Storm }
+import ./samples { as_printed }
 
 const example_outages: Str = embed "../example/outages.csv"
 const example_bundles: Str = embed "../example/bundles.csv"
@@ -438,8 +439,8 @@ const second_day = `outages bundles --down-until "2026-11-03 08:00" ` + last_run
 
 // `expiries` and `allowances` are rows, without their headers.
 fn write_last_run(expiries: Str, allowances: Str) {
-  write_file("expiries", "{Table.expiries.header}\n{expiries}")
-  write_file("allowances", "{Table.allowances.header}\n{allowances}")
+  write_file("expiries", as_printed(Table.expiries.header, expiries.lines()))
+  write_file("allowances", as_printed(Table.allowances.header, allowances.lines()))
 }
 
 const surf_and_chat_expiries = """
@@ -995,6 +996,31 @@ test "allowances that have lost their last two bytes are refused" with scenarios
     write_file("allowances", allowances)
     expect run_command("{second_day} --csv changes")
       == refused(1, "allowances: {cut_short}, on line 4")
+  })
+}
+
+test "wherever a table is cut within a line, it's refused as cut short, with that line"
+    with scenarios {
+  set_time_limit(120s)
+  table = each("expiries", "allowances")
+  ending = each("\n", "\r\n")
+  first = `--down-until "2026-11-03 08:00"`
+  with_files(example_still_down, bundles_header + surf_and_araw, () => {
+    write_last_run(rows_of("expiries", first, ""), rows_of("allowances", first, ""))
+    whole = output_for("{first} --csv {table}", "").replace("\n", ending)
+    var line = 1
+    for size, byte in whole.bytes {
+      if size == 0 or whole[size - 1] != '\n' {
+        write_file("{table}", whole[..size])
+        expect run_command("{second_day} --csv changes")
+          == refused(1, "{table}: {cut_short}, on line {line}")
+      }
+
+      if byte == '\n' { line += 1 }
+    }
+
+    write_file("{table}", whole)
+    expect rows_of("changes", "{first} {last_run_options}", "") == ""
   })
 }
 

@@ -12,3 +12,8 @@ pub fn span(start: Str, end: Str) -> Span { Span { start: at(start), end: at(end
 pub fn down(reports: [(Str, Str)]) -> Downtime {
   Downtime.of(reports.map(((start, end)) => span(start, end)))
 }
+
+// A table as a run prints it, in which the last line ends as the others do.
+pub fn as_printed(header: Str, rows: [Str]) -> Text {
+  "{header}\n{rows.map(row => "{row}\n").join("")}"
+}
