@@ -30,7 +30,7 @@
     fits is left word for word.
 12. `--sms` never changes my times or allowances, or whether I'm texted.
 13. The two tables that one run printed, unaltered, are never refused for an allowance that doesn't fit,
-    or for a line break in a cell.
+    for a line break in a cell, or as cut short.
 14. No row of a file is ever hidden inside another.
 
 ## Other rules
@@ -53,6 +53,8 @@
   keeps its expiry. With no delay left and no lost minutes, its notice says "now lasts until".
 - A row of the last run is malformed if it has a negative count, an `mb` of 0, or a period that doesn't
   end after it starts. Tables with just their headers are still a last run.
+- A table of the last run has to end with an LF, so an empty one counts as cut short, and so does one
+  that ends with a lone CR. One that's cut inside a character isn't UTF-8, and exits with 2.
 - Without `--sms`, a notice has no limit on its length.
 - With `--sms`, a full stop in a name, as in `Sto. Tomas`, doesn't end a sentence. The opening "No outage
   in …" is never left out. "Repairs are still going on." closes the last text if there's room, and

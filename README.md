@@ -144,6 +144,9 @@ if a purchase's allowances don't number its `restored_days`. So is one that woul
 allowances for nights that it didn't lose, which takes a missing or edited row, or a queue that has
 been rearranged.
 
+Either table is refused if it doesn't end with a line break, since it may have been cut short. The
+outages and the bundles need no final line break.
+
 An allowance is refused unless it lies between its purchase's `new_start` and `new_expiry`, and lasts
 24 hours, or less if it ends at `new_expiry`. A purchase's last allowance may end before its expiry.
 That catches some mixes of tables from different days, but **a mix whose rows all fit can't be
@@ -204,6 +207,7 @@ For each bundle that isn't keeping the last run's expiry:
 From one run to the next:
 - The last run's times and allowances are recorded as they're written. Nothing is printed unless each
   expiry row is about a purchase as it was sold, and has as many allowances as it says.
+- Neither table is accepted unless it ends with a line break.
 - No allowance of the last run is accepted unless it fits its purchase's times, as described above,
   and every allowance that a run works out passes that check.
 - Applying a purchase's changes to what it was last told leaves exactly its present times and

@@ -110,6 +110,7 @@ pub fn LastRun.parse(text: Str) -> LastRun {
     }
   }
 
+  refuse_if_cut_short(text)
   var entries = Map<(Text, Text), Entry>()
   sheet.each_row<ExpiryRow>(text, (row, line) => {
     if row.new_expiry.minute <= row.new_start.minute {
@@ -260,6 +261,7 @@ pub fn LastRun.add_allowances(edit self, text: Str) {
       and @entries.get(key)?.restored_days == (old @entries).get(key)?.restored_days
   }
 
+  refuse_if_cut_short(text)
   sheet.each_row<AllowanceRow>(text, (row, line) => {
     if row.until.minute <= row.from.minute { fail sheet.invalid(line, "until must be after from") }
 
@@ -304,6 +306,14 @@ pub fn LastRun.check_counts(self) {
       problem = "restored_days is {entry.restored_days}, but {purchase(customer, id)} has {rows}"
       fail sheet.invalid(entry.line, problem)
     }
+  }
+}
+
+// A run ends every line that it prints, and a row that has lost its end may still look good.
+fn refuse_if_cut_short(table: Str) {
+  if not table.ends_with("\n") {
+    problem = "the table doesn't end with a line break, so it may have been cut short"
+    fail sheet.invalid(table.count("\n") + 1, problem)
   }
 }
 

@@ -41,7 +41,7 @@ test "allowances go to their own customer's purchase, in whatever order they com
 
 test "a table needs its header, but no rows" {
   expect refusal([], []) == "accepted"
-  expect LastRun.parse("") fails sheet.Invalid {
+  expect LastRun.parse("\n") fails sheet.Invalid {
     message: `the header has no column "customer", on line 1`,
   }
 }
