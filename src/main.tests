@@ -1024,6 +1024,26 @@ test "wherever a table is cut within a line, it's refused as cut short, with tha
   })
 }
 
+test "an expiry that doesn't fit after a long name goes whole into the next text" with scenarios {
+  promo = "Super Sulit Weekend Promo with Unlimited Calls and Texts to All Networks plus "
+    + "Open Access Data and Free Video Streaming for Families"
+  bundles = """
+    09170000001,Virac,{promo} Today,hours,24,,2026-11-13 08:00,,T1
+    09170000001,Virac,Chat1,hours,24,,,T1,T2
+    09170000002,Virac,{promo} A,hours,24,,2026-11-13 08:00,,T3
+    """
+  notices = """
+    customer,notice
+    09170000001,{promo} Today
+    09170000001,lasts until 14 Nov 20:30. Chat1 lasts until 15 Nov 20:30.
+    09170000002,{promo} A lasts until 14 Nov 20:30.
+    """
+  outages = "town,start,end\nVirac,2026-11-13 09:00,2026-11-13 21:30"
+  with_files(outages, header_with_ids + bundles, () => {
+    expect run_command("outages bundles --sms --csv notices") == printed(notices)
+  })
+}
+
 fn output_for(options: Str, warnings: Str) -> Text {
   result = run_command("outages bundles {options}")
   expect result.exit_code == 0
