@@ -405,16 +405,28 @@ fn texts_of(notice: Text, stories: [Story], town: Str, season: Season) -> List<T
   var left = stories
     .filter(story => story.has_changed())
     .map(story => "{story.label()} lasts until {story.until(season, first_start)}.")
-  var unnamed = left.size
-  if notice.ends_with("going on.") { left.push("Repairs are still going on.") }
-  with_opening = ["Sorry for the outage in {town}."] + left
+  closing = if notice.ends_with("going on.") {
+    ["Repairs are still going on."]
+  } else {
+    List<Text>()
+  }
+
+  with_opening = ["Sorry for the outage in {town}."] + left + closing
   if fits_an_sms(with_opening) { return [with_opening.join(" ")] }
 
-  var texts = List<Text>()
+  var unnamed = left.size, texts = List<Text>()
+  left.extend(closing)
   while unnamed > 0 {
+    // The model's names and numbers fit in one piece.
+    if not fits_an_sms(left[..1]) {
+      (label, until) = left[0].cut_text(" lasts until ")
+      texts.push(label)
+      left[0] = "lasts until {until else panic("every sentence has an expiry")}"
+    }
+
     var count = left.size
-    while count > 1 and not fits_an_sms(left[..count]) { count -= 1 }
-    texts.push(left[..count].join(" ").first_chars(160).trim_end())
+    while not fits_an_sms(left[..count]) { count -= 1 }
+    texts.push(left[..count].join(" "))
     left.remove_range(0, count)
     unnamed -= count
   }

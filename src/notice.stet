@@ -20,6 +20,14 @@ pub fn texts(settlement: Settlement, is_sms: Bool) -> List<Text> {
       or brief_change(outcome, number, first_year(settlement)).is_sent_in(result)
   }
 
+  // However long its name is, each of them has its whole expiry in one text.
+  claim every outcome in settlement.outcomes {
+    if outcome.extension.extended != outcome.extension.sold {
+      expiry = short_expiry(outcome.extension.extended.end, first_year(settlement))
+      any text in result { text.contains("lasts until {expiry}") }
+    }
+  }
+
   notice = in_full(settlement)
   if is_sms and not sms.fits(notice) { shorten(settlement) } else { [notice] }
 }

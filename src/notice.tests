@@ -166,3 +166,13 @@ test "a town that's longer than an SMS doesn't run on into another" {
   expect sms_for("ñ".repeat(200), ["Surf1"], start: "2026-10-01 08:00")
     == ["No outage in {"ñ".repeat(147)}"]
 }
+
+test "whatever a name's length, all of it arrives, and so does each whole expiry" {
+  name = "ñ".repeat(each(1..=500))
+  sent = sms_for("Virac", [name, "Chat1", "{name}2"])
+  expect sent.all(text => text.char_count() <= 160)
+  expect sent.sum(text => text.count("ñ")) == 2 * name.char_count()
+  for day in 2..=4 {
+    expect sent.count(text => text.contains("lasts until {day} Nov 10:00.")) == 1
+  }
+}
