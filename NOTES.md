@@ -1,11 +1,7 @@
 # Notes
 
 ## Open questions about the spec
-- **With `--sms`, may a customer get more than one text?** They do, but only if ending the notice at
-  160 characters would leave a changed bundle unnamed, which rule 7 forbids. With short names, that
-  takes six changed bundles. The first text is just what the ticket's steps give, and the other bundles
-  follow in further texts, so rule 11 holds too. To send only the first, rule 7 needs an exception, and
-  some customers won't hear of a new expiry.
+None.
 
 ## Rules that must always hold
 1. A minute without service counts once, however many reports cover it.
@@ -27,7 +23,7 @@
    credited twice or missed.
 10. A run that's given the same input and its own tables has no changes, and texts nobody.
 11. With `--sms`, no text that's sent to me is longer than 160 characters, and a notice that already
-    fits is left word for word.
+    fits is left word for word. I'm sent the whole expiry of each bundle that changed.
 12. `--sms` never changes my times or allowances, or whether I'm texted.
 13. The two tables that one run printed, unaltered, are never refused for an allowance that doesn't fit,
     for a line break in a cell, or as cut short.
@@ -59,8 +55,8 @@
 - With `--sms`, a full stop in a name, as in `Sto. Tomas`, doesn't end a sentence. The opening "No outage
   in …" is never left out. "Repairs are still going on." closes the last text if there's room, and
   never gets a text of its own.
-- A sentence that `--sms` cuts loses its end, which may be part of its expiry. Only a bundle's name, with
-  its number, runs on into another text. No text begins or ends with a space, even a no-break one.
+- A name that `--sms` sends in pieces starts a text of its own, and may break inside a word or its
+  number. No text begins or ends with a space, even a no-break one.
 - An outage or a bundle includes its first minute, and not the minute at which it ends.
 - A night bundle of N nights is sold with N whole nights' minutes. One that starts at 23:00 has the
   hour that it missed on one more night, and so ends at 23:00.

@@ -39,7 +39,7 @@ longer one is shortened by these steps, until it fits:
 1. Every bundle's sentence is reduced to its name and expiry.
 2. The opening "Sorry for the outage in Virac." is left out.
 3. It ends after the last whole sentence that fits, so "Repairs are still going on." is the first to
-   go. If none fits, it's cut at 160 characters.
+   go. A notice that nothing changed is cut at 160 characters, if its one sentence is longer.
 
 The example's first notice has 177 characters:
 
@@ -52,6 +52,10 @@ With `--sms`, it's:
 **A customer can have several rows in the notices table, so send every row.** A notice has to name
 each bundle that changed. Any that step 3 would leave unnamed follow in further texts, each with its
 own row, and its own `Notice:` line in the report. With short names, one text holds five bundles.
+
+"lasts until …" is never cut. If a bundle's short sentence is over 160 characters, its name and number
+go out in pieces of at most 160. "lasts until …" follows the last piece if it fits there, and otherwise
+starts the next text.
 
 ## Input
 Both files are CSV with a header. Times are Philippine time, to the minute: `2026-11-01 18:30`.
@@ -226,6 +230,7 @@ that are written in them are only tested.
 - Without `--sms`, or if it has at most 160 characters, the full notice is the only text.
 - With `--sms`, no text is longer than 160 characters. When a notice is shortened, each changed bundle's
   short sentence (its name and expiry) is whole in one of the texts, unless it alone is over 160.
+- Each changed bundle's "lasts until …" is whole in one text, however long its name is.
 - `--sms` changes nothing in the expiries, allowances or changes, or in who has a row in the notices
   table. Someone who is texted has a row for each of their texts.
 - The report has each text and an entry for each bundle. A changed bundle's entry has a line for
@@ -235,8 +240,8 @@ that are written in them are only tested.
 - Reading the options, and turning the files' text into rows and times, to the end of each file.
 - That good rows are accepted, and bad ones refused with their line and exit code.
 - Who is texted, and that no other town's notices mention repairs.
-- Which step of `--sms` a notice stops at, where its texts break or are cut, that a bundle whose
-  sentence is cut is still named, and that no text begins or ends with a space.
+- Which step of `--sms` a notice stops at, where its texts break or are cut, that all of a name
+  that's sent in pieces arrives, and that no text begins or ends with a space.
 - That a row's id is its `purchase_id`, or else its name.
 - Which spellings are the same town, which towns have no customers, and the warnings' words and order.
 - The order of customers and queues, the rows of the four tables, and the words, times and figures

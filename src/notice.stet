@@ -13,19 +13,11 @@ pub fn texts(settlement: Settlement, is_sms: Bool) -> List<Text> {
   claim if not is_sms or in_full(settlement).char_count() <= 160 { result == [in_full(settlement)] }
   claim result.size > 0
 
-  // Shortening leaves out no bundle that has changed.
+  // Shortening leaves out no bundle that has changed, and cuts no expiry, however long its name is.
   claim result == [in_full(settlement)] or every at, outcome in settlement.outcomes {
     number = numbers_by_name(settlement.outcomes)[at]
     outcome.extension.extended == outcome.extension.sold
       or brief_change(outcome, number, first_year(settlement)).is_sent_in(result)
-  }
-
-  // However long its name is, each of them has its whole expiry in one text.
-  claim every outcome in settlement.outcomes {
-    if outcome.extension.extended != outcome.extension.sold {
-      expiry = short_expiry(outcome.extension.extended.end, first_year(settlement))
-      any text in result { text.contains("lasts until {expiry}") }
-    }
   }
 
   notice = in_full(settlement)
@@ -41,7 +33,15 @@ fn shorten(settlement: Settlement) -> List<Text> {
 
   changes = sentences.map(sentence => sentence.text()).join(" ")
   brief = "{apology(settlement.town)} {changes}{closing(settlement)}"
+  prove every sentence in sentences { changes.contains(sentence.ending) } by {
+    if sentence.text() returns whole { parts_stay_whole(changes, whole, sentence.ending) }
+  }
+
   if sms.fits(brief) { [brief] } else { sms.pack(sentences, closing(settlement)) }
+}
+
+proof fn parts_stay_whole(text: [u8], sentence: [u8], part: [u8]) {
+  claim if text.contains(sentence) and sentence.ends_with(part) { text.contains(part) }
 }
 
 fn in_full(settlement: Settlement) -> Text {
@@ -132,6 +132,7 @@ fn describe_change(outcome: Outcome, number: Int, implied_year: Int?) -> Text? {
     == (outcome.extension.extended.start == outcome.extension.sold.start
       and outcome.extension.extended.end == outcome.extension.sold.end)
   claim if result is some(sentence) { sentence.starts_with(outcome.bundle.name) }
+  claim if result is some(sentence) { sentence.contains(lasts_until(outcome, implied_year)) }
 
   extension = outcome.extension
   if extension.extended == extension.sold { return none }
@@ -150,7 +151,7 @@ fn describe_change(outcome: Outcome, number: Int, implied_year: Int?) -> Text? {
 
   // A bundle can keep the expiry of a delay that it no longer has.
   sentence.add(if is_delayed or extension.lost_minutes > 0 { " and" } else { "now" })
-  sentence.add(" lasts until {short_expiry(extension.extended.end, implied_year)}")
+  sentence.add(" {lasts_until(outcome, implied_year)}")
   if outcome.bundle.plan.daily_mb is some(daily_mb) and not extension.restored_days.is_empty() {
     days = extension.restored_days.size.with_noun("extra day", "extra days")
     sentence.add(", with {daily_mb} MB a day for {days}")
@@ -181,11 +182,16 @@ fn brief_changes(settlement: Settlement) -> List<Sentence> {
 
 fn brief_change(outcome: Outcome, number: Int, implied_year: Int?) -> Sentence {
   claim result.subject.starts_with(outcome.bundle.name)
+  claim result.ending.starts_with(lasts_until(outcome, implied_year))
 
   Sentence {
     subject: numbered(outcome.bundle.name, number),
-    rest: " lasts until {short_expiry(outcome.extension.extended.end, implied_year)}.",
+    ending: "{lasts_until(outcome, implied_year)}.",
   }
+}
+
+fn lasts_until(outcome: Outcome, implied_year: Int?) -> Text {
+  "lasts until {short_expiry(outcome.extension.extended.end, implied_year)}"
 }
 
 fn numbered(name: Str, number: Int) -> Text {

@@ -126,13 +126,15 @@ test "each step is taken only if the notice is still over 160 characters" {
     (107, "X lasts until 2 Nov 10:00. Repairs"),
     (108, "X lasts until 2 Nov 10:00."),
     (135, "X lasts until 2 Nov 10:00."),
-    (136, "X lasts until 2 Nov 10:00"),
-    (141, "X lasts until 2 Nov"),
-    (160, "X"),
   )
   name = "ñ".repeat(length)
   expect sms_for("Virac", [name])
     == [expected.replace("X", name).replace("Repairs", "Repairs are still going on.")]
+}
+
+test "a name that leaves no room for its expiry is followed by a text that has it" {
+  name = "ñ".repeat(each(136, 141, 160))
+  expect sms_for("Virac", [name]) == [name, "lasts until 2 Nov 10:00. Repairs are still going on."]
 }
 
 test "an apology is left out whole, even if the town has a full stop" {

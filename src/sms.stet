@@ -3,14 +3,30 @@ import unicode
 
 const max_chars = 160
 
-// The subject has to reach the customer, but the rest may be cut short.
-pub data Sentence { subject: Text, rest: Text }
+// The subject may be sent in pieces, but the ending is never cut.
+pub data Sentence { subject: Text, ending: Ending }
+pub type Ending = Text where fits(it)
 
-pub fn Sentence.text(self) -> Text { "{@subject}{@rest}" }
+pub fn Sentence.text(self) -> Text {
+  claim result.ends_with(@ending)
 
-// One of the texts has the whole sentence, unless no SMS could hold it.
+  "{@subject} {@ending}"
+}
+
+// The sentence as it starts a text.
+fn Sentence.as_first(self) -> Text { "{unindented(@subject)} {@ending}" }
+
+fn unindented(text: Str) -> Str {
+  claim text.ends_with(result)
+
+  unicode.split_prefix_where(text, char => char.is_space()).1
+}
+
+// One of the texts has the whole sentence, unless no SMS could hold it. Even then, one has all of
+// its ending.
 pub spec fn Sentence.is_sent_in(self, texts: [Text]) -> Bool {
-  @text().char_count() > 160 or any text in texts { text.contains(unicode.trim(@text())) }
+  (@as_first().char_count() > 160 or any text in texts { text.contains(@as_first()) })
+    and any text in texts { text.contains(@ending) }
 }
 
 pub fn fits(text: Str) -> Bool {
@@ -26,12 +42,12 @@ pub fn cut(text: Str) -> Str {
   unicode.trim(text.first_chars(max_chars))
 }
 
-// Each text ends after the last whole sentence that fits, or is cut if none does, and the next text
-// goes on from there. The closing is added only if the last text has room for it.
+// Each text ends after the last whole sentence that fits, and the next text goes on from there. The
+// closing is added only if the last text has room for it.
 pub fn pack(sentences: [Sentence], closing: Str) -> List<Text> {
   claim every text in result { text.char_count() <= 160 }
 
-  // No sentence is lost or cut if an SMS can hold it.
+  // No sentence is lost or cut if an SMS can hold it, and no ending ever is.
   claim every sentence in sentences { sentence.is_sent_in(result) }
 
   claim result.is_empty() == sentences.is_empty()
@@ -39,7 +55,14 @@ pub fn pack(sentences: [Sentence], closing: Str) -> List<Text> {
   var texts = List<Text>(), draft: Text? = none
   for at, sentence in sentences {
     invariant every done in sentences[..at] {
-      done.is_sent_in(texts) or (draft is some(text) and text.contains(unicode.trim(done.text())))
+      done.as_first().char_count() > 160
+        or (any text in texts { text.contains(done.as_first()) })
+        or (draft is some(text) and text.contains(done.as_first()))
+    }
+
+    invariant every done in sentences[..at] {
+      (any text in texts { text.contains(done.ending) })
+        or (draft is some(text) and text.contains(done.ending))
     }
 
     if draft is some(text) {
@@ -63,21 +86,24 @@ pub fn pack(sentences: [Sentence], closing: Str) -> List<Text> {
   texts
 }
 
-// Returns the sentence as the start of a text. One that's too long is first cut into `texts`, until
-// all of its subject is there or what's left of it fits.
-fn begin_text(edit texts: List<Text>, sentence: Sentence) -> Text? {
+// Returns the sentence as the start of a text. If it's too long, pieces of its subject first go
+// into `texts`, until what's left of it fits. That may be just its ending.
+fn begin_text(edit texts: List<Text>, sentence: Sentence) -> Text {
   claim texts.starts_with(old texts)
-  claim if fits(sentence.text()) {
-    result is some(text) and text == unicode.trim(sentence.text())
-  }
+  claim if fits(sentence.as_first()) { result == sentence.as_first() }
+  claim result.contains(sentence.ending)
 
-  whole = sentence.text()
-  var left = unicode.trim(whole)
+  whole = sentence.as_first()
+  if fits(whole) { return whole }
+
+  var left = unicode.trim(sentence.subject)
   while not fits(left) {
     texts.push(cut(left))
     left = unicode.trim(left[left.first_chars(max_chars).size..])
-    if left.size <= sentence.rest.size { return none }
   }
 
-  left
+  joined = "{left} {sentence.ending}"
+  if fits(joined) { return joined }
+  texts.push(left)
+  sentence.ending
 }

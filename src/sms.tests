@@ -1,4 +1,4 @@
-fn ends(subject: Str) -> Sentence { Sentence { subject, rest: " ends." } }
+fn ends(subject: Str) -> Sentence { Sentence { subject, ending: "ends." } }
 
 fn letters(count: Int) -> Text { "ñ".repeat(count) }
 
@@ -28,19 +28,25 @@ test "the closing ends the last text if there's room, and never gets one of its 
   expect pack([ends(letters(150)), ends("A")], " Bye.") == ["{letters(150)} ends.", "A ends. Bye."]
 }
 
-test "a sentence that's too long is cut, and nothing is added after the cut" {
-  expect pack([ends(letters(155))], " Bye.") == ["{letters(155)} ends"]
-  expect pack([ends(letters(160)), ends("A")], "") == [letters(160), "A ends."]
+test "an ending that doesn't fit starts the next text, and the rest follows it as usual" {
+  expect pack([ends(letters(154))], " Bye.") == ["{letters(154)} ends."]
+  expect pack([ends(letters(155))], " Bye.") == [letters(155), "ends. Bye."]
+  expect pack([ends(letters(160)), ends("A")], "") == [letters(160), "ends. A ends."]
+  expect pack([ends("A"), ends(letters(155)), ends(letters(149))], "")
+    == ["A ends.", letters(155), "ends.", "{letters(149)} ends."]
 }
 
 test "a subject that's too long runs on into the next text" {
   expect pack([ends(letters(161))], "") == [letters(160), "ñ ends."]
-  expect pack([ends(letters(320))], "") == [letters(160), letters(160)]
+  expect pack([ends(letters(320))], "") == [letters(160), letters(160), "ends."]
+  expect pack([ends(letters(314))], "") == [letters(160), "{letters(154)} ends."]
+  expect pack([ends(letters(315))], "") == [letters(160), letters(155), "ends."]
 }
 
 test "no text begins or ends with a space" {
   space = each(" ", "\u{a0}", "\u{3000}")
-  expect pack([ends(letters(159))], "") == [letters(159)]
+  expect pack([ends(letters(159))], "") == [letters(159), "ends."]
+  expect pack([ends("{letters(159)}{space.repeat(200)}")], "") == [letters(159), "ends."]
   expect pack([ends("{space.repeat(200)}A")], "") == ["A ends."]
   expect pack([ends("A{space.repeat(400)}B")], "") == ["A", "B ends."]
 }
@@ -64,6 +70,7 @@ test "every subject arrives in order, in texts that fit and have no space at eit
     expect not chars[0].is_space() and not chars[chars.size - 1].is_space()
   }
 
+  expect texts.sum(text => text.count("ends.")) == subjects.size
   expect texts.flat_map(text => text.char_list()).filter(char => char is 'A' | 'ñ' | 'Z')
     == sentences.flat_map(each => each.subject.char_list()).filter(char => not char.is_space())
 }
