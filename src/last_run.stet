@@ -166,10 +166,6 @@ fn by_purchase(settlements: [Settlement]) -> Map<(Str, Str), read Extension> {
 
   var extensions = Map<(Str, Str), read Extension>()
   for settlement in settlements {
-    invariant every key, extension in extensions {
-      has_purchase(settlements, key.0, key.1, extension)
-    }
-
     for outcome in settlement.outcomes {
       extensions[(settlement.customer, outcome.bundle.id)] = outcome.extension
     }

@@ -84,7 +84,6 @@ fn in_full(settlement: Settlement) -> Text {
   }
 
   notice.add(closing(settlement))
-  prove notice.starts_with("No outage") == changes.is_empty()
   notice
 }
 

@@ -54,6 +54,10 @@ pub fn pack(sentences: [Sentence], closing: Str) -> List<Text> {
 
   var texts = List<Text>(), draft: Text? = none
   for at, sentence in sentences {
+    // Every text fits, the draft included. Saying so spares the prover a long search.
+    invariant (every text in texts { text.char_count() <= 160 })
+      and if draft is some(text) { text.char_count() <= 160 }
+
     invariant every done in sentences[..at] {
       done.as_first().char_count() > 160
         or (any text in texts { text.contains(done.as_first()) })
@@ -91,7 +95,10 @@ pub fn pack(sentences: [Sentence], closing: Str) -> List<Text> {
 fn begin_text(edit texts: List<Text>, sentence: Sentence) -> Text {
   claim texts.starts_with(old texts)
   claim if fits(sentence.as_first()) { result == sentence.as_first() }
-  claim result.contains(sentence.ending)
+  claim result.contains(sentence.ending) and result.char_count() <= 160
+  claim if every text in old texts { text.char_count() <= 160 } {
+    every text in texts { text.char_count() <= 160 }
+  }
 
   whole = sentence.as_first()
   if fits(whole) { return whole }
