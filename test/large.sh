@@ -8,6 +8,14 @@ expect_equal() {
   [ "$1" = "$2" ] || { echo "expected '$2', but got '$1'"; exit 1; }
 }
 
+expect_refusal() {
+  words=$1
+  shift
+  code=0
+  "$PROGRAM" "$@" > out 2> err || code=$?
+  expect_equal "$code $(cat out)$(grep -o "$words\$" err)" "1 $words"
+}
+
 # In each of 1,000 towns, 100 overlapping reports add up to the two hours from 10:00 to 12:00.
 awk 'BEGIN {
   print "town,start,end"
@@ -37,6 +45,28 @@ printf 'town,start,end\nTown 0,2026-11-01 10:00,\n' > next-day.csv
 expect_equal "$(grep -c 'Surf,resize,2026-11-04 08:00,2026-11-04 11:00,1024' changes)" \
   "$((customers / 1000))"
 expect_equal "$(grep -c '' changes)" "$((1 + 3 * customers / 1000))"
+
+# A table that has lost two bytes is refused at its last line, and so are ditto marks at a file's end.
+head -c "$(($(wc -c < last-allowances.csv) - 2))" last-allowances.csv > cut.csv
+expect_refusal "may have been cut short, on line $(grep -c '' last-allowances.csv)" \
+  outages.csv bundles.csv --last-expiries last-expiries.csv --last-allowances cut.csv
+{ cat bundles.csv; printf '0917,"\n0918,"x\n'; } > dittos.csv
+expect_refusal "hide rows in it, on line $((2 * customers + 2))" outages.csv dittos.csv
+
+# Each of the 100,000 reports comes a second time, with a blank end.
+{ cat outages.csv; sed '1d; s/[^,]*$//' outages.csv; } > twice.csv
+expect_refusal "one of the two must go, on line 100002" \
+  twice.csv bundles.csv --down-until "2026-11-02 08:00"
+
+# A name of 2 million characters goes out in 12,500 pieces, and its expiry after them.
+awk 'BEGIN {
+  print "customer,town,bundle,kind,length,daily_mb,start,behind"
+  printf "0917,Town 0,"
+  for (at = 0; at < 200000; at++) printf "SuperSulit"
+  print ",hours,24,,2026-11-01 08:00,"
+}' > long-name.csv
+"$PROGRAM" outages.csv long-name.csv --sms --csv notices > notices 2> warnings
+expect_equal "$(tail -n +12502 notices)" "0917,lasts until 2 Nov 10:00."
 
 # The same customers, all in a town that's misspelled.
 sed 's/,Town [0-9]*,/,Virak,/' bundles.csv > misspelled.csv
