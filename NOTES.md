@@ -72,8 +72,8 @@ None.
   with an invisible character, a doubled space or a space such as a no-break one is refused.
 - An outage ends at least a minute after its start, so a blank end is refused if the outage starts at
   or after `--down-until`. A time with seconds or a zone, or 24:00, is refused.
-- A blank row is refused for having a finished twin only once every row of the outages is good by
-  itself. Without `--down-until`, it's refused sooner, just for being blank.
+- A blank end is compared with the finished rows only once every row of the outages is good by itself.
+  So without `--down-until`, it's refused just for being blank.
 - If `--night` has the same time twice, night bundles work all day.
 - Columns may come in any order, and extra ones are ignored. A file with no header, or with two
   columns of the same name, is refused.

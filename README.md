@@ -143,10 +143,10 @@ other start, both rows count, and the town is still down. Two blank rows are acc
 twice,** and could take back an expiry. The program can't tell that they're old.
 
 Give both tables or neither. A purchase that isn't in them counts as told its sold times. A row is
-refused if it's malformed or repeated, if the bundles no longer give its purchase as it was sold, or
-if a purchase's allowances don't number its `restored_days`. So is one that would give a night bundle
-allowances for nights that it didn't lose, which takes a missing or edited row, or a queue that has
-been rearranged.
+refused if it's malformed or repeated, if the bundles no longer give its purchase as it was sold, if
+it's an allowance with no expiry row, or if its `restored_days` isn't its number of allowances. So is
+one that would give a night bundle allowances for nights that it didn't lose, which takes a missing or
+edited row, or a queue that has been rearranged.
 
 Either table is refused if it doesn't end with a line break, since it may have been cut short. The
 outages and the bundles need no final line break.
@@ -238,7 +238,8 @@ that are written in them are only tested.
 
 ## What's only tested
 - Reading the options, and turning the files' text into rows and times, to the end of each file.
-- That good rows are accepted, and bad ones refused with their line and exit code.
+- That good rows are accepted, and bad ones refused with their line and exit code. That includes a
+  run's own two tables, which are given back to it after every generated day.
 - Who is texted, and that no other town's notices mention repairs.
 - Which step of `--sms` a notice stops at, where its texts break or are cut, that all of a name
   that's sent in pieces arrives, and that no text begins or ends with a space.

@@ -137,3 +137,7 @@ These add to the list above. Each was seen, and is what the pages describe or al
   characters, and 100,000 month-long bundles in a town that fails every ten minutes (4 s, and no changes
   when repeated).
 - 50,000 warnings to a slow reader (none lost), and to a full or closed standard error (results intact).
+
+## What became of these
+The ticket "Stop five wrong answers that come with no warning" mended the three bugs, the blank end that
+a later row didn't close, and the expiry that `--sms` cut. The owner left the other cases as built.
