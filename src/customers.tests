@@ -1,15 +1,13 @@
-import ./samples { at }
+import ./samples { at, bundles_header, header_with_ids, line_break_refusal }
 
-const header = "customer,town,bundle,kind,length,daily_mb,start,behind\n"
-
-fn refusal(rows: [Str], columns: Str = header) -> Text {
+fn refusal(rows: [Str], columns: Str = bundles_header) -> Text {
   _ = parse(columns + rows.join("\n")) catch e { return e.message }
   "accepted"
 }
 
 test "bundles are linked into queues, whatever the order of the rows" {
   customers = parse(
-    header + """
+    bundles_header + """
       0917,Virac,Third,night,3,,,Second
       0918,Naga,First,hours,5,,2026-11-02 09:00,
       0917,virac,First,hours,24,1024,2026-11-01 08:00,
@@ -77,8 +75,8 @@ test "a name or a remark of two lines is refused" {
     "0917,Virac,A,hours,1,,2026-11-01 08:00,,X",
   )
   rows = ["{first},", row.replace("X", "\"called twice\nno answer\"")]
-  expect refusal(rows, header.replace("behind", "behind,remark"))
-    == "a cell can't hold a line break, since a stray quote could hide rows in it, on line 3"
+  expect refusal(rows, bundles_header.replace("behind", "behind,remark"))
+    == "{line_break_refusal}, on line 3"
 }
 
 test "a no-break space doesn't make a second customer" {
@@ -86,30 +84,28 @@ test "a no-break space doesn't make a second customer" {
     == "customer: can't hold invisible characters or unusual spaces, on line 3"
 }
 
-const with_ids = "customer,town,bundle,kind,length,daily_mb,start,behind,purchase_id\n"
-
 fn bought(name: Str, id: Str) -> Text { "0917,Virac,{name},hours,1,,2026-11-01 08:00,,{id}" }
 
 test "a customer's id can't repeat, even if it's a name that stands for a blank one" {
-  expect refusal([bought("Surf1", "T1"), bought("Chat1", " T1\t")], with_ids)
+  expect refusal([bought("Surf1", "T1"), bought("Chat1", " T1\t")], header_with_ids)
     == "0917 already has a bundle called T1, on line 3"
   repeated = "0917 already has a bundle called Surf1, on line 3"
-  expect refusal([bought("Surf1", ""), bought("Chat1", "Surf1")], with_ids) == repeated
-  expect refusal([bought("Chat1", "Surf1"), bought("Surf1", " ")], with_ids) == repeated
+  expect refusal([bought("Surf1", ""), bought("Chat1", "Surf1")], header_with_ids) == repeated
+  expect refusal([bought("Chat1", "Surf1"), bought("Surf1", " ")], header_with_ids) == repeated
 }
 
 test "ids are checked and matched as names are" {
-  expect refusal([bought("Surf1", "T1"), bought("Surf1", "t1")], with_ids) == "accepted"
-  expect refusal([bought("Surf1", each("\u{a0}", "\u{200b}", "\u{1b}[2J"))], with_ids)
+  expect refusal([bought("Surf1", "T1"), bought("Surf1", "t1")], header_with_ids) == "accepted"
+  expect refusal([bought("Surf1", each("\u{a0}", "\u{200b}", "\u{1b}[2J"))], header_with_ids)
     == "purchase_id: can't be blank or hold control characters, on line 2"
 }
 
 test "behind gives an id, and never a name" {
   queued = "0917,Virac,Chat1,hours,24,,,Surf1,T2"
-  expect refusal([bought("Surf1", "T1"), queued], with_ids)
+  expect refusal([bought("Surf1", "T1"), queued], header_with_ids)
     == "behind must give Surf1's purchase_id, and not its name, on line 3"
 
-  customers = parse("{with_ids}{bought("Surf1", "T1")}\n{bought("Owl1", "Surf1")}\n{queued}")
+  customers = parse("{header_with_ids}{bought("Surf1", "T1")}\n{bought("Owl1", "Surf1")}\n{queued}")
   expect customers[0].queues.map(queue => queue.bundles.map(bundle => bundle.name).join(" "))
     == ["Surf1", "Owl1 Chat1"]
 }

@@ -1,16 +1,15 @@
-import ./samples { as_printed, at, span }
-
-const expiries_header = "customer,bundle,old_start,old_expiry,new_start,new_expiry,sold_minutes,lost_minutes,restored_days"
+import ./samples { allowances_header, as_printed, at, expiries_header, line_break_refusal, span }
 
 const surf =
   "0917,Surf2,2026-11-01 08:00,2026-11-03 08:00,2026-11-01 08:00,2026-11-05 02:00,2880,2520,2"
 
+// Its two allowances.
 const first_day = "0917,Surf2,2026-11-03 08:00,2026-11-04 08:00,1024"
 const second_day = "0917,Surf2,2026-11-04 08:00,2026-11-05 02:00,1024"
 
 fn read_tables(expiries: [Str], allowances: [Str]) -> LastRun {
   var last_run = LastRun.parse(as_printed(expiries_header, expiries))
-  last_run.add_allowances(as_printed("customer,bundle,from,until,mb", allowances))
+  last_run.add_allowances(as_printed(allowances_header, allowances))
   last_run.check_counts()
   last_run
 }
@@ -73,10 +72,10 @@ test "a second expiry row is refused, and so is a second allowance with the same
 }
 
 test "the two tables have to agree" {
-  third_day = "0917,Surf2,2026-11-02 08:00,2026-11-03 08:00,1024"
+  day_before = "0917,Surf2,2026-11-02 08:00,2026-11-03 08:00,1024"
   expect refusal([surf], [first_day])
     == "restored_days is 2, but 0917's bundle Surf2 has 1 allowance row, on line 2"
-  expect refusal([surf], [first_day, second_day, third_day])
+  expect refusal([surf], [first_day, second_day, day_before])
     == "restored_days is 2, but 0917's bundle Surf2 has 3 allowance rows, on line 2"
   expect refusal([surf], [first_day, second_day.replace("0917", "0918")])
     == "0918's bundle Surf2 has no expiry row, on line 3"
@@ -103,7 +102,7 @@ test "an allowance is refused if it's a minute outside its purchase, or a minute
 }
 
 test "a row of either table is one line" {
-  problem = "a cell can't hold a line break, since a stray quote could hide rows in it, on line 2"
+  problem = "{line_break_refusal}, on line 2"
   expect refusal([surf.replace(",2880", ",\"2880\n\"")], [first_day, second_day]) == problem
   expect refusal([surf], [first_day.replace("1024", "\"1024\r\""), second_day]) == problem
 }

@@ -2,7 +2,10 @@
 import server/scenarios { CommandResult, run_command, start_command, write_file }
 import ./carrier { Carrier }
 import ./model { Expected, Revision, Storm }
-import ./samples { as_printed }
+import ./samples {
+  allowances_header, as_printed, bundles_header, expiries_header, header_with_ids,
+  line_break_refusal, outages_header,
+}
 
 const example_outages: Str = embed "../example/outages.csv"
 const example_bundles: Str = embed "../example/bundles.csv"
@@ -69,7 +72,6 @@ test "the report has a start that moved, each allowance and a second queue" with
     Virac,2026-11-02 08:00,2026-11-03 10:00
     """
   bundles = """
-    customer,town,bundle,kind,length,daily_mb,start,behind
     0917,Virac,Owl,night,1,,,Chat
     0917,Virac,Chat,hours,2,,2026-11-01 08:00,
     0917,Virac,Surf,hours,72,500,2026-11-01 12:00,
@@ -93,7 +95,7 @@ test "the report has a start that moved, each allowance and a second queue" with
     + "Surf gets 26h back and lasts until 5 Nov 14:00, with 500 MB a day for 2 extra days."
   with_example(() => {
     write_file("outages", outages)
-    write_file("bundles", bundles)
+    write_file("bundles", bundles_header + bundles)
     expect run_command("outages bundles") == printed("{expected}\n  Notice: {notice}")
   })
 }
@@ -117,8 +119,7 @@ test "a town with outages and no customers gets a warning" with scenarios {
   })
 }
 
-const virac_outage = "town,start,end\nVirac,2026-11-01 14:00,2026-11-01 20:00\n"
-const bundles_header = "customer,town,bundle,kind,length,daily_mb,start,behind\n"
+const virac_outage = outages_header + "Virac,2026-11-01 14:00,2026-11-01 20:00\n"
 
 test "a town with customers and no outages gets a warning, and the results stay" with scenarios {
   bundles = """
@@ -195,15 +196,13 @@ test "a town is the same with a doubled space or an invisible character" with sc
     0918,{town},A,hours,2,,2026-11-01 08:00,
     """
   with_example(() => {
-    write_file("outages", "town,start,end\nSan Jose,2026-11-01 09:00,2026-11-01 09:10\n")
+    write_file("outages", "{outages_header}San Jose,2026-11-01 09:00,2026-11-01 09:10\n")
     write_file("bundles", bundles_header + bundles)
     expect run_command("outages bundles --csv notices").stdout.ends_with(
       "0918,Sorry for the outage in {town}. A gets 10m back and lasts until 1 Nov 10:10.\n"
     )
   })
 }
-
-const header_with_ids = "customer,town,bundle,kind,length,daily_mb,start,behind,purchase_id\n"
 
 test "each purchase of the same promo is extended" with scenarios {
   bundles = """
@@ -293,7 +292,7 @@ test "a delayed night bundle that loses a night and a quarter gets two allowance
 test "a table gives names back as they were, quoted only as CSV needs" with scenarios {
   names = `+63917,"Go ""5"", Plus"`
   with_example(() => {
-    write_file("outages", "town,start,end\nVirac,2026-11-01 09:00,2026-11-01 10:00\n")
+    write_file("outages", "{outages_header}Virac,2026-11-01 09:00,2026-11-01 10:00\n")
     write_file(
       "bundles",
       bundles_header + `+63917,Virac,"Go ""5"", Plus",hours,24,5,2026-11-01 08:00,`,
@@ -328,7 +327,7 @@ test "files saved by a spreadsheet, with a byte order mark and CR LF, read the s
 
 test "with no customers, the report is empty and a table has just its header" with scenarios {
   with_example(() => {
-    write_file("outages", "town,start,end\n")
+    write_file("outages", outages_header)
     write_file("bundles", bundles_header)
     expect run_command("outages bundles") == CommandResult {}
     expect run_command("outages bundles --csv notices") == printed("customer,notice")
@@ -337,7 +336,7 @@ test "with no customers, the report is empty and a table has just its header" wi
 
 test "a file that isn't UTF-8 is refused" with scenarios {
   with_example(() => {
-    write_file("outages", concat(["town,start,end\nPara", [0xf1], "aque"]))
+    write_file("outages", concat(["{outages_header}Para", [0xf1], "aque"]))
     expect run_command("outages bundles") == refused(2, `"outages": it isn't UTF-8 text`)
   })
 }
@@ -382,8 +381,7 @@ const still_down = """
   Naga,2026-11-01 19:00,2026-11-01 21:00
   """
 
-const first_day_bundles = """
-  customer,town,bundle,kind,length,daily_mb,start,behind
+const first_day_bundles = bundles_header + """
   0917,Virac,Surf2,hours,48,1024,2026-11-01 08:00,
   0917,Virac,Chat1,hours,24,,,Surf2
   0918,Naga,Araw2,midnight,2,500,2026-11-01 18:00,
@@ -439,8 +437,8 @@ const second_day = `outages bundles --down-until "2026-11-03 08:00" ` + last_run
 
 // `expiries` and `allowances` are rows, without their headers.
 fn write_last_run(expiries: Str, allowances: Str) {
-  write_file("expiries", as_printed(Table.expiries.header, expiries.lines()))
-  write_file("allowances", as_printed(Table.allowances.header, allowances.lines()))
+  write_file("expiries", as_printed(expiries_header, expiries.lines()))
+  write_file("allowances", as_printed(allowances_header, allowances.lines()))
 }
 
 const surf_and_chat_expiries = """
@@ -580,7 +578,7 @@ test "a longer delay cancels an allowance whose day is now a sold one" with scen
     0917,Araw1,cancel,2026-11-03 00:00,2026-11-04 00:00,500
     """
   with_example(() => {
-    write_file("outages", "town,start,end\nVirac,2026-11-01 14:00,2026-11-02 14:00")
+    write_file("outages", "{outages_header}Virac,2026-11-01 14:00,2026-11-02 14:00")
     write_file("bundles", bundles_header + bundles)
     write_last_run(expiries, allowances)
     expect run_command("outages bundles {last_run_options} --csv changes") == printed(changes)
@@ -631,7 +629,7 @@ fn notices_without_delay(daily_mb: Str) -> CommandResult {
     0917,Virac,Half,hours,12,,2026-11-01 09:00,
     0917,Virac,Owl1,night,1,{daily_mb},,Half
     """
-  write_file("outages", "town,start,end\nVirac,2026-10-01 10:00,2026-10-01 12:00")
+  write_file("outages", "{outages_header}Virac,2026-10-01 10:00,2026-10-01 12:00")
   write_file("bundles", bundles_header + bundles)
   write_last_run(
     "0917,Owl1,2026-11-01 21:00,2026-11-02 06:00,2026-11-01 23:00,2026-11-02 23:00,480,0,0",
@@ -751,7 +749,7 @@ test "--sms changes nothing in the other tables" with scenarios {
 }
 
 test "a notice of exactly 160 code points fits an SMS" with scenarios {
-  outages = "town,start,end\nParañaque,2026-11-01 14:00,2026-11-01 16:00"
+  outages = "{outages_header}Parañaque,2026-11-01 14:00,2026-11-01 16:00"
   bundles = """
     09170000001,Parañaque,Surf3,hours,72,,2026-11-01 08:00,
     09170000001,Parañaque,Unli All-Net Call Text 20,hours,24,,,Surf3
@@ -778,13 +776,13 @@ test "a shortened notice keeps its numbers, midnights and years" with scenarios 
     customer,notice
     09170000001,Sorry for the outage in Virac. Araw2 #2 lasts until the end of 31 Dec. Surf1 lasts until the end of 1 Jan 2027. Repairs are still going on.
     """
-  with_files("town,start,end\nVirac,2026-12-30 10:00,", header_with_ids + bundles, () => {
+  with_files("{outages_header}Virac,2026-12-30 10:00,", header_with_ids + bundles, () => {
     expect run_command(`outages bundles --sms --down-until "2026-12-31 08:00" --csv notices`)
       == printed(notices)
   })
 }
 
-const virac_still_down = "town,start,end\nVirac,2026-11-01 14:00,"
+const virac_still_down = outages_header + "Virac,2026-11-01 14:00,"
 
 // A Virac customer's queue of this many one-day bundles.
 fn queue_rows(customer: Str, count: Int) -> Text {
@@ -860,7 +858,7 @@ test "a notice that nothing changed keeps its opening, and loses its closing" wi
   town = "Barangay San Isidro Village in the Municipality of Virac in Catanduanes"
   bundles = "{bundles_header}09170000001,{town},Surf1,hours,24,,2026-10-30 08:00,"
   notice = "No outage in {town} cost you bundle time, so your expiry stays the same."
-  with_files("town,start,end\n{town},2026-11-01 14:00,", bundles, () => {
+  with_files("{outages_header}{town},2026-11-01 14:00,", bundles, () => {
     expect run_command("{first_day} --sms --csv notices")
       == printed("customer,notice\n09170000001,\"{notice}\"")
   })
@@ -962,8 +960,6 @@ test "a blank end is accepted twice, and beside a row of another start or town" 
   })
 }
 
-const line_break = "a cell can't hold a line break, since a stray quote could hide rows in it"
-
 test "ditto marks in three extra columns don't hide an outage" with scenarios {
   outages = """
     town,start,end,cause,crew,status
@@ -973,7 +969,7 @@ test "ditto marks in three extra columns don't hide an outage" with scenarios {
     """
   with_files(outages, bundles_header + surf_and_araw, () => {
     expect run_command("outages bundles --csv notices")
-      == refused(1, "outages: {line_break}, on line 3")
+      == refused(1, "outages: {line_break_refusal}, on line 3")
   })
 }
 
@@ -1038,7 +1034,7 @@ test "an expiry that doesn't fit after a long name goes whole into the next text
     09170000001,lasts until 14 Nov 20:30. Chat1 lasts until 15 Nov 20:30.
     09170000002,{promo} A lasts until 14 Nov 20:30.
     """
-  outages = "town,start,end\nVirac,2026-11-13 09:00,2026-11-13 21:30"
+  outages = "{outages_header}Virac,2026-11-13 09:00,2026-11-13 21:30"
   with_files(outages, header_with_ids + bundles, () => {
     expect run_command("outages bundles --sms --csv notices") == printed(notices)
   })

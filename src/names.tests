@@ -1,7 +1,7 @@
 // What can't be seen in a name never costs a customer their time, or splits them in two.
 import ./customers
 import ./outages { Outages }
-import ./samples { span }
+import ./samples { bundles_header, outages_header, span }
 
 // Every character with this Unicode property, but for those that no name may hold.
 fn chars_with(property: Str) -> List<Char> {
@@ -32,17 +32,16 @@ fn look_alikes() -> List<Text> {
 }
 
 fn outage_in(town: Str) -> Outages {
-  Outages.parse("town,start,end\n{town},2026-11-01 10:00,2026-11-01 12:00")
+  Outages.parse("{outages_header}{town},2026-11-01 10:00,2026-11-01 12:00")
 }
 
 // The first row has "San Jose" as both its customer and its town.
 fn with_second_row(customer: Str, town: Str) -> Text {
   rows = """
-    customer,town,bundle,kind,length,daily_mb,start,behind
     San Jose,San Jose,A,hours,1,,2026-11-01 08:00,
     {customer},{town},B,hours,1,,2026-11-01 08:00,
     """
-  everyone = customers.parse(rows) catch e { return e.message }
+  everyone = customers.parse(bundles_header + rows) catch e { return e.message }
   everyone.size.with_noun("customer", "customers")
 }
 

@@ -1,13 +1,13 @@
 import ./customers
 import ./last_run { LastRun }
 import ./outages { Outages }
-import ./samples
+import ./samples { bundles_header, outages_header }
 import ./settlement { settle }
 
 fn settled(town: Str, bundles: [Str], outage: Str) -> Settlement {
   rows = bundles.map(bundle => "0917,{town},{bundle}").join("\n")
-  customers = customers.parse("customer,town,bundle,kind,length,daily_mb,start,behind\n{rows}")
-  outages = Outages.parse("town,start,end\n{town},{outage}")
+  customers = customers.parse(bundles_header + rows)
+  outages = Outages.parse("{outages_header}{town},{outage}")
   settle(customers[0], outages, samples.night, LastRun.absent())
 }
 

@@ -1,5 +1,5 @@
 import ./calendar
-import ./samples { at, span }
+import ./samples { at, line_break_refusal, outages_header, span }
 
 fn refusal(text: Str, down_until: Time? = none) -> Text {
   _ = Outages.parse(text, down_until) catch e { return e.message }
@@ -34,18 +34,17 @@ test "two columns can't have the same name, though several may have none" {
 }
 
 test "a bad report is refused with its line" {
-  header = "town,start,end\n"
-  expect refusal("{header}Virac,2026-11-01 10:00,2026-11-01 10:00")
+  expect refusal("{outages_header}Virac,2026-11-01 10:00,2026-11-01 10:00")
     == "the outage must end after it starts, on line 2"
-  expect refusal("{header}Virac,2026-11-01 10:00,2026-11-01 09:59")
+  expect refusal("{outages_header}Virac,2026-11-01 10:00,2026-11-01 09:59")
     == "the outage must end after it starts, on line 2"
-  expect refusal("{header}Virac,2026-11-01 10:00,")
+  expect refusal("{outages_header}Virac,2026-11-01 10:00,")
     == "end: must be a time such as 2026-11-01 18:30, on line 2"
-  expect refusal("{header},2026-11-01 10:00,2026-11-01 11:00")
+  expect refusal("{outages_header},2026-11-01 10:00,2026-11-01 11:00")
     == "town: can't be blank or hold control characters, on line 2"
-  expect refusal("{header}\u{1b}[2J,2026-11-01 10:00,2026-11-01 11:00")
+  expect refusal("{outages_header}\u{1b}[2J,2026-11-01 10:00,2026-11-01 11:00")
     == "town: can't be blank or hold control characters, on line 2"
-  expect refusal("{header}Virac,2026-11-01 10:00")
+  expect refusal("{outages_header}Virac,2026-11-01 10:00")
     == "a row has a different number of cells than the header, on line 2"
 }
 
@@ -56,8 +55,7 @@ test "ditto marks in an extra column don't hide a report" {
     Baras,2026-11-01 10:00,2026-11-01 12:00,"
     Bato,2026-11-01 10:00,2026-11-01 12:00,"
     """
-  expect refusal(text)
-    == "a cell can't hold a line break, since a stray quote could hide rows in it, on line 3"
+  expect refusal(text) == "{line_break_refusal}, on line 3"
 }
 
 test "a row is refused only if it's longer than 180 days by itself, wherever and whenever it is" {
@@ -100,12 +98,12 @@ test "an outage with a blank end has the same limits on its length" {
     (180 * 1440 + 1, "an outage can't be longer than 180 days, on line 2"),
   )
   down_until = Time { minute: at("01 14:00") + minutes }
-  expect refusal("town,start,end\nVirac,2026-11-01 14:00,", down_until) == expected
+  expect refusal("{outages_header}Virac,2026-11-01 14:00,", down_until) == expected
 }
 
 test "only a blank end is filled in, and not a mistyped or missing one" {
   down_until = Time { minute: at("03 08:00") }
-  expect refusal("town,start,end\nVirac,2026-11-01 14:00,soon", down_until)
+  expect refusal("{outages_header}Virac,2026-11-01 14:00,soon", down_until)
     == "end: must be a time such as 2026-11-01 18:30, on line 2"
   expect refusal("town,start\nVirac,2026-11-01 14:00", down_until)
     == `the header has no column "end", on line 1`
@@ -123,7 +121,7 @@ fn Drawn.town(self) -> Text {
 test "the first blank row whose outage has a finished row is refused, and no other file is" (
   rows: List<Drawn>,
 ) {
-  var text = "town,start,end\n"
+  var text: Text = outages_header
   for row in rows {
     end = if row.is_blank { "" } else { "2026-11-01 15:00" }
     text.add("{row.town()},2026-11-01 14:0{row.late},{end}\n")

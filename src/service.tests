@@ -1,6 +1,5 @@
+import ./samples { night }
 import ./window { all_day }
-
-const night = Window { opens: 22 * 60, length: 8 * 60 }
 
 fn down_in_hours(pairs: [(Int, Int)]) -> Downtime {
   Downtime.of(pairs.map(((start, end)) => Span { start: start * 60, end: end * 60 }))

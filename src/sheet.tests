@@ -1,4 +1,5 @@
 import ./names { Name }
+import ./samples { line_break_refusal }
 
 data Entry { id: Name, amount: Int }
 
@@ -45,7 +46,7 @@ test "whatever the remarks, every line is read as a row, or a stray quote gets t
 
 test "even an honest remark of two lines is refused" {
   expect outcome("id,amount,remark\nr1,5,\"wind,\nthen rain\"\nr2,5,")
-    == "a cell can't hold a line break, since a stray quote could hide rows in it, on line 2"
+    == "{line_break_refusal}, on line 2"
 }
 
 test "a stray quote within a line keeps its own message" {
