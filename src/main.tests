@@ -9,19 +9,48 @@ import ./samples {
 
 const example_outages: Str = embed "../example/outages.csv"
 const example_bundles: Str = embed "../example/bundles.csv"
-const example_still_down: Str = embed "../example/still-down.csv"
+const daily_example_outages: Str = embed "../example/still-down.csv"
 const readme: Str = embed "../README.md"
 const example_report: Str = embed "../example/report.txt"
 
-fn with_example(scene: fn()) {
-  files = [("outages", example_outages), ("bundles", example_bundles)]
-  scenarios.run(main, autostart: false, files: files.map(x => (x.0, x.1.bytes)), scene)
+fn with_empty_disk(scene: fn()) { scenarios.run(main, autostart: false, scene) }
+
+// The two files are called "outages" and "bundles".
+fn with_files(outages: Str, bundles: Str, scene: fn()) {
+  files = [("outages", outages.bytes), ("bundles", bundles.bytes)]
+  scenarios.run(main, autostart: false, files: files, scene)
+}
+
+fn with_example(scene: fn()) { with_files(example_outages, example_bundles, scene) }
+
+// The time is a day and a clock in November 2026, as in samples.tests.
+fn down_until(time: Str) -> Text { "--down-until '2026-11-{time}'" }
+
+const last_run_options = "--last-expiries expiries --last-allowances allowances"
+
+// `expiries` and `allowances` are rows, without their headers.
+fn write_last_run(expiries: Str, allowances: Str) {
+  write_file("expiries", as_printed(expiries_header, expiries.lines()))
+  write_file("allowances", as_printed(allowances_header, allowances.lines()))
 }
 
 fn printed(lines: Str) -> CommandResult { CommandResult { stdout: "{lines}\n" } }
 
 fn refused(exit_code: u8, message: Str) -> CommandResult {
   CommandResult { exit_code, stderr: "extend-bundles: {message}\n" }
+}
+
+// What a run prints, which has to succeed with just these warnings.
+fn output_for(options: Str, warnings: Str = "") -> Text {
+  result = run_command("outages bundles {options}")
+  expect result.exit_code == 0
+  expect result.stderr == warnings
+  result.stdout
+}
+
+// The same, for a table without its header.
+fn rows_of(table: Str, options: Str, warnings: Str = "") -> Text {
+  output_for("{options} --csv {table}", warnings).cut('\n').1 else panic("a table has a header")
 }
 
 test "the example's report" with scenarios {
@@ -93,9 +122,7 @@ test "the report has a start that moved, each allowance and a second queue" with
   notice = "Sorry for the outage in Virac. Chat gets 1h back and lasts until 1 Nov 11:00. "
     + "Owl now starts 1 Nov 11:00 and lasts until 2 Nov 06:00. "
     + "Surf gets 26h back and lasts until 5 Nov 14:00, with 500 MB a day for 2 extra days."
-  with_example(() => {
-    write_file("outages", outages)
-    write_file("bundles", bundles_header + bundles)
+  with_files(outages, bundles_header + bundles, () => {
     expect run_command("outages bundles") == printed("{expected}\n  Notice: {notice}")
   })
 }
@@ -110,13 +137,16 @@ test "--night sets the hours in which night bundles work" with scenarios {
 }
 
 test "a town with outages and no customers gets a warning" with scenarios {
-  with_example(() => {
-    write_file("outages", "{example_outages}Virak Town,2026-11-01 10:00,2026-11-01 11:00\n")
-    expect run_command("outages bundles") == CommandResult {
-      stdout: example_report,
-      stderr: "extend-bundles: warning: \"Virak Town\" has outages but no customers\n",
-    }
-  })
+  with_files(
+    "{example_outages}Virak Town,2026-11-01 10:00,2026-11-01 11:00\n",
+    example_bundles,
+    () => {
+      expect run_command("outages bundles") == CommandResult {
+        stdout: example_report,
+        stderr: "extend-bundles: warning: \"Virak Town\" has outages but no customers\n",
+      }
+    },
+  )
 }
 
 const virac_outage = outages_header + "Virac,2026-11-01 14:00,2026-11-01 20:00\n"
@@ -134,9 +164,7 @@ test "a town with customers and no outages gets a warning, and the results stay"
     092,"No outage in Virak cost you bundle time, so your expiry stays the same."
     093,"No outage in VIRAK cost you bundle time, so your expiry stays the same."
     """
-  with_example(() => {
-    write_file("outages", virac_outage)
-    write_file("bundles", bundles_header + bundles)
+  with_files(virac_outage, bundles_header + bundles, () => {
     expect run_command("outages bundles --csv notices") == CommandResult {
       stdout: "{notices}\n",
       stderr: "extend-bundles: warning: Virak has 2 customers but no outages\n",
@@ -158,9 +186,7 @@ test "towns with no outages come last, spelled and ordered as they first appear"
     extend-bundles: warning: Parañaque has 1 customer but no outages
     extend-bundles: warning: Paranaque has 1 customer but no outages
     """
-  with_example(() => {
-    write_file("outages", virac_outage)
-    write_file("bundles", bundles_header + bundles)
+  with_files(virac_outage, bundles_header + bundles, () => {
     expect run_command("outages bundles").stderr == "{warnings}\n"
   })
 }
@@ -178,9 +204,7 @@ test "towns match beyond ASCII, and each that matches nobody is warned of" with 
     """
   notice = "Sorry for the outage in PARAN\u{303}AQUE. A gets 10m back and lasts until 1 Nov 10:10. "
     + "B now starts 1 Nov 10:10 and lasts until 1 Nov 12:10."
-  with_example(() => {
-    write_file("outages", outages)
-    write_file("bundles", bundles_header + bundles)
+  with_files(outages, bundles_header + bundles, () => {
     expect run_command("outages bundles --csv notices") == CommandResult {
       stdout: "customer,notice\n0917,{notice}\n",
       stderr: "extend-bundles: warning: Baras has outages but no customers\n"
@@ -195,13 +219,15 @@ test "a town is the same with a doubled space or an invisible character" with sc
     0917,San Jose,A,hours,2,,2026-11-01 08:00,
     0918,{town},A,hours,2,,2026-11-01 08:00,
     """
-  with_example(() => {
-    write_file("outages", "{outages_header}San Jose,2026-11-01 09:00,2026-11-01 09:10\n")
-    write_file("bundles", bundles_header + bundles)
-    expect run_command("outages bundles --csv notices").stdout.ends_with(
-      "0918,Sorry for the outage in {town}. A gets 10m back and lasts until 1 Nov 10:10.\n"
-    )
-  })
+  with_files(
+    "{outages_header}San Jose,2026-11-01 09:00,2026-11-01 09:10\n",
+    bundles_header + bundles,
+    () => {
+      expect run_command("outages bundles --csv notices").stdout.ends_with(
+        "0918,Sorry for the outage in {town}. A gets 10m back and lasts until 1 Nov 10:10.\n"
+      )
+    },
+  )
 }
 
 test "each purchase of the same promo is extended" with scenarios {
@@ -237,9 +263,7 @@ test "each purchase of the same promo is extended" with scenarios {
     091,T3,2026-11-02 08:00,2026-11-03 08:00,2026-11-02 14:00,2026-11-03 14:00,1440,0,0
     092,T2,2026-11-01 08:00,2026-11-02 08:00,2026-11-01 08:00,2026-11-02 14:00,1440,360,1
     """
-  with_example(() => {
-    write_file("outages", virac_outage)
-    write_file("bundles", header_with_ids + bundles)
+  with_files(virac_outage, header_with_ids + bundles, () => {
     expect run_command("outages bundles") == printed(report)
     expect run_command("outages bundles --csv expiries") == printed(expiries)
   })
@@ -251,12 +275,14 @@ test "allowances go by id, after outage rows that together pass 180 days" with s
     Virac,2026-11-01 14:00,2027-04-30 14:00
     Virac,2027-04-30 14:00,2027-05-01 14:00
     """
-  with_example(() => {
-    write_file("outages", outages)
-    write_file("bundles", "{header_with_ids}091,Virac,Surf1,hours,24,500,2026-11-01 08:00,,T1\n")
-    expect run_command("outages bundles --csv allowances")
-      == printed("customer,bundle,from,until,mb\n091,T1,2027-05-01 08:00,2027-05-02 08:00,500")
-  })
+  with_files(
+    outages,
+    "{header_with_ids}091,Virac,Surf1,hours,24,500,2026-11-01 08:00,,T1\n",
+    () => {
+      expect run_command("outages bundles --csv allowances")
+        == printed("customer,bundle,from,until,mb\n091,T1,2027-05-01 08:00,2027-05-02 08:00,500")
+    },
+  )
 }
 
 test "a delayed night bundle that loses a night and a quarter gets two allowances" with scenarios {
@@ -282,21 +308,16 @@ test "a delayed night bundle that loses a night and a quarter gets two allowance
         plus 500 MB for 2026-11-03 23:00 to 2026-11-04 01:00
       Notice: Sorry for the outage in Virac. Half gets 2h back and lasts until 1 Nov 23:00. Owl1 now starts 1 Nov 23:00, gets 10h back and lasts until 4 Nov 01:00, with 500 MB a day for 2 extra days.
     """
-  with_example(() => {
-    write_file("outages", outages)
-    write_file("bundles", bundles_header + bundles)
+  with_files(outages, bundles_header + bundles, () => {
     expect run_command("outages bundles") == printed(report)
   })
 }
 
 test "a table gives names back as they were, quoted only as CSV needs" with scenarios {
   names = `+63917,"Go ""5"", Plus"`
-  with_example(() => {
-    write_file("outages", "{outages_header}Virac,2026-11-01 09:00,2026-11-01 10:00\n")
-    write_file(
-      "bundles",
-      bundles_header + `+63917,Virac,"Go ""5"", Plus",hours,24,5,2026-11-01 08:00,`,
-    )
+  bundle = `+63917,Virac,"Go ""5"", Plus",hours,24,5,2026-11-01 08:00,`
+  outage = "Virac,2026-11-01 09:00,2026-11-01 10:00\n"
+  with_files(outages_header + outage, bundles_header + bundle, () => {
     expect run_command("outages bundles --csv allowances")
       == printed("customer,bundle,from,until,mb\n{names},2026-11-02 08:00,2026-11-02 09:00,5")
   })
@@ -304,9 +325,7 @@ test "a table gives names back as they were, quoted only as CSV needs" with scen
 
 test "names that need quotes are read back from the last run's tables" with scenarios {
   bundle = `"+63,917",Virac,Go,hours,24,5,2026-11-01 08:00,,"=T ""5"", Plús"`
-  with_example(() => {
-    write_file("outages", virac_outage)
-    write_file("bundles", header_with_ids + bundle)
+  with_files(virac_outage, header_with_ids + bundle, () => {
     for table in ["expiries", "allowances"] {
       write_file("{table}", run_command("outages bundles --csv {table}").stdout)
     }
@@ -318,17 +337,17 @@ test "names that need quotes are read back from the last run's tables" with scen
 
 test "files saved by a spreadsheet, with a byte order mark and CR LF, read the same"
     with scenarios {
-  with_example(() => {
-    write_file("outages", "\u{feff}{example_outages.replace("\n", "\r\n")}")
-    write_file("bundles", "\u{feff}{example_bundles.replace("\n", "\r\n")}")
-    expect run_command("outages bundles") == CommandResult { stdout: example_report }
-  })
+  with_files(
+    "\u{feff}{example_outages.replace("\n", "\r\n")}",
+    "\u{feff}{example_bundles.replace("\n", "\r\n")}",
+    () => {
+      expect run_command("outages bundles") == CommandResult { stdout: example_report }
+    },
+  )
 }
 
 test "with no customers, the report is empty and a table has just its header" with scenarios {
-  with_example(() => {
-    write_file("outages", outages_header)
-    write_file("bundles", bundles_header)
+  with_files(outages_header, bundles_header, () => {
     expect run_command("outages bundles") == CommandResult {}
     expect run_command("outages bundles --csv notices") == printed("customer,notice")
   })
@@ -352,19 +371,21 @@ test "a file that's missing or wrong is named" with scenarios {
 test "an outage with a mistyped year is refused, whether or not its town has customers"
     with scenarios {
   row = each("Virac,2026-11-01 14:00,2062-11-01 20:00", "Bato,2026-11-01 14:00,2027-04-30 14:01")
-  with_example(() => {
-    write_file("outages", "{example_outages}{row}\n")
+  with_files("{example_outages}{row}\n", example_bundles, () => {
     expect run_command("outages bundles")
       == refused(1, "outages: an outage can't be longer than 180 days, on line 6")
   })
 }
 
 test "nothing is printed if the last customer can't be settled" with scenarios {
-  with_example(() => {
-    write_file("bundles", "{example_bundles}0918,Naga,Late,hours,1,,9999-12-31 23:00,\n")
-    expect run_command("outages bundles --csv expiries")
-      == refused(1, "bundles: 0918's bundle Late would end after the year 9999")
-  })
+  with_files(
+    example_outages,
+    "{example_bundles}0918,Naga,Late,hours,1,,9999-12-31 23:00,\n",
+    () => {
+      expect run_command("outages bundles --csv expiries")
+        == refused(1, "bundles: 0918's bundle Late would end after the year 9999")
+    },
+  )
 }
 
 test "a reader that goes away ends the tool with 141" with scenarios {
@@ -375,8 +396,7 @@ test "a reader that goes away ends the tool with 141" with scenarios {
   })
 }
 
-const still_down = """
-  town,start,end
+const first_day_outages = outages_header + """
   Virac,2026-11-01 14:00,
   Naga,2026-11-01 19:00,2026-11-01 21:00
   """
@@ -388,15 +408,7 @@ const first_day_bundles = bundles_header + """
   0919,Virac,Owl1,night,1,2048,2026-10-31 20:00,
   """
 
-const first_day = `outages bundles --down-until "2026-11-02 08:00"`
-
-fn on_first_day(scene: fn()) {
-  with_example(() => {
-    write_file("outages", still_down)
-    write_file("bundles", first_day_bundles)
-    scene()
-  })
-}
+fn on_first_day(scene: fn()) { with_files(first_day_outages, first_day_bundles, scene) }
 
 test "every notice in a town that's still down says that repairs are going on" with scenarios {
   notices = """
@@ -406,7 +418,7 @@ test "every notice in a town that's still down says that repairs are going on" w
     0919,"No outage in Virac cost you bundle time, so your expiry stays the same. Repairs are still going on."
     """
   on_first_day(() => {
-    expect run_command("{first_day} --csv notices") == printed(notices)
+    expect run_command("outages bundles {down_until("02 08:00")} --csv notices") == printed(notices)
   })
 }
 
@@ -428,17 +440,8 @@ test "with no last run, the changes are from the bundles as they were sold" with
     0918,Araw2,grant,2026-11-03 00:00,2026-11-04 00:00,500
     """
   on_first_day(() => {
-    expect run_command("{first_day} --csv changes") == printed(changes)
+    expect run_command("outages bundles {down_until("02 08:00")} --csv changes") == printed(changes)
   })
-}
-
-const last_run_options = "--last-expiries expiries --last-allowances allowances"
-const second_day = `outages bundles --down-until "2026-11-03 08:00" ` + last_run_options
-
-// `expiries` and `allowances` are rows, without their headers.
-fn write_last_run(expiries: Str, allowances: Str) {
-  write_file("expiries", as_printed(expiries_header, expiries.lines()))
-  write_file("allowances", as_printed(allowances_header, allowances.lines()))
 }
 
 const surf_and_chat_expiries = """
@@ -448,6 +451,8 @@ const surf_and_chat_expiries = """
 
 const surf_allowance = "0917,Surf2,2026-11-03 08:00,2026-11-04 02:00,1024"
 
+fn second_day_options() -> Text { "{down_until("03 08:00")} {last_run_options}" }
+
 // Virac is still down, and someone there has bought a bundle since the first day.
 fn on_second_day(scene: fn()) {
   expiries = """
@@ -455,8 +460,8 @@ fn on_second_day(scene: fn()) {
     0918,Araw2,2026-11-01 18:00,2026-11-03 00:00,2026-11-01 18:00,2026-11-04 00:00,1800,120,1
     0919,Owl1,2026-10-31 20:00,2026-11-01 06:00,2026-10-31 20:00,2026-11-01 06:00,480,0,0
     """
-  on_first_day(() => {
-    write_file("bundles", "{first_day_bundles}\n0920,Virac,Go1,hours,24,,2026-11-02 06:00,")
+  bundles = "{first_day_bundles}\n0920,Virac,Go1,hours,24,,2026-11-02 06:00,"
+  with_files(first_day_outages, bundles, () => {
     write_last_run(expiries, "{surf_allowance}\n0918,Araw2,2026-11-03 00:00,2026-11-04 00:00,500")
     scene()
   })
@@ -472,7 +477,7 @@ test "the second day's changes are only what the first day didn't give" with sce
     0920,Go1,move,2026-11-02 06:00,2026-11-04 08:00,
     """
   on_second_day(() => {
-    expect run_command("{second_day} --csv changes") == printed(changes)
+    expect run_command("outages bundles {second_day_options()} --csv changes") == printed(changes)
   })
 }
 
@@ -483,8 +488,8 @@ test "on the second day, only those with changes are texted, and with their tota
     0920,Sorry for the outage in Virac. Go1 gets 26h back and lasts until 4 Nov 08:00. Repairs are still going on.
     """
   on_second_day(() => {
-    expect run_command("{second_day} --csv notices") == printed(notices)
-    expect run_command(second_day).stdout.count("  Notice: ") == 4
+    expect run_command("outages bundles {second_day_options()} --csv notices") == printed(notices)
+    expect run_command("outages bundles {second_day_options()}").stdout.count("  Notice: ") == 4
   })
 }
 
@@ -492,7 +497,9 @@ test "tables with no rows are still a last run, so someone who lost nothing isn'
     with scenarios {
   on_first_day(() => {
     write_last_run("", "")
-    notices = run_command("{first_day} {last_run_options} --csv notices").stdout
+    notices = run_command(
+      "outages bundles {down_until("02 08:00")} {last_run_options} --csv notices"
+    ).stdout
     expect notices.lines().map(line => "{line.cut(',').0}") == ["customer", "0917", "0918"]
   })
 }
@@ -500,15 +507,14 @@ test "tables with no rows are still a last run, so someone who lost nothing isn'
 fn indented(lines: [Str]) -> Text { lines.map(line => "    {line}\n").join("") }
 
 test "the two days in README.md give the changes that it shows" with scenarios {
-  first = `--down-until "2026-11-03 08:00"`
-  with_example(() => {
-    write_file("outages", example_still_down)
-    changes = output_for("{first} --csv changes", "")
+  first = down_until("03 08:00")
+  with_files(daily_example_outages, example_bundles, () => {
+    changes = output_for("{first} --csv changes")
     expect readme.contains("\n\n{indented(changes.lines()[..5])}\n")
 
-    write_last_run(rows_of("expiries", first, ""), rows_of("allowances", first, ""))
-    second = `--down-until "2026-11-04 08:00" ` + last_run_options
-    expect readme.contains("\n\n{indented(output_for("{second} --csv changes", "").lines())}\n")
+    write_last_run(rows_of("expiries", first), rows_of("allowances", first))
+    second = "{down_until("04 08:00")} {last_run_options}"
+    expect readme.contains("\n\n{indented(output_for("{second} --csv changes").lines())}\n")
   })
 }
 
@@ -519,9 +525,7 @@ const surf_and_chat = """
 
 // The first day took Virac to be down all night, but its service came back that evening.
 fn after_early_repair(scene: fn()) {
-  with_example(() => {
-    write_file("outages", virac_outage)
-    write_file("bundles", bundles_header + surf_and_chat)
+  with_files(virac_outage, bundles_header + surf_and_chat, () => {
     write_last_run(surf_and_chat_expiries, surf_allowance)
     scene()
   })
@@ -552,7 +556,7 @@ test "the last run's allowances are canceled in order, if the bundle now has non
   after_early_repair(() => {
     write_file("bundles", "{bundles_header}0917,Virac,Surf2,hours,48,,2026-11-01 08:00,")
     write_last_run(expiry, "0917,Surf2,{days[1]}\n0917,Surf2,{days[0]}")
-    expect rows_of("changes", last_run_options, "")
+    expect rows_of("changes", last_run_options)
       == "0917,Surf2,cancel,{days[0]}\n0917,Surf2,cancel,{days[1]}\n"
   })
 }
@@ -577,12 +581,14 @@ test "a longer delay cancels an allowance whose day is now a sold one" with scen
     0917,Araw1,move,2026-11-03 08:00,2026-11-04 00:00,
     0917,Araw1,cancel,2026-11-03 00:00,2026-11-04 00:00,500
     """
-  with_example(() => {
-    write_file("outages", "{outages_header}Virac,2026-11-01 14:00,2026-11-02 14:00")
-    write_file("bundles", bundles_header + bundles)
-    write_last_run(expiries, allowances)
-    expect run_command("outages bundles {last_run_options} --csv changes") == printed(changes)
-  })
+  with_files(
+    "{outages_header}Virac,2026-11-01 14:00,2026-11-02 14:00",
+    bundles_header + bundles,
+    () => {
+      write_last_run(expiries, allowances)
+      expect run_command("outages bundles {last_run_options} --csv changes") == printed(changes)
+    },
+  )
 }
 
 test "an expiry row is refused unless the bundles still give its purchase as it was sold"
@@ -603,7 +609,7 @@ test "an expiry row is refused unless the bundles still give its purchase as it 
 test "a last run with another night is refused, even if its night ended at the same time"
     with scenarios {
   on_second_day(() => {
-    expect run_command("{second_day} --night 23:00-06:00")
+    expect run_command("outages bundles {second_day_options()} --night 23:00-06:00")
       == refused(1, "expiries: the bundles now give 0919's bundle Owl1 420 sold_minutes, on line 5")
   })
 }
@@ -624,23 +630,25 @@ test "where the last run's tables disagree, the row's own file is named" with sc
 
 // The last run had Owl1 delayed by two hours, but the row of the bundle ahead of it is missing, and
 // the outage has been withdrawn.
-fn notices_without_delay(daily_mb: Str) -> CommandResult {
+fn after_withdrawn_delay(daily_mb: Str, scene: fn()) {
   bundles = """
     0917,Virac,Half,hours,12,,2026-11-01 09:00,
     0917,Virac,Owl1,night,1,{daily_mb},,Half
     """
-  write_file("outages", "{outages_header}Virac,2026-10-01 10:00,2026-10-01 12:00")
-  write_file("bundles", bundles_header + bundles)
-  write_last_run(
-    "0917,Owl1,2026-11-01 21:00,2026-11-02 06:00,2026-11-01 23:00,2026-11-02 23:00,480,0,0",
-    "",
+  expiry = "0917,Owl1,2026-11-01 21:00,2026-11-02 06:00,2026-11-01 23:00,2026-11-02 23:00,480,0,0"
+  with_files(
+    "{outages_header}Virac,2026-10-01 10:00,2026-10-01 12:00",
+    bundles_header + bundles,
+    () => {
+      write_last_run(expiry, "")
+      scene()
+    },
   )
-  run_command("outages bundles {last_run_options} --csv notices")
 }
 
 test "a bundle keeps the expiry of a delay that it no longer has" with scenarios {
-  with_example(() => {
-    expect notices_without_delay("") == printed(
+  after_withdrawn_delay(daily_mb: "", () => {
+    expect run_command("outages bundles {last_run_options} --csv notices") == printed(
       "customer,notice\n0917,Sorry for the outage in Virac. Owl1 now lasts until 2 Nov 23:00."
     )
   })
@@ -649,8 +657,9 @@ test "a bundle keeps the expiry of a delay that it no longer has" with scenarios
 test "a kept expiry can't give a night bundle an allowance for a night that it didn't lose"
     with scenarios {
   problem = "0917's bundle Owl1 would get more allowances than the nights that it lost"
-  with_example(() => {
-    expect notices_without_delay("500") == refused(1, "expiries: {problem}, on line 2")
+  after_withdrawn_delay(daily_mb: "500", () => {
+    expect run_command("outages bundles {last_run_options} --csv notices")
+      == refused(1, "expiries: {problem}, on line 2")
   })
 }
 
@@ -678,14 +687,6 @@ const storm_bundles = """
   09170000002,Virac,Owl2,night,2,2048,2026-11-01 20:00,
   09170000003,Naga,Owl2,night,2,2048,2026-11-01 20:00,
   """
-
-fn with_files(outages: Str, bundles: Str, scene: fn()) {
-  with_example(() => {
-    write_file("outages", outages)
-    write_file("bundles", bundles)
-    scene()
-  })
-}
 
 test "--sms shortens just the notices that are too long" with scenarios {
   notices = """
@@ -743,7 +744,7 @@ test "--sms changes nothing in the other tables" with scenarios {
   with_files(storm_outages, bundles_header + storm_bundles, () => {
     expect run_command("outages bundles --sms --csv changes") == printed(changes)
     for table in ["expiries", "allowances"] {
-      expect output_for("--sms --csv {table}", "") == output_for("--csv {table}", "")
+      expect output_for("--sms --csv {table}") == output_for("--csv {table}")
     }
   })
 }
@@ -782,7 +783,7 @@ test "a shortened notice keeps its numbers, midnights and years" with scenarios 
   })
 }
 
-const virac_still_down = outages_header + "Virac,2026-11-01 14:00,"
+const unrepaired_outage = outages_header + "Virac,2026-11-01 14:00,"
 
 // A Virac customer's queue of this many one-day bundles.
 fn queue_rows(customer: Str, count: Int) -> Text {
@@ -804,8 +805,9 @@ test "a longer queue's text loses the apology, and then the closing" with scenar
     09170000002,Surf1 lasts until 3 Nov 02:00. Chat1 lasts until 4 Nov 02:00. Call1 lasts until 5 Nov 02:00. Play1 lasts until 6 Nov 02:00. Repairs are still going on.
     09170000003,Surf1 lasts until 3 Nov 02:00. Chat1 lasts until 4 Nov 02:00. Call1 lasts until 5 Nov 02:00. Play1 lasts until 6 Nov 02:00. Work1 lasts until 7 Nov 02:00.
     """
-  with_files(virac_still_down, bundles_header + bundles, () => {
-    expect run_command("{first_day} --sms --csv notices") == printed(notices)
+  with_files(unrepaired_outage, bundles_header + bundles, () => {
+    expect run_command("outages bundles {down_until("02 08:00")} --sms --csv notices")
+      == printed(notices)
   })
 }
 
@@ -813,10 +815,10 @@ test "a second text has its own row in the table, and its own line in the report
   first = "Surf1 lasts until 3 Nov 02:00. Chat1 lasts until 4 Nov 02:00. "
     + "Call1 lasts until 5 Nov 02:00. Play1 lasts until 6 Nov 02:00. Work1 lasts until 7 Nov 02:00."
   second = "Game1 lasts until 8 Nov 02:00. Repairs are still going on."
-  with_files(virac_still_down, bundles_header + queue_rows("0917", 6), () => {
-    expect run_command("{first_day} --sms --csv notices")
+  with_files(unrepaired_outage, bundles_header + queue_rows("0917", 6), () => {
+    expect run_command("outages bundles {down_until("02 08:00")} --sms --csv notices")
       == printed("customer,notice\n0917,{first}\n0917,{second}")
-    expect run_command("{first_day} --sms").stdout
+    expect run_command("outages bundles {down_until("02 08:00")} --sms").stdout
       .ends_with("2026-11-08 02:00\n  Notice: {first}\n  Notice: {second}\n")
   })
 }
@@ -847,8 +849,8 @@ test "with --sms and a last run, only those with changes are texted" with scenar
     09170000001,Sorry for the outage in Virac. Surf3 lasts until 7 Nov 02:00. Chat1 lasts until 8 Nov 02:00. Repairs are still going on.
     09170000002,"Sorry for the outage in Virac. Owl2 gets 24h back and lasts until 6 Nov 06:00, with 2048 MB a day for 2 extra days. Repairs are still going on."
     """
-  options = `--sms --down-until "2026-11-04 08:00" ` + last_run_options
-  with_files(example_still_down, bundles_header + bundles, () => {
+  options = "--sms {down_until("04 08:00")} {last_run_options}"
+  with_files(daily_example_outages, bundles_header + bundles, () => {
     write_last_run(expiries, allowances)
     expect run_command("outages bundles {options} --csv notices") == printed(notices)
   })
@@ -859,14 +861,14 @@ test "a notice that nothing changed keeps its opening, and loses its closing" wi
   bundles = "{bundles_header}09170000001,{town},Surf1,hours,24,,2026-10-30 08:00,"
   notice = "No outage in {town} cost you bundle time, so your expiry stays the same."
   with_files("{outages_header}{town},2026-11-01 14:00,", bundles, () => {
-    expect run_command("{first_day} --sms --csv notices")
+    expect run_command("outages bundles {down_until("02 08:00")} --sms --csv notices")
       == printed("customer,notice\n09170000001,\"{notice}\"")
   })
 }
 
 test "README.md shows the example's first notice, before and after it's shortened" with scenarios {
   with_example(() => {
-    lines = output_for(each("", "--sms"), "").lines().map(line => "{line}")
+    lines = output_for(each("", "--sms")).lines().map(line => "{line}")
     notice = lines.filter_map(line => line.strip_prefix("  Notice: "))[0]
     expect readme.contains("\n\n{indented([notice])}\n")
   })
@@ -898,10 +900,10 @@ test "the last run's expiries are refused with the allowances of the day before"
     09170000004,Araw2,2026-11-03 00:00,2026-11-04 00:00,500
 
     """
-  options = `--down-until "2026-11-06 08:00" ` + last_run_options
+  options = "{down_until("06 08:00")} {last_run_options}"
   problem =
     "an allowance must last 24 hours, or less if it ends at its new_expiry, 2026-11-08 02:00"
-  with_files(example_still_down, bundles_header + surf_and_araw, () => {
+  with_files(daily_example_outages, bundles_header + surf_and_araw, () => {
     write_last_run(expiries, allowances)
     expect run_command("outages bundles {options} --csv changes")
       == refused(1, "allowances: {problem}, on line 4")
@@ -920,7 +922,7 @@ test "a purchase's last allowance may end before its expiry" with scenarios {
       "09170000001,Surf1,2026-11-01 08:00,2026-11-02 08:00,2026-11-01 08:00,2026-11-03 14:00,1440,1800,1\n",
       "09170000001,Surf1,2026-11-02 08:00,2026-11-03 08:00,1024\n",
     )
-    expect rows_of("changes", last_run_options, "")
+    expect rows_of("changes", last_run_options)
       == "09170000001,Surf1,grant,2026-11-03 08:00,2026-11-03 14:00,1024\n"
   })
 }
@@ -935,7 +937,7 @@ test "a blank end is refused once another row has finished its outage" with scen
   problem = "end is blank, but another row with this town and start has an end, "
     + "so one of the two must go"
   with_files(outages, bundles_header + surf_and_araw, () => {
-    expect run_command(`outages bundles --down-until "2026-11-10 08:00" --csv notices`)
+    expect run_command("outages bundles {down_until("10 08:00")} --csv notices")
       == refused(1, "outages: {problem}, on line 3")
   })
 }
@@ -956,7 +958,7 @@ test "a blank end is accepted twice, and beside a row of another start or town" 
     09170000004,Araw2,grant,2026-11-03 00:00,2026-11-04 00:00,500
     """
   with_files(outages, bundles_header + surf_and_araw, () => {
-    expect run_command("{first_day} --csv changes") == printed(changes)
+    expect run_command("outages bundles {down_until("02 08:00")} --csv changes") == printed(changes)
   })
 }
 
@@ -987,10 +989,10 @@ test "allowances that have lost their last two bytes are refused" with scenarios
     09170000001,Surf3,2026-11-05 08:00,2026-11-06 02:00,1024
     09170000004,Araw2,2026-11-03 00:00,2026-11-04 00:00,50
     """
-  with_files(example_still_down, bundles_header + surf_and_araw, () => {
+  with_files(daily_example_outages, bundles_header + surf_and_araw, () => {
     write_last_run(expiries, "")
     write_file("allowances", allowances)
-    expect run_command("{second_day} --csv changes")
+    expect run_command("outages bundles {second_day_options()} --csv changes")
       == refused(1, "allowances: {cut_short}, on line 4")
   })
 }
@@ -1000,15 +1002,15 @@ test "wherever a table is cut within a line, it's refused as cut short, with tha
   set_time_limit(120s)
   table = each("expiries", "allowances")
   ending = each("\n", "\r\n")
-  first = `--down-until "2026-11-03 08:00"`
-  with_files(example_still_down, bundles_header + surf_and_araw, () => {
-    write_last_run(rows_of("expiries", first, ""), rows_of("allowances", first, ""))
-    whole = output_for("{first} --csv {table}", "").replace("\n", ending)
+  first = down_until("03 08:00")
+  with_files(daily_example_outages, bundles_header + surf_and_araw, () => {
+    write_last_run(rows_of("expiries", first), rows_of("allowances", first))
+    whole = output_for("{first} --csv {table}").replace("\n", ending)
     var line = 1
     for size, byte in whole.bytes {
       if size == 0 or whole[size - 1] != '\n' {
         write_file("{table}", whole[..size])
-        expect run_command("{second_day} --csv changes")
+        expect run_command("outages bundles {second_day_options()} --csv changes")
           == refused(1, "{table}: {cut_short}, on line {line}")
       }
 
@@ -1016,7 +1018,7 @@ test "wherever a table is cut within a line, it's refused as cut short, with tha
     }
 
     write_file("{table}", whole)
-    expect rows_of("changes", "{first} {last_run_options}", "") == ""
+    expect rows_of("changes", "{first} {last_run_options}") == ""
   })
 }
 
@@ -1038,17 +1040,6 @@ test "an expiry that doesn't fit after a long name goes whole into the next text
   with_files(outages, header_with_ids + bundles, () => {
     expect run_command("outages bundles --sms --csv notices") == printed(notices)
   })
-}
-
-fn output_for(options: Str, warnings: Str) -> Text {
-  result = run_command("outages bundles {options}")
-  expect result.exit_code == 0
-  expect result.stderr == warnings
-  result.stdout
-}
-
-fn rows_of(table: Str, options: Str, warnings: Str) -> Text {
-  output_for("{options} --csv {table}", warnings).cut('\n').1 else panic("a table has a header")
 }
 
 fn write_storm(storm: Storm) {
@@ -1080,7 +1071,7 @@ fn expect_output(options: Str, expected: Expected) {
 }
 
 test "all the output matches a model that goes a minute at a time" (storm: Storm) with scenarios {
-  with_example(() => {
+  with_empty_disk(() => {
     entered = enter(storm)
     expect_output(entered.options(), entered.expected())
   })
@@ -1093,7 +1084,7 @@ test "each later run matches the model, as reports change and more is bought" (
   revisions: Revisions,
 ) with scenarios {
   set_time_limit(120s)
-  with_example(() => {
+  with_empty_disk(() => {
     var storm = enter(first), expected = storm.with_fewer_purchases().expected()
     for revision in revisions {
       write_last_run(expected.expiries, expected.allowances)
@@ -1126,7 +1117,7 @@ test "applying each day's changes leaves that day's tables, and a repeated run h
   revisions: Revisions,
 ) with scenarios {
   set_time_limit(120s)
-  with_example(() => {
+  with_empty_disk(() => {
     var carrier = Carrier.of("", ""), storm = enter(first)
     run_day(edit carrier, storm.with_fewer_purchases(), "")
     for revision in revisions {
