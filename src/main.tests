@@ -1,47 +1,48 @@
-// These tests run the real main on a simulated machine.
-import server/scenarios { CommandResult, run_command, start_command, write_file }
+// Runs the real main on a simulated machine. This file has the helpers for that, and the tests of
+// the example. The other tests of the whole command are in scenes/, with a file for each subject.
+import server/scenarios { CommandResult, run_command, write_file }
 import ./carrier { Carrier }
 import ./model { Expected, Revision, Storm }
 import ./samples {
-  allowances_header, as_printed, bundles_header, expiries_header, header_with_ids,
-  line_break_refusal, outages_header,
+  allowances_header, as_printed, bundles_header, expiries_header, header_with_ids, outages_header,
 }
+import ./scenes/fixtures { surf_and_araw, virac_outage }
 
-const example_outages: Str = embed "../example/outages.csv"
-const example_bundles: Str = embed "../example/bundles.csv"
-const daily_example_outages: Str = embed "../example/still-down.csv"
+pub const example_outages: Str = embed "../example/outages.csv"
+pub const example_bundles: Str = embed "../example/bundles.csv"
+pub const daily_example_outages: Str = embed "../example/still-down.csv"
 const readme: Str = embed "../README.md"
-const example_report: Str = embed "../example/report.txt"
+pub const example_report: Str = embed "../example/report.txt"
 
-fn with_empty_disk(scene: fn()) { scenarios.run(main, autostart: false, scene) }
+pub fn with_empty_disk(scene: fn()) { scenarios.run(main, autostart: false, scene) }
 
 // The two files are called "outages" and "bundles".
-fn with_files(outages: Str, bundles: Str, scene: fn()) {
+pub fn with_files(outages: Str, bundles: Str, scene: fn()) {
   files = [("outages", outages.bytes), ("bundles", bundles.bytes)]
   scenarios.run(main, autostart: false, files: files, scene)
 }
 
-fn with_example(scene: fn()) { with_files(example_outages, example_bundles, scene) }
+pub fn with_example(scene: fn()) { with_files(example_outages, example_bundles, scene) }
 
 // The time is a day and a clock in November 2026, as in samples.tests.
-fn down_until(time: Str) -> Text { "--down-until '2026-11-{time}'" }
+pub fn down_until(time: Str) -> Text { "--down-until '2026-11-{time}'" }
 
-const last_run_options = "--last-expiries expiries --last-allowances allowances"
+pub const last_run_options = "--last-expiries expiries --last-allowances allowances"
 
 // `expiries` and `allowances` are rows, without their headers.
-fn write_last_run(expiries: Str, allowances: Str) {
+pub fn write_last_run(expiries: Str, allowances: Str) {
   write_file("expiries", as_printed(expiries_header, expiries.lines()))
   write_file("allowances", as_printed(allowances_header, allowances.lines()))
 }
 
-fn printed(lines: Str) -> CommandResult { CommandResult { stdout: "{lines}\n" } }
+pub fn printed(lines: Str) -> CommandResult { CommandResult { stdout: "{lines}\n" } }
 
-fn refused(exit_code: u8, message: Str) -> CommandResult {
+pub fn refused(exit_code: u8, message: Str) -> CommandResult {
   CommandResult { exit_code, stderr: "extend-bundles: {message}\n" }
 }
 
 // What a run prints, which has to succeed with just these warnings.
-fn output_for(options: Str, warnings: Str = "") -> Text {
+pub fn output_for(options: Str, warnings: Str = "") -> Text {
   result = run_command("outages bundles {options}")
   expect result.exit_code == 0
   expect result.stderr == warnings
@@ -49,7 +50,7 @@ fn output_for(options: Str, warnings: Str = "") -> Text {
 }
 
 // The same, for a table without its header.
-fn rows_of(table: Str, options: Str, warnings: Str = "") -> Text {
+pub fn rows_of(table: Str, options: Str, warnings: Str = "") -> Text {
   output_for("{options} --csv {table}", warnings).cut('\n').1 else panic("a table has a header")
 }
 
@@ -94,235 +95,6 @@ test "each customer has one notice, quoted as CSV needs" with scenarios {
   })
 }
 
-test "the report has a start that moved, each allowance and a second queue" with scenarios {
-  outages = """
-    town,start,end
-    Virac,2026-11-01 09:00,2026-11-01 10:00
-    Virac,2026-11-02 08:00,2026-11-03 10:00
-    """
-  bundles = """
-    0917,Virac,Owl,night,1,,,Chat
-    0917,Virac,Chat,hours,2,,2026-11-01 08:00,
-    0917,Virac,Surf,hours,72,500,2026-11-01 12:00,
-    """
-  expected = """
-    0917, Virac
-      Chat: lost 1h
-        was  2026-11-01 08:00 to 2026-11-01 10:00
-        now  2026-11-01 08:00 to 2026-11-01 11:00
-      Owl: delayed
-        was  2026-11-01 10:00 to 2026-11-02 06:00
-        now  2026-11-01 11:00 to 2026-11-02 06:00
-      Surf: lost 26h
-        was  2026-11-01 12:00 to 2026-11-04 12:00
-        now  2026-11-01 12:00 to 2026-11-05 14:00
-        plus 500 MB for 2026-11-04 12:00 to 2026-11-05 12:00
-        plus 500 MB for 2026-11-05 12:00 to 2026-11-05 14:00
-    """
-  notice = "Sorry for the outage in Virac. Chat gets 1h back and lasts until 1 Nov 11:00. "
-    + "Owl now starts 1 Nov 11:00 and lasts until 2 Nov 06:00. "
-    + "Surf gets 26h back and lasts until 5 Nov 14:00, with 500 MB a day for 2 extra days."
-  with_files(outages, bundles_header + bundles, () => {
-    expect run_command("outages bundles") == printed("{expected}\n  Notice: {notice}")
-  })
-}
-
-test "--night sets the hours in which night bundles work" with scenarios {
-  with_example(() => {
-    expect run_command("outages bundles --night 00:00-05:00 --csv expiries").stdout.contains(
-      "09170000002,Owl2,2026-11-01 20:00,2026-11-03 05:00,2026-11-01 20:00,2026-11-04 00:30,600,30,1\n"
-    )
-    expect run_command("outages bundles --night 22:00-30:00").exit_code == 2
-  })
-}
-
-test "a town with outages and no customers gets a warning" with scenarios {
-  with_files(
-    "{example_outages}Virak Town,2026-11-01 10:00,2026-11-01 11:00\n",
-    example_bundles,
-    () => {
-      expect run_command("outages bundles") == CommandResult {
-        stdout: example_report,
-        stderr: "extend-bundles: warning: \"Virak Town\" has outages but no customers\n",
-      }
-    },
-  )
-}
-
-const virac_outage = outages_header + "Virac,2026-11-01 14:00,2026-11-01 20:00\n"
-
-test "a town with customers and no outages gets a warning, and the results stay" with scenarios {
-  bundles = """
-    091,Virac,Surf1,hours,24,500,2026-11-01 08:00,
-    092,Virak,Surf1,hours,24,500,2026-11-01 08:00,
-    092,Virak,Chat1,hours,24,,,Surf1
-    093,VIRAK,Surf1,hours,24,500,2026-11-01 08:00,
-    """
-  notices = """
-    customer,notice
-    091,"Sorry for the outage in Virac. Surf1 gets 6h back and lasts until 2 Nov 14:00, with 500 MB a day for 1 extra day."
-    092,"No outage in Virak cost you bundle time, so your expiry stays the same."
-    093,"No outage in VIRAK cost you bundle time, so your expiry stays the same."
-    """
-  with_files(virac_outage, bundles_header + bundles, () => {
-    expect run_command("outages bundles --csv notices") == CommandResult {
-      stdout: "{notices}\n",
-      stderr: "extend-bundles: warning: Virak has 2 customers but no outages\n",
-    }
-  })
-}
-
-test "towns with no outages come last, spelled and ordered as they first appear" with scenarios {
-  bundles = """
-    091,San Jose,A,hours,1,,2026-11-01 08:00,
-    092,Parañaque,A,hours,1,,2026-11-01 08:00,
-    093,SAN  JOSE\u{200b},A,hours,1,,2026-11-01 08:00,
-    094,Paranaque,A,hours,1,,2026-11-01 08:00,
-    092,PARAÑAQUE,B,hours,1,,,A
-    """
-  warnings = """
-    extend-bundles: warning: Virac has outages but no customers
-    extend-bundles: warning: San Jose has 2 customers but no outages
-    extend-bundles: warning: Parañaque has 1 customer but no outages
-    extend-bundles: warning: Paranaque has 1 customer but no outages
-    """
-  with_files(virac_outage, bundles_header + bundles, () => {
-    expect run_command("outages bundles").stderr == "{warnings}\n"
-  })
-}
-
-test "towns match beyond ASCII, and each that matches nobody is warned of" with scenarios {
-  outages = """
-    town,start,end
-    Baras,2026-11-01 09:00,2026-11-01 09:05
-    parañaque,2026-11-01 09:00,2026-11-01 09:10
-    Paranaque,2026-11-01 09:00,2026-11-01 09:20
-    """
-  bundles = """
-    0917,PARAN\u{303}AQUE,A,hours,2,,2026-11-01 08:00,
-    0917,Parañaque\u{a0},B,hours,2,,,A
-    """
-  notice = "Sorry for the outage in PARAN\u{303}AQUE. A gets 10m back and lasts until 1 Nov 10:10. "
-    + "B now starts 1 Nov 10:10 and lasts until 1 Nov 12:10."
-  with_files(outages, bundles_header + bundles, () => {
-    expect run_command("outages bundles --csv notices") == CommandResult {
-      stdout: "customer,notice\n0917,{notice}\n",
-      stderr: "extend-bundles: warning: Baras has outages but no customers\n"
-        + "extend-bundles: warning: Paranaque has outages but no customers\n",
-    }
-  })
-}
-
-test "a town is the same with a doubled space or an invisible character" with scenarios {
-  town = each("San  Jose", "San\u{a0}Jose", "San Jose\u{200b}")
-  bundles = """
-    0917,San Jose,A,hours,2,,2026-11-01 08:00,
-    0918,{town},A,hours,2,,2026-11-01 08:00,
-    """
-  with_files(
-    "{outages_header}San Jose,2026-11-01 09:00,2026-11-01 09:10\n",
-    bundles_header + bundles,
-    () => {
-      expect run_command("outages bundles --csv notices").stdout.ends_with(
-        "0918,Sorry for the outage in {town}. A gets 10m back and lasts until 1 Nov 10:10.\n"
-      )
-    },
-  )
-}
-
-test "each purchase of the same promo is extended" with scenarios {
-  bundles = """
-    091,Virac,Surf1,hours,24,500,,T2,T3
-    091,Virac,Surf1,hours,24,500,2026-10-31 08:00,,
-    091,Virac,Surf1,hours,24,500,,Surf1,T2
-    092,Virac,Surf1,hours,24,500,2026-11-01 08:00,,T2
-    """
-  report = """
-    091, Virac
-      Surf1: unchanged, expires 2026-11-01 08:00
-      Surf1 (T2): lost 6h
-        was  2026-11-01 08:00 to 2026-11-02 08:00
-        now  2026-11-01 08:00 to 2026-11-02 14:00
-        plus 500 MB for 2026-11-02 08:00 to 2026-11-02 14:00
-      Surf1 (T3): delayed
-        was  2026-11-02 08:00 to 2026-11-03 08:00
-        now  2026-11-02 14:00 to 2026-11-03 14:00
-      Notice: Sorry for the outage in Virac. Surf1 #2 gets 6h back and lasts until 2 Nov 14:00, with 500 MB a day for 1 extra day. Surf1 #3 now starts 2 Nov 14:00 and lasts until 3 Nov 14:00.
-
-    092, Virac
-      Surf1 (T2): lost 6h
-        was  2026-11-01 08:00 to 2026-11-02 08:00
-        now  2026-11-01 08:00 to 2026-11-02 14:00
-        plus 500 MB for 2026-11-02 08:00 to 2026-11-02 14:00
-      Notice: Sorry for the outage in Virac. Surf1 gets 6h back and lasts until 2 Nov 14:00, with 500 MB a day for 1 extra day.
-    """
-  expiries = """
-    customer,bundle,old_start,old_expiry,new_start,new_expiry,sold_minutes,lost_minutes,restored_days
-    091,Surf1,2026-10-31 08:00,2026-11-01 08:00,2026-10-31 08:00,2026-11-01 08:00,1440,0,0
-    091,T2,2026-11-01 08:00,2026-11-02 08:00,2026-11-01 08:00,2026-11-02 14:00,1440,360,1
-    091,T3,2026-11-02 08:00,2026-11-03 08:00,2026-11-02 14:00,2026-11-03 14:00,1440,0,0
-    092,T2,2026-11-01 08:00,2026-11-02 08:00,2026-11-01 08:00,2026-11-02 14:00,1440,360,1
-    """
-  with_files(virac_outage, header_with_ids + bundles, () => {
-    expect run_command("outages bundles") == printed(report)
-    expect run_command("outages bundles --csv expiries") == printed(expiries)
-  })
-}
-
-test "allowances go by id, after outage rows that together pass 180 days" with scenarios {
-  outages = """
-    town,start,end
-    Virac,2026-11-01 14:00,2027-04-30 14:00
-    Virac,2027-04-30 14:00,2027-05-01 14:00
-    """
-  with_files(
-    outages,
-    "{header_with_ids}091,Virac,Surf1,hours,24,500,2026-11-01 08:00,,T1\n",
-    () => {
-      expect run_command("outages bundles --csv allowances")
-        == printed("customer,bundle,from,until,mb\n091,T1,2027-05-01 08:00,2027-05-02 08:00,500")
-    },
-  )
-}
-
-test "a delayed night bundle that loses a night and a quarter gets two allowances" with scenarios {
-  outages = """
-    town,start,end
-    Virac,2026-11-01 10:00,2026-11-01 12:00
-    Virac,2026-11-02 01:00,2026-11-02 03:00
-    Virac,2026-11-02 22:00,2026-11-03 06:00
-    """
-  bundles = """
-    091,Virac,Half,hours,12,,2026-11-01 09:00,
-    091,Virac,Owl1,night,1,500,,Half
-    """
-  report = """
-    091, Virac
-      Half: lost 2h
-        was  2026-11-01 09:00 to 2026-11-01 21:00
-        now  2026-11-01 09:00 to 2026-11-01 23:00
-      Owl1: lost 10h
-        was  2026-11-01 21:00 to 2026-11-02 06:00
-        now  2026-11-01 23:00 to 2026-11-04 01:00
-        plus 500 MB for 2026-11-02 23:00 to 2026-11-03 23:00
-        plus 500 MB for 2026-11-03 23:00 to 2026-11-04 01:00
-      Notice: Sorry for the outage in Virac. Half gets 2h back and lasts until 1 Nov 23:00. Owl1 now starts 1 Nov 23:00, gets 10h back and lasts until 4 Nov 01:00, with 500 MB a day for 2 extra days.
-    """
-  with_files(outages, bundles_header + bundles, () => {
-    expect run_command("outages bundles") == printed(report)
-  })
-}
-
-test "a table gives names back as they were, quoted only as CSV needs" with scenarios {
-  names = `+63917,"Go ""5"", Plus"`
-  bundle = `+63917,Virac,"Go ""5"", Plus",hours,24,5,2026-11-01 08:00,`
-  outage = "Virac,2026-11-01 09:00,2026-11-01 10:00\n"
-  with_files(outages_header + outage, bundles_header + bundle, () => {
-    expect run_command("outages bundles --csv allowances")
-      == printed("customer,bundle,from,until,mb\n{names},2026-11-02 08:00,2026-11-02 09:00,5")
-  })
-}
-
 test "names that need quotes are read back from the last run's tables" with scenarios {
   bundle = `"+63,917",Virac,Go,hours,24,5,2026-11-01 08:00,,"=T ""5"", Plús"`
   with_files(virac_outage, header_with_ids + bundle, () => {
@@ -332,67 +104,6 @@ test "names that need quotes are read back from the last run's tables" with scen
 
     expect run_command("outages bundles {last_run_options} --csv changes")
       == printed("customer,bundle,action,from,until,mb")
-  })
-}
-
-test "files saved by a spreadsheet, with a byte order mark and CR LF, read the same"
-    with scenarios {
-  with_files(
-    "\u{feff}{example_outages.replace("\n", "\r\n")}",
-    "\u{feff}{example_bundles.replace("\n", "\r\n")}",
-    () => {
-      expect run_command("outages bundles") == CommandResult { stdout: example_report }
-    },
-  )
-}
-
-test "with no customers, the report is empty and a table has just its header" with scenarios {
-  with_files(outages_header, bundles_header, () => {
-    expect run_command("outages bundles") == CommandResult {}
-    expect run_command("outages bundles --csv notices") == printed("customer,notice")
-  })
-}
-
-test "a file that isn't UTF-8 is refused" with scenarios {
-  with_example(() => {
-    write_file("outages", concat(["{outages_header}Para", [0xf1], "aque"]))
-    expect run_command("outages bundles") == refused(2, `"outages": it isn't UTF-8 text`)
-  })
-}
-
-test "a file that's missing or wrong is named" with scenarios {
-  with_example(() => {
-    expect run_command("outages x --csv expiries") == refused(2, `"x": no such file or folder`)
-    expect run_command("bundles outages --csv expiries")
-      == refused(1, `bundles: the header has no column "end", on line 1`)
-  })
-}
-
-test "an outage with a mistyped year is refused, whether or not its town has customers"
-    with scenarios {
-  row = each("Virac,2026-11-01 14:00,2062-11-01 20:00", "Bato,2026-11-01 14:00,2027-04-30 14:01")
-  with_files("{example_outages}{row}\n", example_bundles, () => {
-    expect run_command("outages bundles")
-      == refused(1, "outages: an outage can't be longer than 180 days, on line 6")
-  })
-}
-
-test "nothing is printed if the last customer can't be settled" with scenarios {
-  with_files(
-    example_outages,
-    "{example_bundles}0918,Naga,Late,hours,1,,9999-12-31 23:00,\n",
-    () => {
-      expect run_command("outages bundles --csv expiries")
-        == refused(1, "bundles: 0918's bundle Late would end after the year 9999")
-    },
-  )
-}
-
-test "a reader that goes away ends the tool with 141" with scenarios {
-  with_example(() => {
-    process = start_command("outages bundles --csv expiries")
-    process.close_output()
-    expect process.wait_for_exit(1m) == 141
   })
 }
 
@@ -881,12 +592,6 @@ test "--sms takes no value" with scenarios {
   })
 }
 
-const surf_and_araw = """
-  09170000001,Virac,Surf3,hours,72,1024,2026-11-01 08:00,
-  09170000004,Naga,Araw2,midnight,2,500,2026-11-01 18:00,
-
-  """
-
 test "the last run's expiries are refused with the allowances of the day before" with scenarios {
   expiries = """
     09170000001,Surf3,2026-11-01 08:00,2026-11-04 08:00,2026-11-01 08:00,2026-11-08 02:00,4320,5400,3
@@ -959,19 +664,6 @@ test "a blank end is accepted twice, and beside a row of another start or town" 
     """
   with_files(outages, bundles_header + surf_and_araw, () => {
     expect run_command("outages bundles {down_until("02 08:00")} --csv changes") == printed(changes)
-  })
-}
-
-test "ditto marks in three extra columns don't hide an outage" with scenarios {
-  outages = """
-    town,start,end,cause,crew,status
-    Naga,2026-11-02 09:00,2026-11-02 17:00,wind,A,fixed
-    Virac,2026-11-01 14:00,2026-11-01 15:00,",","
-    Virac,2026-11-02 08:00,2026-11-03 08:00,",","
-    """
-  with_files(outages, bundles_header + surf_and_araw, () => {
-    expect run_command("outages bundles --csv notices")
-      == refused(1, "outages: {line_break_refusal}, on line 3")
   })
 }
 
