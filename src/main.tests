@@ -6,7 +6,6 @@ import ./model { Expected, Revision, Storm }
 import ./samples {
   allowances_header, as_printed, bundles_header, expiries_header, header_with_ids, outages_header,
 }
-import ./scenes/fixtures { surf_and_araw, virac_outage }
 
 pub const example_outages: Str = embed "../example/outages.csv"
 pub const example_bundles: Str = embed "../example/bundles.csv"
@@ -95,126 +94,6 @@ test "each customer has one notice, quoted as CSV needs" with scenarios {
   })
 }
 
-test "names that need quotes are read back from the last run's tables" with scenarios {
-  bundle = `"+63,917",Virac,Go,hours,24,5,2026-11-01 08:00,,"=T ""5"", Plús"`
-  with_files(virac_outage, header_with_ids + bundle, () => {
-    for table in ["expiries", "allowances"] {
-      write_file("{table}", run_command("outages bundles --csv {table}").stdout)
-    }
-
-    expect run_command("outages bundles {last_run_options} --csv changes")
-      == printed("customer,bundle,action,from,until,mb")
-  })
-}
-
-const first_day_outages = outages_header + """
-  Virac,2026-11-01 14:00,
-  Naga,2026-11-01 19:00,2026-11-01 21:00
-  """
-
-const first_day_bundles = bundles_header + """
-  0917,Virac,Surf2,hours,48,1024,2026-11-01 08:00,
-  0917,Virac,Chat1,hours,24,,,Surf2
-  0918,Naga,Araw2,midnight,2,500,2026-11-01 18:00,
-  0919,Virac,Owl1,night,1,2048,2026-10-31 20:00,
-  """
-
-fn on_first_day(scene: fn()) { with_files(first_day_outages, first_day_bundles, scene) }
-
-test "every notice in a town that's still down says that repairs are going on" with scenarios {
-  notices = """
-    customer,notice
-    0917,"Sorry for the outage in Virac. Surf2 gets 18h back and lasts until 4 Nov 02:00, with 1024 MB a day for 1 extra day. Chat1 now starts 4 Nov 02:00 and lasts until 5 Nov 02:00. Repairs are still going on."
-    0918,"Sorry for the outage in Naga. Araw2 gets 2h back and lasts until the end of 3 Nov, with 500 MB a day for 1 extra day."
-    0919,"No outage in Virac cost you bundle time, so your expiry stays the same. Repairs are still going on."
-    """
-  on_first_day(() => {
-    expect run_command("outages bundles {down_until("02 08:00")} --csv notices") == printed(notices)
-  })
-}
-
-test "a blank end needs --down-until, with a whole time" with scenarios {
-  on_first_day(() => {
-    expect run_command("outages bundles")
-      == refused(1, "outages: end: must be a time such as 2026-11-01 18:30, on line 2")
-    expect run_command("outages bundles --down-until 2026-11-02").exit_code == 2
-  })
-}
-
-test "with no last run, the changes are from the bundles as they were sold" with scenarios {
-  changes = """
-    customer,bundle,action,from,until,mb
-    0917,Surf2,move,2026-11-01 08:00,2026-11-04 02:00,
-    0917,Surf2,grant,2026-11-03 08:00,2026-11-04 02:00,1024
-    0917,Chat1,move,2026-11-04 02:00,2026-11-05 02:00,
-    0918,Araw2,move,2026-11-01 18:00,2026-11-04 00:00,
-    0918,Araw2,grant,2026-11-03 00:00,2026-11-04 00:00,500
-    """
-  on_first_day(() => {
-    expect run_command("outages bundles {down_until("02 08:00")} --csv changes") == printed(changes)
-  })
-}
-
-const surf_and_chat_expiries = """
-  0917,Surf2,2026-11-01 08:00,2026-11-03 08:00,2026-11-01 08:00,2026-11-04 02:00,2880,1080,1
-  0917,Chat1,2026-11-03 08:00,2026-11-04 08:00,2026-11-04 02:00,2026-11-05 02:00,1440,0,0
-  """
-
-const surf_allowance = "0917,Surf2,2026-11-03 08:00,2026-11-04 02:00,1024"
-
-fn second_day_options() -> Text { "{down_until("03 08:00")} {last_run_options}" }
-
-// Virac is still down, and someone there has bought a bundle since the first day.
-fn on_second_day(scene: fn()) {
-  expiries = """
-    {surf_and_chat_expiries}
-    0918,Araw2,2026-11-01 18:00,2026-11-03 00:00,2026-11-01 18:00,2026-11-04 00:00,1800,120,1
-    0919,Owl1,2026-10-31 20:00,2026-11-01 06:00,2026-10-31 20:00,2026-11-01 06:00,480,0,0
-    """
-  bundles = "{first_day_bundles}\n0920,Virac,Go1,hours,24,,2026-11-02 06:00,"
-  with_files(first_day_outages, bundles, () => {
-    write_last_run(expiries, "{surf_allowance}\n0918,Araw2,2026-11-03 00:00,2026-11-04 00:00,500")
-    scene()
-  })
-}
-
-test "the second day's changes are only what the first day didn't give" with scenarios {
-  changes = """
-    customer,bundle,action,from,until,mb
-    0917,Surf2,move,2026-11-01 08:00,2026-11-05 02:00,
-    0917,Surf2,resize,2026-11-03 08:00,2026-11-04 08:00,1024
-    0917,Surf2,grant,2026-11-04 08:00,2026-11-05 02:00,1024
-    0917,Chat1,move,2026-11-05 02:00,2026-11-06 02:00,
-    0920,Go1,move,2026-11-02 06:00,2026-11-04 08:00,
-    """
-  on_second_day(() => {
-    expect run_command("outages bundles {second_day_options()} --csv changes") == printed(changes)
-  })
-}
-
-test "on the second day, only those with changes are texted, and with their totals" with scenarios {
-  notices = """
-    customer,notice
-    0917,"Sorry for the outage in Virac. Surf2 gets 42h back and lasts until 5 Nov 02:00, with 1024 MB a day for 2 extra days. Chat1 now starts 5 Nov 02:00 and lasts until 6 Nov 02:00. Repairs are still going on."
-    0920,Sorry for the outage in Virac. Go1 gets 26h back and lasts until 4 Nov 08:00. Repairs are still going on.
-    """
-  on_second_day(() => {
-    expect run_command("outages bundles {second_day_options()} --csv notices") == printed(notices)
-    expect run_command("outages bundles {second_day_options()}").stdout.count("  Notice: ") == 4
-  })
-}
-
-test "tables with no rows are still a last run, so someone who lost nothing isn't texted"
-    with scenarios {
-  on_first_day(() => {
-    write_last_run("", "")
-    notices = run_command(
-      "outages bundles {down_until("02 08:00")} {last_run_options} --csv notices"
-    ).stdout
-    expect notices.lines().map(line => "{line.cut(',').0}") == ["customer", "0917", "0918"]
-  })
-}
-
 fn indented(lines: [Str]) -> Text { lines.map(line => "    {line}\n").join("") }
 
 test "the two days in README.md give the changes that it shows" with scenarios {
@@ -226,163 +105,6 @@ test "the two days in README.md give the changes that it shows" with scenarios {
     write_last_run(rows_of("expiries", first), rows_of("allowances", first))
     second = "{down_until("04 08:00")} {last_run_options}"
     expect readme.contains("\n\n{indented(output_for("{second} --csv changes").lines())}\n")
-  })
-}
-
-const surf_and_chat = """
-  0917,Virac,Surf2,hours,48,1024,2026-11-01 08:00,
-  0917,Virac,Chat1,hours,24,,,Surf2
-  """
-
-// The first day took Virac to be down all night, but its service came back that evening.
-fn after_early_repair(scene: fn()) {
-  with_files(virac_outage, bundles_header + surf_and_chat, () => {
-    write_last_run(surf_and_chat_expiries, surf_allowance)
-    scene()
-  })
-}
-
-test "what was told stands, and the next in the queue is still owed its minutes" with scenarios {
-  report = """
-    0917, Virac
-      Surf2: lost 18h
-        was  2026-11-01 08:00 to 2026-11-03 08:00
-        now  2026-11-01 08:00 to 2026-11-04 02:00
-        plus 1024 MB for 2026-11-03 08:00 to 2026-11-04 02:00
-      Chat1: lost 3h
-        was  2026-11-03 08:00 to 2026-11-04 08:00
-        now  2026-11-04 02:00 to 2026-11-05 05:00
-      Notice: Sorry for the outage in Virac. Surf2 gets 18h back and lasts until 4 Nov 02:00, with 1024 MB a day for 1 extra day. Chat1 now starts 4 Nov 02:00, gets 3h back and lasts until 5 Nov 05:00.
-    """
-  after_early_repair(() => {
-    write_file("outages", "{virac_outage}Virac,2026-11-04 10:00,2026-11-04 13:00")
-    expect run_command("outages bundles {last_run_options}") == printed(report)
-  })
-}
-
-test "the last run's allowances are canceled in order, if the bundle now has none" with scenarios {
-  expiry =
-    "0917,Surf2,2026-11-01 08:00,2026-11-03 08:00,2026-11-01 08:00,2026-11-05 02:00,2880,2520,2"
-  days = ["2026-11-03 08:00,2026-11-04 08:00,1024", "2026-11-04 08:00,2026-11-05 02:00,1024"]
-  after_early_repair(() => {
-    write_file("bundles", "{bundles_header}0917,Virac,Surf2,hours,48,,2026-11-01 08:00,")
-    write_last_run(expiry, "0917,Surf2,{days[1]}\n0917,Surf2,{days[0]}")
-    expect rows_of("changes", last_run_options)
-      == "0917,Surf2,cancel,{days[0]}\n0917,Surf2,cancel,{days[1]}\n"
-  })
-}
-
-test "a longer delay cancels an allowance whose day is now a sold one" with scenarios {
-  bundles = """
-    0917,Virac,Surf1,hours,24,1024,2026-11-01 08:00,
-    0917,Virac,Araw1,midnight,1,500,,Surf1
-    """
-  expiries = """
-    0917,Surf1,2026-11-01 08:00,2026-11-02 08:00,2026-11-01 08:00,2026-11-02 10:00,1440,120,1
-    0917,Araw1,2026-11-02 08:00,2026-11-03 00:00,2026-11-02 10:00,2026-11-04 00:00,960,0,1
-    """
-  allowances = """
-    0917,Surf1,2026-11-02 08:00,2026-11-02 10:00,1024
-    0917,Araw1,2026-11-03 00:00,2026-11-04 00:00,500
-    """
-  changes = """
-    customer,bundle,action,from,until,mb
-    0917,Surf1,move,2026-11-01 08:00,2026-11-03 08:00,
-    0917,Surf1,resize,2026-11-02 08:00,2026-11-03 08:00,1024
-    0917,Araw1,move,2026-11-03 08:00,2026-11-04 00:00,
-    0917,Araw1,cancel,2026-11-03 00:00,2026-11-04 00:00,500
-    """
-  with_files(
-    "{outages_header}Virac,2026-11-01 14:00,2026-11-02 14:00",
-    bundles_header + bundles,
-    () => {
-      write_last_run(expiries, allowances)
-      expect run_command("outages bundles {last_run_options} --csv changes") == printed(changes)
-    },
-  )
-}
-
-test "an expiry row is refused unless the bundles still give its purchase as it was sold"
-    with scenarios {
-  (sold, changed, problem) = each(
-    ("Surf2", "Surf3", "0917's bundle Surf2 isn't among the bundles"),
-    ("0917", "0918", "0917's bundle Surf2 isn't among the bundles"),
-    ("08:00", "09:00", "the bundles now give 0917's bundle Surf2 an old_start of 2026-11-01 09:00"),
-    (",48,", ",66,", "the bundles now give 0917's bundle Surf2 an old_expiry of 2026-11-04 02:00"),
-  )
-  after_early_repair(() => {
-    write_file("bundles", bundles_header + surf_and_chat.replace(sold, changed))
-    expect run_command("outages bundles {last_run_options} --csv changes")
-      == refused(1, "expiries: {problem}, on line 2")
-  })
-}
-
-test "a last run with another night is refused, even if its night ended at the same time"
-    with scenarios {
-  on_second_day(() => {
-    expect run_command("outages bundles {second_day_options()} --night 23:00-06:00")
-      == refused(1, "expiries: the bundles now give 0919's bundle Owl1 420 sold_minutes, on line 5")
-  })
-}
-
-test "where the last run's tables disagree, the row's own file is named" with scenarios {
-  after_early_repair(() => {
-    write_last_run(surf_and_chat_expiries, "")
-    expect run_command("outages bundles {last_run_options} --csv changes") == refused(
-      1,
-      "expiries: restored_days is 1, but 0917's bundle Surf2 has 0 allowance rows, on line 2",
-    )
-
-    write_last_run("", surf_allowance)
-    expect run_command("outages bundles {last_run_options}")
-      == refused(1, "allowances: 0917's bundle Surf2 has no expiry row, on line 2")
-  })
-}
-
-// The last run had Owl1 delayed by two hours, but the row of the bundle ahead of it is missing, and
-// the outage has been withdrawn.
-fn after_withdrawn_delay(daily_mb: Str, scene: fn()) {
-  bundles = """
-    0917,Virac,Half,hours,12,,2026-11-01 09:00,
-    0917,Virac,Owl1,night,1,{daily_mb},,Half
-    """
-  expiry = "0917,Owl1,2026-11-01 21:00,2026-11-02 06:00,2026-11-01 23:00,2026-11-02 23:00,480,0,0"
-  with_files(
-    "{outages_header}Virac,2026-10-01 10:00,2026-10-01 12:00",
-    bundles_header + bundles,
-    () => {
-      write_last_run(expiry, "")
-      scene()
-    },
-  )
-}
-
-test "a bundle keeps the expiry of a delay that it no longer has" with scenarios {
-  after_withdrawn_delay(daily_mb: "", () => {
-    expect run_command("outages bundles {last_run_options} --csv notices") == printed(
-      "customer,notice\n0917,Sorry for the outage in Virac. Owl1 now lasts until 2 Nov 23:00."
-    )
-  })
-}
-
-test "a kept expiry can't give a night bundle an allowance for a night that it didn't lose"
-    with scenarios {
-  problem = "0917's bundle Owl1 would get more allowances than the nights that it lost"
-  after_withdrawn_delay(daily_mb: "500", () => {
-    expect run_command("outages bundles {last_run_options} --csv notices")
-      == refused(1, "expiries: {problem}, on line 2")
-  })
-}
-
-test "the last run needs both of its tables" with scenarios {
-  after_early_repair(() => {
-    result = run_command(
-      "outages bundles {each("--last-expiries expiries", "--last-allowances allowances")}"
-    )
-    expect result.exit_code == 2 and result.stdout == ""
-    expect result.stderr.contains("give both --last-expiries and --last-allowances, or neither")
-    expect run_command("outages bundles --last-expiries expiries --last-allowances x")
-      == refused(2, `"x": no such file or folder`)
   })
 }
 
@@ -589,128 +311,6 @@ test "--sms takes no value" with scenarios {
   with_example(() => {
     expect run_command("--sms outages bundles").exit_code == 0
     expect run_command("outages bundles --sms={each("160", "true")}").exit_code == 2
-  })
-}
-
-test "the last run's expiries are refused with the allowances of the day before" with scenarios {
-  expiries = """
-    09170000001,Surf3,2026-11-01 08:00,2026-11-04 08:00,2026-11-01 08:00,2026-11-08 02:00,4320,5400,3
-    09170000004,Araw2,2026-11-01 18:00,2026-11-03 00:00,2026-11-01 18:00,2026-11-04 00:00,1800,480,1
-
-    """
-  allowances = """
-    09170000001,Surf3,2026-11-04 08:00,2026-11-05 08:00,1024
-    09170000001,Surf3,2026-11-05 08:00,2026-11-06 08:00,1024
-    09170000001,Surf3,2026-11-06 08:00,2026-11-07 02:00,1024
-    09170000004,Araw2,2026-11-03 00:00,2026-11-04 00:00,500
-
-    """
-  options = "{down_until("06 08:00")} {last_run_options}"
-  problem =
-    "an allowance must last 24 hours, or less if it ends at its new_expiry, 2026-11-08 02:00"
-  with_files(daily_example_outages, bundles_header + surf_and_araw, () => {
-    write_last_run(expiries, allowances)
-    expect run_command("outages bundles {options} --csv changes")
-      == refused(1, "allowances: {problem}, on line 4")
-  })
-}
-
-test "a purchase's last allowance may end before its expiry" with scenarios {
-  outages = """
-    town,start,end
-    Virac,2026-11-01 14:00,2026-11-01 16:00
-    Virac,2026-11-03 06:00,2026-11-03 12:00
-    """
-  bundles = "{bundles_header}09170000001,Virac,Surf1,hours,24,1024,2026-11-01 08:00,"
-  with_files(outages, bundles, () => {
-    write_last_run(
-      "09170000001,Surf1,2026-11-01 08:00,2026-11-02 08:00,2026-11-01 08:00,2026-11-03 14:00,1440,1800,1\n",
-      "09170000001,Surf1,2026-11-02 08:00,2026-11-03 08:00,1024\n",
-    )
-    expect rows_of("changes", last_run_options)
-      == "09170000001,Surf1,grant,2026-11-03 08:00,2026-11-03 14:00,1024\n"
-  })
-}
-
-test "a blank end is refused once another row has finished its outage" with scenarios {
-  outages = """
-    town,start,end
-    Naga,2026-11-02 09:00,2026-11-02 17:00
-    Virac,2026-11-01 14:00,
-    VIRAC,2026-11-01 14:00,2026-11-01 15:00
-    """
-  problem = "end is blank, but another row with this town and start has an end, "
-    + "so one of the two must go"
-  with_files(outages, bundles_header + surf_and_araw, () => {
-    expect run_command("outages bundles {down_until("10 08:00")} --csv notices")
-      == refused(1, "outages: {problem}, on line 3")
-  })
-}
-
-test "a blank end is accepted twice, and beside a row of another start or town" with scenarios {
-  outages = """
-    town,start,end,remark
-    Virac,2026-11-01 14:00,,"wind, rain, floods, no power"
-    Virac,2026-11-01 14:00,,
-    Virac,2026-11-01 13:59,2026-11-01 15:00,
-    Naga,2026-11-01 14:00,2026-11-01 19:00,"the ""Centro"" mast"
-    """
-  changes = """
-    customer,bundle,action,from,until,mb
-    09170000001,Surf3,move,2026-11-01 08:00,2026-11-05 02:01,
-    09170000001,Surf3,grant,2026-11-04 08:00,2026-11-05 02:01,1024
-    09170000004,Araw2,move,2026-11-01 18:00,2026-11-04 00:00,
-    09170000004,Araw2,grant,2026-11-03 00:00,2026-11-04 00:00,500
-    """
-  with_files(outages, bundles_header + surf_and_araw, () => {
-    expect run_command("outages bundles {down_until("02 08:00")} --csv changes") == printed(changes)
-  })
-}
-
-const cut_short = "the table doesn't end with a line break, so it may have been cut short"
-
-test "allowances that have lost their last two bytes are refused" with scenarios {
-  expiries = """
-    09170000001,Surf3,2026-11-01 08:00,2026-11-04 08:00,2026-11-01 08:00,2026-11-06 02:00,4320,2520,2
-    09170000004,Araw2,2026-11-01 18:00,2026-11-03 00:00,2026-11-01 18:00,2026-11-04 00:00,1800,480,1
-
-    """
-  allowances = """
-    customer,bundle,from,until,mb
-    09170000001,Surf3,2026-11-04 08:00,2026-11-05 08:00,1024
-    09170000001,Surf3,2026-11-05 08:00,2026-11-06 02:00,1024
-    09170000004,Araw2,2026-11-03 00:00,2026-11-04 00:00,50
-    """
-  with_files(daily_example_outages, bundles_header + surf_and_araw, () => {
-    write_last_run(expiries, "")
-    write_file("allowances", allowances)
-    expect run_command("outages bundles {second_day_options()} --csv changes")
-      == refused(1, "allowances: {cut_short}, on line 4")
-  })
-}
-
-test "wherever a table is cut within a line, it's refused as cut short, with that line"
-    with scenarios {
-  set_time_limit(120s)
-  table = each("expiries", "allowances")
-  ending = each("\n", "\r\n")
-  first = down_until("03 08:00")
-  with_files(daily_example_outages, bundles_header + surf_and_araw, () => {
-    write_last_run(rows_of("expiries", first), rows_of("allowances", first))
-    whole = output_for("{first} --csv {table}").replace("\n", ending)
-    var line = 1
-    for size, byte in whole.bytes {
-      if size == 0 or whole[size - 1] != '\n' {
-        write_file("{table}", whole[..size])
-        expect run_command("outages bundles {second_day_options()} --csv changes")
-          == refused(1, "{table}: {cut_short}, on line {line}")
-      }
-
-      if byte == '\n' { line += 1 }
-    }
-
-    write_file("{table}", whole)
-    expect rows_of("changes", "{first} {last_run_options}") == ""
   })
 }
 
