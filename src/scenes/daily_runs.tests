@@ -77,7 +77,16 @@ test "what was told stands, and the next in the queue is still owed its minutes"
 }
 
 test "a bundle keeps the expiry of a delay that it no longer has" with scenarios {
+  report = """
+    0917, Virac
+      Half: unchanged, expires 2026-11-01 21:00
+      Owl1: delayed
+        was  2026-11-01 21:00 to 2026-11-02 06:00
+        now  2026-11-01 21:00 to 2026-11-02 23:00
+      Notice: Sorry for the outage in Virac. Owl1 now lasts until 2 Nov 23:00.
+    """
   after_withdrawn_delay(daily_mb: "", () => {
+    expect run_command("outages bundles {last_run_options}") == printed(report)
     expect run_command("outages bundles {last_run_options} --csv notices") == printed(
       "customer,notice\n0917,Sorry for the outage in Virac. Owl1 now lasts until 2 Nov 23:00."
     )
@@ -94,6 +103,22 @@ test "the last run's allowances are canceled in order, if the bundle now has non
     expect rows_of("changes", last_run_options)
       == "0917,Surf2,cancel,{days[0]}\n0917,Surf2,cancel,{days[1]}\n"
   })
+}
+
+test "an allowance whose size is corrected is canceled, and granted anew" with scenarios {
+  day = "2026-11-02 08:00,2026-11-02 14:00"
+  with_files(
+    virac_outage,
+    "{bundles_header}091,Virac,Surf1,hours,24,1024,2026-11-01 08:00,",
+    () => {
+      write_last_run(
+        "091,Surf1,2026-11-01 08:00,2026-11-02 08:00,2026-11-01 08:00,2026-11-02 14:00,1440,360,1",
+        "091,Surf1,{day},500",
+      )
+      expect rows_of("changes", last_run_options)
+        == "091,Surf1,cancel,{day},500\n091,Surf1,grant,{day},1024\n"
+    },
+  )
 }
 
 test "a longer delay cancels an allowance whose day is now a sold one" with scenarios {

@@ -4,7 +4,7 @@ import ../main {
   daily_example_outages, down_until, last_run_options, output_for, refused, rows_of, with_files,
   write_last_run,
 }
-import ../samples { bundles_header }
+import ../samples { allowances_header, bundles_header, expiries_header, outages_header }
 import ./fixtures {
   after_early_repair, after_withdrawn_delay, on_second_day, second_day_options, surf_allowance,
   surf_and_araw, surf_and_chat, surf_and_chat_expiries,
@@ -86,7 +86,7 @@ test "a kept expiry can't give a night bundle an allowance for a night that it d
     with scenarios {
   problem = "0917's bundle Owl1 would get more allowances than the nights that it lost"
   after_withdrawn_delay(daily_mb: "500", () => {
-    expect run_command("outages bundles {last_run_options} --csv notices")
+    expect run_command("outages bundles {last_run_options} --csv {each("notices", "changes")}")
       == refused(1, "expiries: {problem}, on line 2")
   })
 }
@@ -135,5 +135,53 @@ test "wherever a table is cut within a line, it's refused as cut short, with tha
 
     write_file("{table}", whole)
     expect rows_of("changes", "{first} {last_run_options}") == ""
+  })
+}
+
+// Every file starts out wrong, and each step mends just the mistake that was named.
+test "of several mistakes, the one that's named is always the same" with scenarios {
+  surf = "091,Virac,Surf1,hours,24,500,2026-11-01 08:00,\n"
+  queue = "091,Virac,Half,hours,12,,2026-11-01 09:00,\n091,Virac,Owl1,night,1,500,,Half\n"
+  circle = "091,Virac,Chat1,hours,24,,,Call1\n091,Virac,Call1,hours,24,,,Chat1\n"
+  resold = surf.replace(",24,", ",48,")
+  expiries = expiries_header + """
+    091,Owl1,2026-11-01 21:00,2026-11-02 06:00,2026-11-01 23:00,2026-11-02 23:00,480,0,0
+    091,Surf1,2026-11-01 08:00,2026-11-02 08:00,2026-11-01 08:00,2026-11-02 14:00,1440,360,1
+    """
+  allowances = "{allowances_header}091,Surf1,2026-11-02 08:00,2026-11-02 14:00,500\n"
+  run = "outages bundles {last_run_options} --csv changes"
+  with_files("town,start\n", bundles_header + resold + circle + queue, () => {
+    write_file("expiries", expiries)
+    expect run_command(run) == refused(1, `outages: the header has no column "end", on line 1`)
+
+    write_file("outages", outages_header)
+    expect run_command(run) == refused(1, "expiries: {cut_short}, on line 3")
+
+    // Neither of the next two is hidden by allowances that are missing, or cut short.
+    write_file("expiries", "{expiries}\n")
+    is_missing = each(true, false)
+    if not is_missing { write_file("allowances", allowances.trim_suffix("0\n")) }
+    expect run_command(run)
+      == refused(1, "bundles: Chat1 never starts, since its queue is a circle, on line 3")
+
+    write_file("bundles", bundles_header + resold + queue)
+    sale = "the bundles now give 091's bundle Surf1 an old_expiry of 2026-11-03 08:00"
+    expect run_command(run) == refused(1, "expiries: {sale}, on line 3")
+
+    write_file("bundles", bundles_header + surf + queue)
+    expect run_command(run)
+      == if is_missing {
+        refused(2, `"allowances": no such file or folder`)
+      } else {
+        refused(1, "allowances: {cut_short}, on line 2")
+      }
+
+    write_file("allowances", allowances_header)
+    count = "restored_days is 1, but 091's bundle Surf1 has 0 allowance rows"
+    expect run_command(run) == refused(1, "expiries: {count}, on line 3")
+
+    write_file("allowances", allowances)
+    nights = "091's bundle Owl1 would get more allowances than the nights that it lost"
+    expect run_command(run) == refused(1, "expiries: {nights}, on line 2")
   })
 }

@@ -1,6 +1,6 @@
 // What one run prints, in the report and the tables.
 import server/scenarios { CommandResult, run_command }
-import ../main { printed, with_example, with_files }
+import ../main { printed, with_example, rows_of, with_files }
 import ../samples { bundles_header, header_with_ids, outages_header }
 import ./fixtures { virac_outage }
 
@@ -43,6 +43,27 @@ test "--night sets the hours in which night bundles work" with scenarios {
       "09170000002,Owl2,2026-11-01 20:00,2026-11-03 05:00,2026-11-01 20:00,2026-11-04 00:30,600,30,1\n"
     )
     expect run_command("outages bundles --night 22:00-30:00").exit_code == 2
+  })
+}
+
+test "a night bundle loses the overlapping reports in its own night once, and no others"
+    with scenarios {
+  outages = """
+    Virac,2026-11-01 10:00,2026-11-01 16:00
+    Virac,2026-11-02 01:00,2026-11-02 03:00
+    Virac,2026-11-02 02:00,2026-11-02 04:00
+    Virac,2026-11-03 01:00,2026-11-03 01:30
+    """
+  bundles = """
+    091,Virac,Owl1,night,1,500,2026-11-01 08:00,
+    092,Virac,Surf1,hours,24,,2026-11-01 08:00,
+    """
+  expiries = """
+    091,Owl1,2026-11-01 08:00,2026-11-02 05:00,2026-11-01 08:00,2026-11-03 03:30,300,210,1
+    092,Surf1,2026-11-01 08:00,2026-11-02 08:00,2026-11-01 08:00,2026-11-02 17:00,1440,540,0
+    """
+  with_files(outages_header + outages, bundles_header + bundles, () => {
+    expect rows_of("expiries", "--night 00:00-05:00") == "{expiries}\n"
   })
 }
 

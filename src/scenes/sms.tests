@@ -194,6 +194,21 @@ test "a second text has its own row in the table, and its own line in the report
   })
 }
 
+test "further texts go on numbering a promo, and count the purchase that didn't change"
+    with scenarios {
+  var bundles = "{header_with_ids}091,Virac,Go,hours,24,,2026-10-31 08:00,,T0\n"
+  for at in 1..=6 { bundles.add("091,Virac,Go,hours,24,,,T{at - 1},T{at}\n") }
+  notices = """
+    customer,notice
+    091,Go #2 lasts until 2 Nov 11:00. Go #3 lasts until 3 Nov 11:00. Go #4 lasts until 4 Nov 11:00. Go #5 lasts until 5 Nov 11:00. Go #6 lasts until 6 Nov 11:00.
+    091,Go #7 lasts until 7 Nov 11:00. Repairs are still going on.
+    """
+  with_files(unrepaired_outage, bundles, () => {
+    expect run_command("outages bundles --sms {down_until("01 17:00")} --csv notices")
+      == printed(notices)
+  })
+}
+
 test "a notice that nothing changed keeps its opening, and loses its closing" with scenarios {
   town = "Barangay San Isidro Village in the Municipality of Virac in Catanduanes"
   bundles = "{bundles_header}09170000001,{town},Surf1,hours,24,,2026-10-30 08:00,"

@@ -1,6 +1,6 @@
 // Which towns are the same, and the warnings about those that are in just one file.
 import server/scenarios { CommandResult, run_command }
-import ../main { example_bundles, example_outages, example_report, with_files }
+import ../main { example_bundles, example_outages, example_report, rows_of, with_files }
 import ../samples { bundles_header, outages_header }
 import ./fixtures { virac_outage }
 
@@ -94,4 +94,25 @@ test "a town is the same with a doubled space or an invisible character" with sc
       )
     },
   )
+}
+
+test "a province column is ignored, so towns of the same name are one" with scenarios {
+  outages = """
+    \u{feff}Start,End,Town,Province
+    2026-11-01T14:00,2026-11-01T20:00,San Andres,Catanduanes
+    2026-11-01T09:00,2026-11-01T10:00,San Jose,Camarines Sur
+    """
+  bundles = """
+    \u{feff}{bundles_header.trim()},province
+    091,SAN  ANDRES,Surf1,hours,24,500,2026-11-01 08:00,,Catanduanes
+    092,San Andres,Araw1,midnight,1,300,2026-11-01 08:00,,Romblon
+    """
+  allowances = """
+    091,Surf1,2026-11-02 08:00,2026-11-02 14:00,500
+    092,Araw1,2026-11-02 00:00,2026-11-03 00:00,300
+    """
+  warning = "extend-bundles: warning: \"San Jose\" has outages but no customers\n"
+  with_files(outages.replace("\n", "\r\n"), bundles.replace("\n", "\r\n"), () => {
+    expect rows_of("allowances", "", warning) == "{allowances}\n"
+  })
 }
