@@ -1,4 +1,5 @@
 import ./samples { allowances_header, as_printed, at, expiries_header, line_break_refusal, span }
+import ./terms { Allowance }
 
 const surf =
   "0917,Surf2,2026-11-01 08:00,2026-11-03 08:00,2026-11-01 08:00,2026-11-05 02:00,2880,2520,2"
@@ -7,11 +8,12 @@ const surf =
 const first_day = "0917,Surf2,2026-11-03 08:00,2026-11-04 08:00,1024"
 const second_day = "0917,Surf2,2026-11-04 08:00,2026-11-05 02:00,1024"
 
-fn read_tables(expiries: [Str], allowances: [Str]) -> LastRun {
-  var last_run = LastRun.parse(as_printed(expiries_header, expiries))
-  last_run.add_allowances(as_printed(allowances_header, allowances))
-  last_run.check_counts()
-  last_run
+// Takes the steps that need no bundles. The rest are tried in scenes/last_run_refusals.tests.
+fn read_tables(expiry_rows: [Str], allowance_rows: [Str]) -> Map<(Text, Text), Terms> {
+  expiries = LastExpiries.parse(as_printed(expiries_header, expiry_rows))
+  told = last_allowances.parse(as_printed(allowances_header, allowance_rows), expiries)
+  check_counts(expiries, told)
+  told
 }
 
 fn refusal(expiries: [Str], allowances: [Str]) -> Text {
@@ -20,7 +22,7 @@ fn refusal(expiries: [Str], allowances: [Str]) -> Text {
 }
 
 test "allowances go to their own customer's purchase, in whatever order they come" {
-  last_run = read_tables(
+  told = read_tables(
     [surf.replace("0917", "0918"), surf],
     [
       second_day,
@@ -29,7 +31,7 @@ test "allowances go to their own customer's purchase, in whatever order they com
       first_day,
     ],
   )
-  expect last_run.entries[("0917", "Surf2")].terms == Terms {
+  expect told[("0917", "Surf2")] == Terms {
     period: span("01 08:00", "05 02:00"),
     allowances: Map.of_pairs([
       (at("03 08:00"), Allowance { until: at("04 08:00"), mb: 1024 }),
@@ -40,7 +42,7 @@ test "allowances go to their own customer's purchase, in whatever order they com
 
 test "a table needs its header, but no rows" {
   expect refusal([], []) == "accepted"
-  expect LastRun.parse("\n") fails sheet.Invalid {
+  expect LastExpiries.parse("\n") fails sheet.Invalid {
     message: `the header has no column "customer", on line 1`,
   }
 }

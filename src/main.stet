@@ -4,7 +4,8 @@ import csv
 import io
 import system
 import ./customers
-import ./last_run { LastRun }
+import ./last_expiries { LastExpiries }
+import ./last_run { LastRun, Refusal }
 import ./outages { Outages }
 import ./report
 import ./settlement { Settlement, settle }
@@ -42,18 +43,53 @@ Options is cli.Cli {
   table as "--csv"
 }
 
-data Failure { exit_code: u8, message: Text }
+data LastRunFiles { expiries: cli.File, allowances: cli.File }
 
-fn read_file<T: Owned>(file: cli.File, parse: fn(Str) -> T fails Invalid) -> T {
-  text = io.read_text(file.path()) catch e { fail Failure { exit_code: 2, message: "{e}" } }
-  blame(file, () => parse(text))
+fn Options.last_run_files(self) -> LastRunFiles? {
+  LastRunFiles { expiries: try @last_expiries, allowances: try @last_allowances }
 }
 
-// Reports a failure as a mistake in this file.
-fn blame<T: Owned>(file: cli.File, work: fn() -> T fails Invalid) -> T {
-  work() catch e {
-    fail Failure { exit_code: 1, message: "{file}: {e.message}" }
+data Failure { exit_code: u8, message: Text }
+
+fn mistake_in(file: cli.File, mistake: Invalid) -> Failure {
+  Failure { exit_code: 1, message: "{file}: {mistake.message}" }
+}
+
+fn read_text(file: cli.File) -> Text {
+  io.read_text(file.path()) catch e { fail Failure { exit_code: 2, message: "{e}" } }
+}
+
+fn read_file<T: Owned>(file: cli.File, parse: fn(Str) -> T fails Invalid) -> T {
+  text = read_text(file)
+  parse(text) catch e { fail mistake_in(file, e) }
+}
+
+fn settle_everyone(options: Options, outages: Outages, expiries: LastExpiries) -> List<Settlement> {
+  read_file(options.bundles, text => {
+    customers.parse(text).map(customer => settle(customer, outages, options.night, expiries))
+  })
+}
+
+fn settle_after_last_run(
+  options: Options,
+  outages: Outages,
+  files: LastRunFiles,
+) -> (List<Settlement>, LastRun) {
+  expiries = read_file(files.expiries, text => LastExpiries.parse(text))
+  settlements = settle_everyone(options, outages, expiries)
+  last_run = LastRun.of(
+    expiries,
+    settlements,
+    options.night,
+    () => read_text(files.allowances),
+  ) catch Refusal(refusal) {
+    fail match refusal {
+      :in_expiries(mistake) => mistake_in(files.expiries, mistake)
+      :in_allowances(mistake) => mistake_in(files.allowances, mistake)
+    }
   }
+
+  (settlements, last_run)
 }
 
 fn print_table(table: Table, settlements: [Settlement], last_run: LastRun, is_sms: Bool) {
@@ -134,41 +170,26 @@ fn run(options: Options) {
       and settlements.size == everyone.size
       and if options.last_expiries is none {
         every at, customer in everyone {
-          settlements[at] == settle(customer, storm, options.night, LastRun.absent())
+          settlements[at] == settle(customer, storm, options.night, LastExpiries.empty())
         }
       } else {
-        last LastRun.parse returned told and every at, customer in everyone {
+        last LastExpiries.parse returned told and every at, customer in everyone {
           settlements[at] == settle(customer, storm, options.night, told)
         }
       }
   }
 
-  // Nothing is printed from a last run until all of it has been read and checked.
-  claim before print_results(settlements, _, _, _) {
+  // If a last run is given, nothing is printed until it has been checked against these results.
+  claim before print_results(settlements, _, last_run, _) {
     options.last_expiries is none
-      or (LastRun.check_sales(_, settlements) returned _
-        and LastRun.add_allowances returned _
-        and LastRun.check_counts returned _
-        and LastRun.check_nights(_, settlements, options.night) returned _)
+      or (last LastExpiries.parse returned told
+        and LastRun.of(told, settlements, options.night, _) returned last_run)
   }
-
-  claim before LastRun.check_counts(_) { LastRun.add_allowances returned _ }
 
   outages = read_file(options.outages, text => Outages.parse(text, options.down_until))
-  var last_run = match options.last_expiries {
-    some(file) => read_file(file, text => LastRun.parse(text))
-    none => LastRun.absent()
-  }
-
-  settlements = read_file(options.bundles, text => {
-    customers.parse(text).map(customer => settle(customer, outages, options.night, last_run))
-  })
-
-  if (options.last_expiries, options.last_allowances) is (some(expiries), some(allowances)) {
-    blame(expiries, () => last_run.check_sales(settlements))
-    read_file(allowances, text => last_run.add_allowances(text))
-    blame(expiries, () => last_run.check_counts())
-    blame(expiries, () => last_run.check_nights(settlements, options.night))
+  (settlements, last_run) = match options.last_run_files() {
+    some(files) => settle_after_last_run(options, outages, files)
+    none => (settle_everyone(options, outages, LastExpiries.empty()), LastRun.absent())
   }
 
   warn(towns.unmatched(outages, settlements.map(settlement => settlement.town)))

@@ -1,5 +1,5 @@
 import ./customers
-import ./last_run { LastRun }
+import ./last_expiries { LastExpiries }
 import ./outages { Outages }
 import ./samples { bundles_header, outages_header }
 import ./settlement { settle }
@@ -8,7 +8,7 @@ fn settled(town: Str, bundles: [Str], outage: Str) -> Settlement {
   rows = bundles.map(bundle => "0917,{town},{bundle}").join("\n")
   customers = customers.parse(bundles_header + rows)
   outages = Outages.parse("{outages_header}{town},{outage}")
-  settle(customers[0], outages, samples.night, LastRun.absent())
+  settle(customers[0], outages, samples.night, LastExpiries.empty())
 }
 
 fn notice_for(bundles: [Str], outage: Str) -> Text { in_full(settled("Virac", bundles, outage)) }

@@ -2,11 +2,11 @@
 import ./customers { Customer }
 import ./downtime { Span }
 import ./extension { Extension }
-import ./last_run { LastRun }
+import ./last_expiries { LastExpiries }
 import ./outages { Outages }
 import ./promise { Promise, is_due }
 import ./queue { Bundle, Queue }
-import ./sheet { Invalid }
+import ./sheet { Invalid, purchase }
 import ./window { Window }
 
 pub data Outcome { bundle: Bundle, extension: Extension }
@@ -20,7 +20,7 @@ pub fn settle(
   customer: Customer,
   outages: Outages,
   night: Window,
-  last_run: LastRun,
+  expiries: LastExpiries,
 ) -> Settlement {
   claim if fails { Queue.extend failed _ }
   claim if succeeds {
@@ -41,7 +41,7 @@ pub fn settle(
       queue => queue.extend(
         night,
         outages.in_town(customer.town),
-        last_run.promises(customer.id, queue),
+        expiries.promises(customer.id, queue),
       )
     )
   }
@@ -50,7 +50,7 @@ pub fn settle(
   claim if succeeds {
     every outcome in result.outcomes {
       outcome.is_due(
-        last_run.promise(customer.id, outcome.bundle.id),
+        expiries.promise(customer.id, outcome.bundle.id),
         night,
         outages.in_town(customer.town).spans,
       )
@@ -67,12 +67,12 @@ pub fn settle(
       each => each.extend(
         night,
         outages.in_town(customer.town),
-        last_run.promises(customer.id, each),
+        expiries.promises(customer.id, each),
       )
     )
 
-    extensions = queue.extend(night, downtime, last_run.promises(customer.id, queue)) catch e {
-      fail Invalid { message: "{customer.id}'s bundle {e.bundle} would end after the year 9999" }
+    extensions = queue.extend(night, downtime, expiries.promises(customer.id, queue)) catch e {
+      fail Invalid { message: "{purchase(customer.id, e.bundle)} would end after the year 9999" }
     }
 
     spec earlier = outcomes

@@ -72,3 +72,14 @@ fn first_mistake(text: Str, problem: csv.ParseError) -> Invalid {
 fn line_break(line: Int) -> Invalid {
   invalid(line, "a cell can't hold a line break, since a stray quote could hide rows in it")
 }
+
+// A run ends every line that it prints, and a row that has lost its end may still look good.
+pub fn refuse_if_cut_short(table: Str) {
+  if not table.ends_with("\n") {
+    problem = "the table doesn't end with a line break, so it may have been cut short"
+    fail invalid(table.count("\n") + 1, problem)
+  }
+}
+
+// How a message names a purchase.
+pub fn purchase(customer: Str, id: Str) -> Text { "{customer}'s bundle {id}" }
