@@ -1,5 +1,7 @@
 // What to apply to a purchase, to take it from the terms that it was last told to its present ones.
 import ./downtime { Span }
+import ./last_run { LastRun }
+import ./settlement { Outcome }
 import ./terms { Allowance, Terms }
 
 // As in `Terms`, each allowance is under the minute at which it starts.
@@ -33,7 +35,16 @@ spec fn Changes.turn(self, from: Int, last: Allowance?, wanted: Allowance?) -> B
   }
 }
 
-pub fn Changes.between(last: Terms, now: Terms) -> Changes {
+// A purchase counts as told its sold times if there's no last run, or that has no row for it.
+pub fn Changes.since(last_run: LastRun?, customer: Str, outcome: Outcome) -> Changes {
+  now = Terms.of(outcome.bundle.plan, outcome.extension)
+  match last_run?.terms(customer, outcome.bundle.id) {
+    some(last) => Changes.between(last, now)
+    none => Changes.between(Terms { period: outcome.extension.sold }, now)
+  }
+}
+
+fn Changes.between(last: Terms, now: Terms) -> Changes {
   // Applying them leaves exactly the present terms.
   claim (result.moved else last.period) == now.period
   claim every from: Int {

@@ -1,17 +1,16 @@
 // What each purchase was last told, once both of the last run's tables have passed every check.
 import ./allowance { is_day_of }
 import ./calendar
-import ./changes { Changes }
 import ./extension { Extension }
 import ./last_allowances
 import ./last_expiries { Entry, LastExpiries }
-import ./settlement { Outcome, Settlement }
+import ./settlement { Settlement }
 import ./sheet { Invalid, purchase }
 import ./terms { Terms }
 import ./window { Window }
 
 // Each purchase is under its customer and its id.
-pub type LastRun { is_given: Bool, told: Map<(Text, Text), Terms> }
+pub type LastRun { told: Map<(Text, Text), Terms> }
   // No allowance is believed that a run with these times couldn't have given.
   claim every _, terms in @told {
     every from, allowance in terms.allowances { is_day_of(terms.period, from, allowance.until) }
@@ -19,8 +18,6 @@ pub type LastRun { is_given: Bool, told: Map<(Text, Text), Terms> }
 
 // A mistake, and the table that it's in.
 pub type Refusal = in_expiries(Invalid) | in_allowances(Invalid)
-
-pub fn LastRun.absent() -> LastRun { LastRun { is_given: false, told: Map() } }
 
 // The settlements are those that were made with these expiries. The order of the steps decides
 // which of several mistakes is named, and that includes allowances that can't be read at all, so
@@ -44,23 +41,10 @@ pub fn LastRun.of<E>(
   told = last_allowances.parse(text, expiries) catch e { fail Refusal.in_allowances(e) }
   check_counts(expiries, told) catch e { fail Refusal.in_expiries(e) }
   check_nights(expiries, settlements, night) catch e { fail Refusal.in_expiries(e) }
-  LastRun { is_given: true, told }
+  LastRun { told }
 }
 
-// A purchase that has no expiry row counts as told its sold times.
-pub fn LastRun.changes(self, customer: Str, outcome: Outcome) -> Changes {
-  now = Terms.of(outcome.bundle.plan, outcome.extension)
-  match @told.get((customer, outcome.bundle.id)) {
-    some(last) => Changes.between(last, now)
-    none => Changes.between(Terms { period: outcome.extension.sold }, now)
-  }
-}
-
-// Everyone is texted on a first run. After that, only those who have something to apply are.
-pub fn LastRun.should_text(self, settlement: Settlement) -> Bool {
-  not @is_given
-    or settlement.outcomes.any(outcome => not @changes(settlement.customer, outcome).is_empty())
-}
+pub fn LastRun.terms(self, customer: Str, id: Str) -> read Terms? { @told.get((customer, id)) }
 
 // Refuses an expiry row that isn't about one of these purchases, as it was sold.
 fn check_sales(expiries: LastExpiries, settlements: [Settlement]) {

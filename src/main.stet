@@ -74,7 +74,7 @@ fn settle_after_last_run(
   options: Options,
   outages: Outages,
   files: LastRunFiles,
-) -> (List<Settlement>, LastRun) {
+) -> (List<Settlement>, LastRun?) {
   expiries = read_file(files.expiries, text => LastExpiries.parse(text))
   settlements = settle_everyone(options, outages, expiries)
   last_run = LastRun.of(
@@ -92,7 +92,7 @@ fn settle_after_last_run(
   (settlements, last_run)
 }
 
-fn print_table(table: Table, settlements: [Settlement], last_run: LastRun, is_sms: Bool) {
+fn print_table(table: Table, settlements: [Settlement], last_run: LastRun?, is_sms: Bool) {
   claim if succeeds {
     io.printed()
       == "{table.header}\n".bytes
@@ -118,7 +118,7 @@ fn print_report(first: Settlement, rest: [Settlement], is_sms: Bool) {
   })
 }
 
-fn print_results(settlements: [Settlement], table: Table?, last_run: LastRun, is_sms: Bool) {
+fn print_results(settlements: [Settlement], table: Table?, last_run: LastRun?, is_sms: Bool) {
   // It prints each customer once, in order, and nothing else.
   claim if succeeds and table is some(chosen) {
     io.printed()
@@ -179,17 +179,21 @@ fn run(options: Options) {
       }
   }
 
-  // If a last run is given, nothing is printed until it has been checked against these results.
+  // There's a last run only if one was given, and it has been checked against these results.
   claim before print_results(settlements, _, last_run, _) {
-    options.last_expiries is none
-      or (last LastExpiries.parse returned told
-        and LastRun.of(told, settlements, options.night, _) returned last_run)
+    if options.last_expiries is none {
+      last_run is none
+    } else {
+      last LastExpiries.parse returned told
+        and last LastRun.of(told, settlements, options.night, _) returned checked
+        and last_run == checked
+    }
   }
 
   outages = read_file(options.outages, text => Outages.parse(text, options.down_until))
   (settlements, last_run) = match options.last_run_files() {
     some(files) => settle_after_last_run(options, outages, files)
-    none => (settle_everyone(options, outages, LastExpiries.empty()), LastRun.absent())
+    none => (settle_everyone(options, outages, LastExpiries.empty()), none)
   }
 
   warn(towns.unmatched(outages, settlements.map(settlement => settlement.town)))

@@ -1,8 +1,18 @@
 // The short message that tells a customer what has changed.
 import time
 import ./calendar { Minute, minutes_per_day, minutes_per_hour }
+import ./changes { Changes }
+import ./last_run { LastRun }
 import ./settlement { Outcome, Settlement }
 import ./sms { Sentence }
+
+// Everyone is texted on a first run. After that, only those who have something to apply are.
+pub fn should_text(settlement: Settlement, last_run: LastRun?) -> Bool {
+  last_run is none
+    or settlement.outcomes.any(
+      outcome => not Changes.since(last_run, settlement.customer, outcome).is_empty()
+    )
+}
 
 // What the customer is sent. That's one text, unless one SMS can't name all that has changed.
 pub fn texts(settlement: Settlement, is_sms: Bool) -> List<Text> {

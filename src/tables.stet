@@ -14,7 +14,7 @@ pub table Table | header: Str {
 }
 
 // One customer's rows.
-pub fn Table.rows(self, settlement: Settlement, last_run: LastRun, is_sms: Bool) -> Text {
+pub fn Table.rows(self, settlement: Settlement, last_run: LastRun?, is_sms: Bool) -> Text {
   claim if self == :notices {
     write_notices.calls.size == 1 and write_notices(_, settlement, last_run, is_sms) called
   }
@@ -30,7 +30,7 @@ pub fn Table.rows(self, settlement: Settlement, last_run: LastRun, is_sms: Bool)
   writer.take_text()
 }
 
-pub proof fn sms_changes_only_notices(table: Table, settlement: Settlement, last_run: LastRun) {
+pub proof fn sms_changes_only_notices(table: Table, settlement: Settlement, last_run: LastRun?) {
   require table != :notices
 
   claim table.rows(settlement, last_run, true) == table.rows(settlement, last_run, false)
@@ -76,12 +76,17 @@ fn write_allowances(edit writer: csv.Writer, settlement: Settlement) {
   }
 }
 
-fn write_notices(edit writer: csv.Writer, settlement: Settlement, last_run: LastRun, is_sms: Bool) {
+fn write_notices(
+  edit writer: csv.Writer,
+  settlement: Settlement,
+  last_run: LastRun?,
+  is_sms: Bool,
+) {
   // Whether a customer is texted doesn't depend on `is_sms`.
-  claim (csv.Writer.write_row.calls.size > 0) == last_run.should_text(settlement)
+  claim (csv.Writer.write_row.calls.size > 0) == notice.should_text(settlement, last_run)
 
   // Each of their texts has one row, in order.
-  claim if last_run.should_text(settlement) {
+  claim if notice.should_text(settlement, last_run) {
     csv.Writer.write_row.calls.size == notice.texts(settlement, is_sms).size
   }
 
@@ -91,13 +96,13 @@ fn write_notices(edit writer: csv.Writer, settlement: Settlement, last_run: Last
       and cells.get(1) == text
   }
 
-  if not last_run.should_text(settlement) { return }
+  if not notice.should_text(settlement, last_run) { return }
   for text in notice.texts(settlement, is_sms) { writer.write_row([settlement.customer, text]) }
 }
 
-fn write_changes(edit writer: csv.Writer, settlement: Settlement, last_run: LastRun) {
+fn write_changes(edit writer: csv.Writer, settlement: Settlement, last_run: LastRun?) {
   for outcome in settlement.outcomes {
-    changes = last_run.changes(settlement.customer, outcome)
+    changes = Changes.since(last_run, settlement.customer, outcome)
     write_purchase_changes(edit writer, settlement.customer, outcome.bundle.id, changes)
   }
 }
