@@ -1,10 +1,13 @@
 // Finds the added days that get a daily allowance. A bundle keeps the allowances that it was sold
 // with for its first days, wherever a delay has moved those.
 import ./calendar { minutes_per_day, start_of_day }
-import ./downtime { Downtime, Span, covers }
-import ./plan { Plan }
+import ./downtime { Downtime, Span }
+import ./plan { Megabytes, Plan }
 import ./service { is_usable, rank_is_ordered, time_after_using, usable_minutes }
 import ./window { Window, rank_counts_open_minutes }
+
+// The data that's restored for one added day.
+pub data Allowance { day: Span, mb: Megabytes }
 
 // When the days that were sold are over. A midnight bundle's day is the calendar's, and any other's
 // is 24 hours from its start, which hold exactly one night's minutes.
@@ -65,38 +68,65 @@ pub spec fn is_day_with_service(
     and any minute in day.start..day.end { is_usable(window, outages, minute) }
 }
 
-// `days` has each day with service between `from` and `end`, once, and no other.
-pub spec fn are_days_with_service(
-  days: [Span],
+spec fn is_in_a_day_of(allowances: [Allowance], minute: Int) -> Bool {
+  any allowance in allowances { allowance.day.start <= minute < allowance.day.end }
+}
+
+// There's an allowance of `mb` for each day with service between `from` and `end`, and no other.
+pub spec fn are_for_days_with_service(
+  allowances: [Allowance],
+  mb: Int,
   window: Window,
   outages: [Span],
   from: Int,
   end: Int,
 ) -> Bool {
   (every minute in from..end {
-    not is_usable(window, outages, minute) or covers(days, minute)
+    not is_usable(window, outages, minute) or is_in_a_day_of(allowances, minute)
   })
-    and (every day in days { is_day_with_service(day, window, outages, from, end) })
-    and (every i in 0..days.size {
-      every j in i + 1..days.size { days[i].end <= days[j].start }
+    and (every allowance in allowances {
+      allowance.mb == mb and is_day_with_service(allowance.day, window, outages, from, end)
+    })
+    and (every i in 0..allowances.size {
+      every j in i + 1..allowances.size { allowances[i].day.end <= allowances[j].day.start }
     })
 }
 
-pub fn days_with_service(window: Window, downtime: Downtime, from: Int, end: Int) -> List<Span> {
-  claim are_days_with_service(result, window, downtime.spans, from, end)
+// The allowances of a bundle that now runs from `start` to `end`.
+pub fn restored_allowances(
+  plan: Plan,
+  night: Window,
+  downtime: Downtime,
+  start: Int,
+  end: Int,
+) -> List<Allowance> {
+  mb = plan.daily_mb else return []
+  for_days_with_service(mb, plan.window(night), downtime, end_of_sold_days(plan, start), end)
+}
+
+fn for_days_with_service(
+  mb: Megabytes,
+  window: Window,
+  downtime: Downtime,
+  from: Int,
+  end: Int,
+) -> List<Allowance> {
+  claim are_for_days_with_service(result, mb, window, downtime.spans, from, end)
   claim if end <= from { result.size == 0 }
   claim result.size == 0 or from + (result.size - 1) * 1440 < end
 
   spec outages = downtime.spans
-  var days = List<Span>(), now = from
+  var allowances = List<Allowance>(), now = from
   while now < end {
-    invariant now >= from + days.size * 1440 and (now - from).floor_mod(1440) == 0
+    invariant now >= from + allowances.size * 1440 and (now - from).floor_mod(1440) == 0
     invariant every minute in from..min(now, end) {
-      not is_usable(window, outages, minute) or covers(days, minute)
+      not is_usable(window, outages, minute) or is_in_a_day_of(allowances, minute)
     }
 
-    invariant every day in days {
-      day.end <= now and is_day_with_service(day, window, outages, from, end)
+    invariant every allowance in allowances {
+      allowance.mb == mb
+        and allowance.day.end <= now
+        and is_day_with_service(allowance.day, window, outages, from, end)
     }
 
     first_usable = time_after_using(window, downtime, now, 1) - 1
@@ -104,10 +134,10 @@ pub fn days_with_service(window: Window, downtime: Downtime, from: Int, end: Int
     if first_usable >= end { break }
     start = first_usable - (first_usable - from) % minutes_per_day
     now = start + minutes_per_day
-    days.push(Span { start, end: min(now, end) })
+    allowances.push(Allowance { day: Span { start, end: min(now, end) }, mb })
   }
 
-  days
+  allowances
 }
 
 proof fn none_is_usable(window: Window, outages: [Span], from: Int, to: Int) {

@@ -1,8 +1,9 @@
 // What to apply to a purchase, to take it from the terms that it was last told to its present ones.
+import ./allowance { Allowance }
 import ./downtime { Span }
 import ./last_run { LastRun }
 import ./settlement { Outcome }
-import ./terms { Allowance, Terms }
+import ./terms { Terms }
 
 // As in `Terms`, each allowance is under the minute at which it starts.
 pub data Changes {
@@ -25,7 +26,8 @@ spec fn Changes.turn(self, from: Int, last: Allowance?, wanted: Allowance?) -> B
   if @resized.get(from) is some(resized) {
     kept is some(held)
       and resized.mb == held.mb
-      and resized.until != held.until
+      and resized.day.start == held.day.start
+      and resized.day.end != held.day.end
       and not @granted.has(from)
       and wanted == resized
   } else if @granted.get(from) is some(granted) {
@@ -37,10 +39,10 @@ spec fn Changes.turn(self, from: Int, last: Allowance?, wanted: Allowance?) -> B
 
 // A purchase counts as told its sold times if there's no last run, or that has no row for it.
 pub fn Changes.since(last_run: LastRun?, customer: Str, outcome: Outcome) -> Changes {
-  now = Terms.of(outcome.bundle.plan, outcome.extension)
+  now = Terms.of(outcome.extension)
   match last_run?.terms(customer, outcome.bundle.id) {
     some(last) => Changes.between(last, now)
-    none => Changes.between(Terms { period: outcome.extension.sold }, now)
+    none => Changes.between(Terms.without_allowances(outcome.extension.sold), now)
   }
 }
 
@@ -58,10 +60,10 @@ fn Changes.between(last: Terms, now: Terms) -> Changes {
 
   Changes {
     moved: if now.period == last.period { none } else { now.period },
-    canceled: last.allowances.filter((from, allowance) => not now.has_same(from, allowance)),
+    canceled: last.allowances.filter((_, allowance) => not now.has_same(allowance)),
     resized: now.allowances.filter((from, allowance) => {
-      last.has_same(from, allowance) and last.allowances[from].until != allowance.until
+      last.has_same(allowance) and last.allowances[from].day.end != allowance.day.end
     }),
-    granted: now.allowances.filter((from, allowance) => not last.has_same(from, allowance)),
+    granted: now.allowances.filter((_, allowance) => not last.has_same(allowance)),
   }
 }

@@ -1,7 +1,7 @@
 // Extends one bundle by the usable time that it lost.
 import ./allowance {
-  added_days_hold_nights, are_days_with_service, days_with_service, end_of_sold_days,
-  ends_on_last_sold_day, is_day_of,
+  Allowance, added_days_hold_nights, are_for_days_with_service, end_of_sold_days,
+  ends_on_last_sold_day, is_day_of, restored_allowances,
 }
 import ./calendar { minutes_per_day }
 import ./downtime { Downtime, Span, covers }
@@ -15,8 +15,8 @@ pub data Extension {
   sold_minutes: Int,
   // The minutes that it would have worked but for an outage, until it had had its sold minutes.
   lost_minutes: Int,
-  // The added days, each of which gets one daily allowance.
-  restored_days: List<Span>,
+  // Only the restored ones, and not those that it was sold with.
+  allowances: List<Allowance>,
 }
 
 // It has the usable minutes that it would have had with no outage, and wouldn't if it ended one
@@ -40,9 +40,9 @@ pub spec fn Extension.has_its_allowances(
   window: Window,
   outages: [Span],
 ) -> Bool {
-  if plan.daily_mb is none { return @restored_days.size == 0 }
+  mb = plan.daily_mb else return @allowances.size == 0
   from = end_of_sold_days(plan, @extended.start)
-  are_days_with_service(@restored_days, window, outages, from, @extended.end)
+  are_for_days_with_service(@allowances, mb, window, outages, from, @extended.end)
 }
 
 // Counts the minutes in which an outage stopped a bundle that was still short of what it's `owed`.
@@ -77,7 +77,7 @@ pub fn extend(
   claim result.sold == plan.period(night, sold_start) and result.extended.start == start
   claim result.is_fair(plan, plan.window(night), downtime.spans)
   claim result.has_its_allowances(plan, plan.window(night), downtime.spans)
-  claim every day in result.restored_days { is_day_of(result.extended, day.start, day.end) }
+  claim every each in result.allowances { is_day_of(result.extended, each.day.start, each.day.end) }
   claim result.extended.end >= result.sold.end
   claim result.lost_minutes == minutes_lost(
     plan.window(night),
@@ -105,22 +105,22 @@ pub fn extend(
 
   // A bundle that's reported as unchanged lost nothing, and one that has changed has a reason to.
   claim (result.extended == result.sold) == (start == sold_start and result.lost_minutes == 0)
-  claim if result.extended == result.sold { result.restored_days.size == 0 }
+  claim if result.extended == result.sold { result.allowances.size == 0 }
 
   // Outages outside its hours give it nothing, as daytime ones do a night bundle.
   claim if start == sold_start and is_spared(plan.window(night), downtime.spans, result.sold) {
-    result.extended == result.sold and result.lost_minutes == 0 and result.restored_days.size == 0
+    result.extended == result.sold and result.lost_minutes == 0 and result.allowances.size == 0
   }
 
   // Nor does a night bundle gain from being delayed by them.
   claim if plan.kind == :night and is_spared(night, downtime.spans, result.extended) {
-    result.lost_minutes == 0 and result.restored_days.size == 0
+    result.lost_minutes == 0 and result.allowances.size == 0
   }
 
   // However it's delayed, it gets at most one allowance for each night, or part of one, that it
   // lost.
   claim if plan.kind == :night {
-    result.restored_days.size <= result.lost_minutes.ceil_div(night.length)
+    result.allowances.size <= result.lost_minutes.ceil_div(night.length)
   }
 
   window = plan.window(night)
@@ -161,20 +161,15 @@ pub fn extend(
   proof none_is_lost_once_whole(window, outages, sold_minutes, start, made_whole, end)
   proof rank_is_ordered(window, sold.end, made_whole - 1)
 
-  restored_days = if plan.daily_mb is none {
-    List<Span>()
-  } else {
-    days_with_service(window, downtime, end_of_sold_days(plan, start), end)
-  }
-
+  allowances = restored_allowances(plan, night, downtime, start, end)
   lost_minutes = window.open_minutes(start, made_whole) - sold_minutes
-  prove if plan.kind == :night and restored_days.size > 0 {
-    restored_days.size <= lost_minutes.ceil_div(night.length)
+  prove if plan.kind == :night and allowances.size > 0 {
+    allowances.size <= lost_minutes.ceil_div(night.length)
   } by {
-    added_days_hold_nights(night, start, plan.length, restored_days.size, end)
+    added_days_hold_nights(night, start, plan.length, allowances.size, end)
   }
 
-  Extension { sold, extended: Span { start, end }, sold_minutes, lost_minutes, restored_days }
+  Extension { sold, extended: Span { start, end }, sold_minutes, lost_minutes, allowances }
 }
 
 pub proof fn usable_minutes_grow(

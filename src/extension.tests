@@ -1,4 +1,4 @@
-import ./samples { at, down, span }
+import ./samples { at, data_for, down, span }
 
 fn extend_from(start: Str, plan: Plan, reports: [(Str, Str)]) -> Extension {
   extend(plan, samples.night, down(reports), at(start), at(start))
@@ -15,7 +15,7 @@ test "an hours bundle is extended by what it lost, counting overlaps once" {
     extended: span("01 08:00", "02 11:30"),
     sold_minutes: 1440,
     lost_minutes: 210,
-    restored_days: [],
+    allowances: [],
   }
 }
 
@@ -57,23 +57,24 @@ test "a night bundle that starts in the night still has whole nights' minutes" {
 test "each added day gets an allowance, unless it has no service" {
   plan = Plan { kind: :hours, length: 48, daily_mb: 500 }
   result = extend_from("01 08:00", plan, [("01 20:00", "04 10:00")])
-  expect result.restored_days == [span("04 08:00", "05 08:00"), span("05 08:00", "05 22:00")]
+  expect result.allowances
+    == [data_for("04 08:00", "05 08:00", 500), data_for("05 08:00", "05 22:00", 500)]
 }
 
 test "an extension within the last sold day adds no allowance" {
   plan = Plan { kind: :hours, length: 36, daily_mb: 500 }
-  expect extend_from("01 08:00", plan, [("01 10:00", "01 22:00")]).restored_days.is_empty()
+  expect extend_from("01 08:00", plan, [("01 10:00", "01 22:00")]).allowances.is_empty()
 }
 
 test "a midnight bundle's added allowance runs from midnight" {
   plan = Plan { ..two_midnights, daily_mb: 500 }
   result = extend_from("01 18:00", plan, [("02 10:00", "02 11:00")])
-  expect result.restored_days == [span("03 00:00", "04 00:00")]
+  expect result.allowances == [data_for("03 00:00", "04 00:00", 500)]
 }
 
 test "a night bundle that's only delayed gets no more allowances" {
   plan = Plan { ..two_nights, daily_mb: 500 }
   result =
     extend(plan, samples.night, down([("02 08:00", "02 12:00")]), at("01 20:00"), at("01 23:00"))
-  expect result.extended.end == at("03 23:00") and result.restored_days.is_empty()
+  expect result.extended.end == at("03 23:00") and result.allowances.is_empty()
 }

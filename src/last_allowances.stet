@@ -1,12 +1,12 @@
 // Reads the last run's allowances table, and gives each row to its purchase in the expiries.
 import csv
-import ./allowance { is_day_of }
+import ./allowance { Allowance, is_day_of }
 import ./calendar { minutes_per_day }
 import ./downtime { Span }
 import ./last_expiries { LastExpiries }
 import ./names { Name }
 import ./sheet { Time, purchase }
-import ./terms { Allowance, Terms }
+import ./terms { Terms }
 
 type Amount = Int where it > 0, "must be more than 0"
 
@@ -29,7 +29,8 @@ pub fn parse(text: Str, expiries: LastExpiries) -> Map<(Text, Text), Terms> {
     every csv.Reader.decode<AllowanceRow> returned row {
       result.get((row.customer, row.bundle)) is some(terms)
         and terms.allowances.get(row.from.minute) is some(allowance)
-        and allowance.until == row.until.minute
+        and allowance.day.start == row.from.minute
+        and allowance.day.end == row.until.minute
         and allowance.mb == row.mb
     }
   }
@@ -38,7 +39,7 @@ pub fn parse(text: Str, expiries: LastExpiries) -> Map<(Text, Text), Terms> {
   claim if succeeds {
     every key, terms in result {
       every from, allowance in terms.allowances {
-        is_day_of(terms.period, from, allowance.until)
+        is_day_of(terms.period, from, allowance.day.end)
           and any csv.Reader.decode<AllowanceRow> returned row {
             row.customer == key.0 and row.bundle == key.1 and row.from.minute == from
           }
@@ -47,7 +48,7 @@ pub fn parse(text: Str, expiries: LastExpiries) -> Map<(Text, Text), Terms> {
   }
 
   sheet.refuse_if_cut_short(text)
-  var told = without_allowances(expiries)
+  var told = periods_only(expiries)
   sheet.each_row<AllowanceRow>(text, (row, line) => {
     if row.until.minute <= row.from.minute { fail sheet.invalid(line, "until must be after from") }
 
@@ -61,16 +62,16 @@ pub fn parse(text: Str, expiries: LastExpiries) -> Map<(Text, Text), Terms> {
 
     if row.misfit(terms.period) is some(problem) { fail sheet.invalid(line, problem) }
 
-    terms.allowances[row.from.minute] = Allowance { until: row.until.minute, mb: row.mb }
+    terms.add(Allowance { day: Span { start: row.from.minute, end: row.until.minute }, mb: row.mb })
   })
 
   told
 }
 
-fn without_allowances(expiries: LastExpiries) -> Map<(Text, Text), Terms> {
+fn periods_only(expiries: LastExpiries) -> Map<(Text, Text), Terms> {
   var told = Map<(Text, Text), Terms>()
   told.reserve(expiries.entries.size)
-  for key, entry in expiries.entries { told[key] = Terms { period: entry.period } }
+  for key, entry in expiries.entries { told[key] = Terms.without_allowances(entry.period) }
   told
 }
 

@@ -13,7 +13,7 @@ import ./window { Window }
 pub type LastRun { told: Map<(Text, Text), Terms> }
   // No allowance is believed that a run with these times couldn't have given.
   claim every _, terms in @told {
-    every from, allowance in terms.allowances { is_day_of(terms.period, from, allowance.until) }
+    every _, each in terms.allowances { is_day_of(terms.period, each.day.start, each.day.end) }
   }
 
 // A mistake, and the table that it's in.
@@ -133,8 +133,7 @@ fn check_nights(expiries: LastExpiries, settlements: [Settlement], night: Window
   claim succeeds == every settlement in settlements {
     every outcome in settlement.outcomes {
       if outcome.bundle.plan.kind == :night {
-        outcome.extension.restored_days.size
-          <= outcome.extension.lost_minutes.ceil_div(night.length)
+        outcome.extension.allowances.size <= outcome.extension.lost_minutes.ceil_div(night.length)
       }
     }
   }
@@ -143,7 +142,7 @@ fn check_nights(expiries: LastExpiries, settlements: [Settlement], night: Window
     for outcome in settlement.outcomes {
       if outcome.bundle.plan.kind != :night { continue }
       nights_lost = outcome.extension.lost_minutes.ceil_div(night.length)
-      if outcome.extension.restored_days.size <= nights_lost { continue }
+      if outcome.extension.allowances.size <= nights_lost { continue }
 
       (customer, id) = (settlement.customer, outcome.bundle.id)
       entry =

@@ -1,5 +1,6 @@
-import ./samples { allowances_header, as_printed, at, expiries_header, line_break_refusal, span }
-import ./terms { Allowance }
+import ./samples {
+  allowances_header, as_printed, at, data_for, expiries_header, line_break_refusal, span,
+}
 
 const surf =
   "0917,Surf2,2026-11-01 08:00,2026-11-03 08:00,2026-11-01 08:00,2026-11-05 02:00,2880,2520,2"
@@ -31,13 +32,12 @@ test "allowances go to their own customer's purchase, in whatever order they com
       first_day,
     ],
   )
-  expect told[("0917", "Surf2")] == Terms {
-    period: span("01 08:00", "05 02:00"),
-    allowances: Map.of_pairs([
-      (at("03 08:00"), Allowance { until: at("04 08:00"), mb: 1024 }),
-      (at("04 08:00"), Allowance { until: at("05 02:00"), mb: 1024 }),
-    ]),
-  }
+  surf_terms = told[("0917", "Surf2")]
+  expect surf_terms.period == span("01 08:00", "05 02:00")
+  expect surf_terms.allowances == Map.of_pairs([
+    (Int(at("03 08:00")), data_for("03 08:00", "04 08:00", 1024)),
+    (Int(at("04 08:00")), data_for("04 08:00", "05 02:00", 1024)),
+  ])
 }
 
 test "a table needs its header, but no rows" {

@@ -161,9 +161,9 @@ fn describe_change(outcome: Outcome, number: Int, implied_year: Int?) -> Text? {
   // A bundle can keep the expiry of a delay that it no longer has.
   sentence.add(if is_delayed or extension.lost_minutes > 0 { " and" } else { "now" })
   sentence.add(" {lasts_until(outcome, implied_year)}")
-  if outcome.bundle.plan.daily_mb is some(daily_mb) and not extension.restored_days.is_empty() {
-    days = extension.restored_days.size.with_noun("extra day", "extra days")
-    sentence.add(", with {daily_mb} MB a day for {days}")
+  if extension.allowances.first() is some(allowance) {
+    days = extension.allowances.size.with_noun("extra day", "extra days")
+    sentence.add(", with {allowance.mb} MB a day for {days}")
   }
 
   "{sentence}."

@@ -1,5 +1,5 @@
 // What a customer was told stands, even if the reports have shrunk since.
-import ./allowance { added_days_hold_nights, days_with_service, end_of_sold_days, is_day_of }
+import ./allowance { added_days_hold_nights, is_day_of, restored_allowances }
 import ./downtime { Downtime, Span }
 import ./extension { Extension, extend, usable_minutes_grow }
 import ./plan { Plan }
@@ -57,7 +57,7 @@ pub spec fn is_due(
 // A night bundle has earned its expiry, and has no allowance for a night that it didn't lose.
 pub spec fn is_earned(extension: Extension, night: Window) -> Bool {
   Promise.of(extension).is_earned(night, extension.extended.start, extension.sold_minutes)
-    and extension.restored_days.size <= extension.lost_minutes.ceil_div(night.length)
+    and extension.allowances.size <= extension.lost_minutes.ceil_div(night.length)
 }
 
 // That holds unless what it was promised wasn't earned.
@@ -93,19 +93,14 @@ pub fn extend_as_promised(
   claim plan.kind != :night or stays_earned(result, promise, night)
 
   // Each allowance fits the bundle's times, so the next run won't refuse it.
-  claim every day in result.restored_days { is_day_of(result.extended, day.start, day.end) }
+  claim every each in result.allowances { is_day_of(result.extended, each.day.start, each.day.end) }
 
   needed = extend(plan, night, downtime, sold_start, start)
   told = promise else return needed
   if needed.extended.end >= told.expiry { return needed }
 
-  restored_days = if plan.daily_mb is none {
-    List<Span>()
-  } else {
-    days_with_service(plan.window(night), downtime, end_of_sold_days(plan, start), told.expiry)
-  }
-
-  proof earns_its_days(told, night, start, plan.length, needed.sold_minutes, restored_days.size)
+  allowances = restored_allowances(plan, night, downtime, start, told.expiry)
+  proof earns_its_days(told, night, start, plan.length, needed.sold_minutes, allowances.size)
 
   // It had its minutes by the end that it needed, which is at least a step before the expiry.
   spec window = plan.window(night)
@@ -116,7 +111,7 @@ pub fn extend_as_promised(
   proof usable_minutes_grow(window, downtime.spans, start, sooner, told.expiry)
 
   extended = Span { start, end: told.expiry }
-  Extension { ..needed, extended, lost_minutes: told.lost_minutes, restored_days }
+  Extension { ..needed, extended, lost_minutes: told.lost_minutes, allowances }
 }
 
 proof fn earns_its_days(

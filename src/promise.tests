@@ -1,4 +1,4 @@
-import ./samples { at, down, span }
+import ./samples { at, data_for, down, span }
 
 fn extend_from(start: Str, plan: Plan, reports: [(Str, Str)], promise: Promise) -> Extension {
   extend_as_promised(plan, samples.night, down(reports), at(start), at(start), promise)
@@ -21,7 +21,7 @@ test "allowances follow the present reports, up to the kept expiry" {
     extended: span("01 08:00", "04 20:00"),
     sold_minutes: 1440,
     lost_minutes: 60 * 60,
-    restored_days: [span("02 08:00", "03 08:00"), span("04 08:00", "04 20:00")],
+    allowances: [data_for("02 08:00", "03 08:00", 500), data_for("04 08:00", "04 20:00", 500)],
   }
 }
 
@@ -30,5 +30,5 @@ test "a night bundle keeps its extra night, though service came back by dusk" {
   promise = Promise { expiry: at("03 06:00"), lost_minutes: 480 }
   result = extend_from("01 12:00", plan, [("01 14:00", "01 20:00")], promise)
   expect result.extended.end == at("03 06:00") and result.lost_minutes == 480
-  expect result.restored_days.is_empty()
+  expect result.allowances.is_empty()
 }

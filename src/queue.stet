@@ -72,7 +72,7 @@ pub fn Queue.extend(
       if @bundles[i].plan.kind == :night and not is_kept {
         usable_minutes(night, downtime.spans, each.extended.start, each.extended.end)
             == @bundles[i].plan.length * night.length
-          and each.restored_days.size <= each.lost_minutes.ceil_div(night.length)
+          and each.allowances.size <= each.lost_minutes.ceil_div(night.length)
       }
     }
   }

@@ -1,5 +1,5 @@
 import ./downtime { Span }
-import ./samples { at, down, night, span }
+import ./samples { at, data_for, down, night, span }
 
 fn queue_of(start: Str, plans: [Plan]) -> Queue {
   Queue {
@@ -33,7 +33,7 @@ test "a delayed midnight bundle keeps the minutes that it was sold with" {
   result = queue_of("01 08:00", plans).extend_once(down([("01 10:00", "01 12:00")]))
   expect result[1].sold == span("02 08:00", "03 00:00")
   expect result[1].extended == span("02 10:00", "04 00:00")
-  expect result[1].restored_days == [span("03 00:00", "04 00:00")]
+  expect result[1].allowances == [data_for("03 00:00", "04 00:00", 100)]
 }
 
 test "a daytime delay can spread a night bundle's lost minutes over one more added day" {
@@ -46,14 +46,15 @@ test "a daytime delay can spread a night bundle's lost minutes over one more add
   on_time = queue.extend_once(nights)[1]
   delayed = queue.extend_once(with_daytime)[1]
   expect on_time.lost_minutes == 600 and delayed.lost_minutes == 600
-  expect on_time.restored_days == [span("03 21:00", "04 00:00")]
-  expect delayed.restored_days == [span("02 23:00", "03 23:00"), span("03 23:00", "04 01:00")]
+  expect on_time.allowances == [data_for("03 21:00", "04 00:00", 500)]
+  expect delayed.allowances
+    == [data_for("02 23:00", "03 23:00", 500), data_for("03 23:00", "04 01:00", 500)]
 }
 
 test "a longer delay can leave a midnight bundle with fewer added days" {
   queue = queue_of("01 08:00", [one_day, Plan { kind: :midnight, length: 1, daily_mb: 100 }])
-  expect queue.extend_once(down([("01 10:00", "01 12:00")]))[1].restored_days.size == 1
-  expect queue.extend_once(down([("01 10:00", "02 10:00")]))[1].restored_days.size == 0
+  expect queue.extend_once(down([("01 10:00", "01 12:00")]))[1].allowances.size == 1
+  expect queue.extend_once(down([("01 10:00", "02 10:00")]))[1].allowances.size == 0
 }
 
 test "a bundle that would outlast the calendar is refused" {

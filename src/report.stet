@@ -1,4 +1,5 @@
 // All of one customer's results, laid out for a person to read.
+import ./allowance { Allowance }
 import ./calendar { format }
 import ./downtime { Span }
 import ./notice
@@ -18,10 +19,9 @@ fn notice_line(text: Str) -> Text { "  Notice: {text}\n" }
 
 fn describe(outcome: Outcome) -> Text {
   // The entry of a bundle that has changed ends with a line for each of its restored allowances.
-  claim if outcome.extension.extended != outcome.extension.sold
-      and outcome.bundle.plan.daily_mb is some(daily_mb) {
+  claim if outcome.extension.extended != outcome.extension.sold {
     result.bytes.ends_with(
-      outcome.extension.restored_days.flat_map(day => allowance_line(daily_mb, day).bytes)
+      outcome.extension.allowances.flat_map(allowance => allowance_line(allowance).bytes)
     )
   }
 
@@ -39,10 +39,7 @@ fn describe(outcome: Outcome) -> Text {
   var lines = "  {title(outcome.bundle)}: {change}\n"
   lines.add("    was  {period(extension.sold)}\n")
   lines.add("    now  {period(extension.extended)}\n")
-  if outcome.bundle.plan.daily_mb is some(daily_mb) {
-    for day in extension.restored_days { lines.add(allowance_line(daily_mb, day)) }
-  }
-
+  for allowance in extension.allowances { lines.add(allowance_line(allowance)) }
   lines
 }
 
@@ -50,6 +47,8 @@ fn title(bundle: Bundle) -> Text {
   if bundle.id == bundle.name { bundle.name } else { "{bundle.name} ({bundle.id})" }
 }
 
-fn allowance_line(daily_mb: Int, day: Span) -> Text { "    plus {daily_mb} MB for {period(day)}\n" }
+fn allowance_line(allowance: Allowance) -> Text {
+  "    plus {allowance.mb} MB for {period(allowance.day)}\n"
+}
 
 fn period(span: Span) -> Text { "{format(span.start)} to {format(span.end)}" }

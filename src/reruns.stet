@@ -1,6 +1,6 @@
 // What can and can't change when the command is run again, with other reports or names, or with
 // its own tables.
-import ./allowance { are_days_with_service, end_of_sold_days }
+import ./allowance { Allowance, are_for_days_with_service, end_of_sold_days }
 import ./downtime { Downtime, Span, covers }
 import ./extension { Extension, extend, minutes_lost, usable_minutes_grow }
 import ./plan { Plan }
@@ -141,7 +141,7 @@ pub proof fn daytime_outages_make_no_difference(
       and extend(plan, night, other, sold_start, start) returns second {
     first.extended == second.extended
       and first.lost_minutes == second.lost_minutes
-      and every day in first.restored_days { second.restored_days.has(day) }
+      and every each in first.allowances { second.allowances.has(each) }
   }
 
   if extend(plan, night, one, sold_start, start) returns first
@@ -150,18 +150,19 @@ pub proof fn daytime_outages_make_no_difference(
     ends_no_sooner(plan, window, one.spans, other.spans, none, first, second)
     ends_no_sooner(plan, window, other.spans, one.spans, none, second, first)
     loses_the_same(window, one.spans, other.spans, first.sold_minutes, start, first.extended.end)
-    if plan.daily_mb is not none {
+    if plan.daily_mb is some(mb) {
       (from, end) = (end_of_sold_days(plan, start), first.extended.end)
-      has_the_same_days(
-        first.restored_days, second.restored_days, window, one.spans, other.spans, from, end,
+      has_the_same_allowances(
+        first.allowances, second.allowances, mb, window, one.spans, other.spans, from, end,
       )
     }
   }
 }
 
-proof fn has_the_same_days(
-  first: [Span],
-  second: [Span],
+proof fn has_the_same_allowances(
+  first: [Allowance],
+  second: [Allowance],
+  mb: Int,
   window: Window,
   one: [Span],
   other: [Span],
@@ -172,9 +173,9 @@ proof fn has_the_same_days(
     is_usable(window, one, minute) == is_usable(window, other, minute)
   }
 
-  require are_days_with_service(first, window, one, from, end)
-  require are_days_with_service(second, window, other, from, end)
-  claim every day in first { second.has(day) }
+  require are_for_days_with_service(first, mb, window, one, from, end)
+  require are_for_days_with_service(second, mb, window, other, from, end)
+  claim every each in first { second.has(each) }
 }
 
 proof fn loses_the_same(window: Window, one: [Span], other: [Span], owed: Int, from: Int, to: Int) {
@@ -258,8 +259,8 @@ pub proof fn repeating_changes_nothing(
 
 spec fn have_same_terms(one: Extension, other: Extension) -> Bool {
   one.extended == other.extended
-    and (every day in one.restored_days { other.restored_days.has(day) })
-    and (every day in other.restored_days { one.restored_days.has(day) })
+    and (every each in one.allowances { other.allowances.has(each) })
+    and (every each in other.allowances { one.allowances.has(each) })
 }
 
 spec fn are_promises_of(promises: [Promise?], extensions: [Extension]) -> Bool {

@@ -1,4 +1,5 @@
 // What the test files share. It's written out here, and not taken from the code that they check.
+import ./allowance { Allowance }
 import ./calendar { Minute }
 import ./downtime { Downtime, Span }
 import ./window { Window }
@@ -18,6 +19,10 @@ pub const line_break_refusal =
 pub fn at(time: Str) -> Minute { calendar.parse("2026-11-{time}") else panic("not a time") }
 
 pub fn span(start: Str, end: Str) -> Span { Span { start: at(start), end: at(end) } }
+
+pub fn data_for(from: Str, until: Str, mb: Int) -> Allowance {
+  Allowance { day: span(from, until), mb }
+}
 
 pub fn down(reports: [(Str, Str)]) -> Downtime {
   Downtime.of(reports.map(((start, end)) => span(start, end)))

@@ -56,21 +56,20 @@ fn write_expiries(edit writer: csv.Writer, settlement: Settlement) {
       format(extension.extended.end),
       "{extension.sold_minutes}",
       "{extension.lost_minutes}",
-      "{extension.restored_days.size}",
+      "{extension.allowances.size}",
     ])
   }
 }
 
 fn write_allowances(edit writer: csv.Writer, settlement: Settlement) {
   for outcome in settlement.outcomes {
-    daily_mb = outcome.bundle.plan.daily_mb else continue
-    for day in outcome.extension.restored_days {
+    for allowance in outcome.extension.allowances {
       writer.write_row([
         settlement.customer,
         outcome.bundle.id,
-        format(day.start),
-        format(day.end),
-        "{daily_mb}",
+        format(allowance.day.start),
+        format(allowance.day.end),
+        "{allowance.mb}",
       ])
     }
   }
@@ -120,8 +119,8 @@ fn write_purchase_changes(edit writer: csv.Writer, customer: Str, id: Str, chang
         customer,
         id,
         action,
-        format(from),
-        format(allowance.until),
+        format(allowance.day.start),
+        format(allowance.day.end),
         "{allowance.mb}",
       ])
     }
