@@ -42,7 +42,7 @@ fn shorten(settlement: Settlement) -> List<Text> {
   if sentences.is_empty() { return [sms.cut(nothing_lost(settlement.town))] }
 
   changes = sentences.map(sentence => sentence.text()).join(" ")
-  brief = "{apology(settlement.town)} {changes}{closing(settlement)}"
+  brief = sms.with_closing("{apology(settlement.town)} {changes}", closing(settlement))
   prove every sentence in sentences { changes.contains(sentence.ending) } by {
     if sentence.text() returns whole { parts_stay_whole(changes, whole, sentence.ending) }
   }
@@ -87,14 +87,13 @@ fn in_full(settlement: Settlement) -> Text {
     if describe_change(outcome, numbers[at], implied_year) is some(change) { changes.push(change) }
   }
 
-  var notice = if changes.is_empty() {
+  notice = if changes.is_empty() {
     nothing_lost(settlement.town)
   } else {
     "{apology(settlement.town)} {changes.join(" ")}"
   }
 
-  notice.add(closing(settlement))
-  notice
+  sms.with_closing(notice, closing(settlement))
 }
 
 fn apology(town: Str) -> Text { "Sorry for the outage in {town}." }
@@ -103,8 +102,8 @@ fn nothing_lost(town: Str) -> Text {
   "No outage in {town} cost you bundle time, so your expiry stays the same."
 }
 
-fn closing(settlement: Settlement) -> Str {
-  if settlement.is_still_down { " Repairs are still going on." } else { "" }
+fn closing(settlement: Settlement) -> Str? {
+  if settlement.is_still_down { "Repairs are still going on." } else { none }
 }
 
 // The year in which the customer's first bundle started. The outage came between that start and

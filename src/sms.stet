@@ -7,15 +7,19 @@ const max_chars = 160
 pub data Sentence { subject: Text, ending: Ending }
 pub type Ending = Text where fits(it)
 
+// The sentence as it follows another. A name may begin with an unusual space, such as a no-break
+// one, which stays here.
 pub fn Sentence.text(self) -> Text {
   claim result.ends_with(@ending)
 
   "{@subject} {@ending}"
 }
 
-// The sentence as it starts a text.
+// The sentence as it starts a text, which can't begin with a space of any kind.
 fn Sentence.as_first(self) -> Text { "{unindented(@subject)} {@ending}" }
 
+// `unicode.trim` would also take the spaces at a subject's end. Those are inside the sentence, so
+// they stay.
 fn unindented(text: Str) -> Str {
   claim text.ends_with(result)
 
@@ -32,6 +36,8 @@ pub spec fn Sentence.is_sent_in(self, texts: [Text]) -> Bool {
 pub fn fits(text: Str) -> Bool {
   claim result == (text.char_count() <= 160)
 
+  // This looks no further than the limit. Counting all that's left of a long subject, once for each
+  // of its pieces, would take quadratic time.
   text.first_chars(max_chars).size == text.size
 }
 
@@ -42,9 +48,14 @@ pub fn cut(text: Str) -> Str {
   unicode.trim(text.first_chars(max_chars))
 }
 
+pub fn with_closing(take text: Text, closing: Str?) -> Text {
+  if closing is some(sentence) { text.add(" {sentence}") }
+  text
+}
+
 // Each text ends after the last whole sentence that fits, and the next text goes on from there. The
 // closing is added only if the last text has room for it.
-pub fn pack(sentences: [Sentence], closing: Str) -> List<Text> {
+pub fn pack(sentences: [Sentence], closing: Str?) -> List<Text> {
   claim every text in result { text.char_count() <= 160 }
 
   // No sentence is lost or cut if an SMS can hold it, and no ending ever is.
@@ -79,38 +90,38 @@ pub fn pack(sentences: [Sentence], closing: Str) -> List<Text> {
       texts.push(text)
     }
 
-    draft = begin_text(edit texts, sentence)
+    (pieces, rest) = split_to_fit(sentence)
+    texts.append(pieces)
+    draft = rest
   }
 
   if draft is some(text) {
-    closed = "{text}{closing}"
+    closed = with_closing(text, closing)
     texts.push(if fits(closed) { closed } else { text })
   }
 
   texts
 }
 
-// Returns the sentence as the start of a text. If it's too long, pieces of its subject first go
-// into `texts`, until what's left of it fits. That may be just its ending.
-fn begin_text(edit texts: List<Text>, sentence: Sentence) -> Text {
-  claim texts.starts_with(old texts)
-  claim if fits(sentence.as_first()) { result == sentence.as_first() }
-  claim result.contains(sentence.ending) and result.char_count() <= 160
-  claim if every text in old texts { text.char_count() <= 160 } {
-    every text in texts { text.char_count() <= 160 }
-  }
+// Splits a sentence that starts a text. It returns the pieces of its subject that need a text each,
+// and then the rest, which others may follow. That's the whole sentence if it fits, and otherwise
+// may be just its ending.
+fn split_to_fit(sentence: Sentence) -> (List<Text>, Text) {
+  claim if fits(sentence.as_first()) { result.1 == sentence.as_first() }
+  claim result.1.contains(sentence.ending) and result.1.char_count() <= 160
+  claim every piece in result.0 { piece.char_count() <= 160 }
 
   whole = sentence.as_first()
-  if fits(whole) { return whole }
+  if fits(whole) { return ([], whole) }
 
-  var left = unicode.trim(sentence.subject)
+  var pieces = List<Text>(), left = unicode.trim(sentence.subject)
   while not fits(left) {
-    texts.push(cut(left))
+    pieces.push(cut(left))
     left = unicode.trim(left[left.first_chars(max_chars).size..])
   }
 
   joined = "{left} {sentence.ending}"
-  if fits(joined) { return joined }
-  texts.push(left)
-  sentence.ending
+  if fits(joined) { return (pieces, joined) }
+  pieces.push(left)
+  (pieces, sentence.ending)
 }
