@@ -19,6 +19,17 @@ pub data Extension {
   allowances: List<Allowance>,
 }
 
+// Neither its start nor its expiry has moved since the sale.
+pub spec fn Extension.is_as_sold(self) -> Bool {
+  @extended.start == @sold.start and @extended.end == @sold.end
+}
+
+pub fn Extension.has_changed(self) -> Bool {
+  claim result != @is_as_sold()
+
+  @extended != @sold
+}
+
 // It has the usable minutes that it would have had with no outage, and wouldn't if it ended one
 // step sooner. A midnight bundle's step is a day, so only it can end up with more.
 pub spec fn Extension.is_fair(self, plan: Plan, window: Window, outages: [Span]) -> Bool {
@@ -104,12 +115,12 @@ pub fn extend(
   }
 
   // A bundle that's reported as unchanged lost nothing, and one that has changed has a reason to.
-  claim (result.extended == result.sold) == (start == sold_start and result.lost_minutes == 0)
-  claim if result.extended == result.sold { result.allowances.size == 0 }
+  claim result.is_as_sold() == (start == sold_start and result.lost_minutes == 0)
+  claim if result.is_as_sold() { result.allowances.size == 0 }
 
   // Outages outside its hours give it nothing, as daytime ones do a night bundle.
   claim if start == sold_start and is_spared(plan.window(night), downtime.spans, result.sold) {
-    result.extended == result.sold and result.lost_minutes == 0 and result.allowances.size == 0
+    result.is_as_sold() and result.lost_minutes == 0 and result.allowances.size == 0
   }
 
   // Nor does a night bundle gain from being delayed by them.

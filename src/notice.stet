@@ -6,6 +6,13 @@ import ./last_run { LastRun }
 import ./settlement { Outcome, Settlement }
 import ./sms { Sentence }
 
+// All that a customer is to be told, whether in full or in brief.
+data Notice { town: Str, mentions: List<Mention>, closing: Str? }
+
+// A bundle that has changed. `number` tells it from others of its name, and a date in
+// `implied_year` is written without its year.
+data Mention { outcome: read Outcome, number: Int, implied_year: Int? }
+
 // Everyone is texted on a first run. After that, only those who have something to apply are.
 pub fn should_text(settlement: Settlement, last_run: LastRun?) -> Bool {
   last_run is none
@@ -20,90 +27,49 @@ pub fn texts(settlement: Settlement, is_sms: Bool) -> List<Text> {
     every text in result { text.char_count() <= 160 }
   }
 
-  claim if not is_sms or in_full(settlement).char_count() <= 160 { result == [in_full(settlement)] }
+  claim if not is_sms or Notice.of(settlement).in_full().char_count() <= 160 {
+    result == [Notice.of(settlement).in_full()]
+  }
+
   claim result.size > 0
 
   // Shortening leaves out no bundle that has changed, and cuts no expiry, however long its name is.
-  claim result == [in_full(settlement)] or every at, outcome in settlement.outcomes {
+  claim result == [Notice.of(settlement).in_full()] or every at, outcome in settlement.outcomes {
     number = numbers_by_name(settlement.outcomes)[at]
-    outcome.extension.extended == outcome.extension.sold
-      or brief_change(outcome, number, first_year(settlement)).is_sent_in(result)
+    mention = Mention { outcome, number, implied_year: first_year(settlement) }
+    outcome.extension.is_as_sold() or mention.in_brief().is_sent_in(result)
   }
 
-  notice = in_full(settlement)
-  if is_sms and not sms.fits(notice) { shorten(settlement) } else { [notice] }
+  notice = Notice.of(settlement)
+  full = notice.in_full()
+  if is_sms and not sms.fits(full) { notice.shortened() } else { [full] }
 }
 
-fn shorten(settlement: Settlement) -> List<Text> {
-  claim result.size > 0 and every text in result { text.char_count() <= 160 }
-  claim every sentence in brief_changes(settlement) { sentence.is_sent_in(result) }
-
-  sentences = brief_changes(settlement)
-  if sentences.is_empty() { return [sms.cut(nothing_lost(settlement.town))] }
-
-  changes = sentences.map(sentence => sentence.text()).join(" ")
-  brief = sms.with_closing("{apology(settlement.town)} {changes}", closing(settlement))
-  prove every sentence in sentences { changes.contains(sentence.ending) } by {
-    if sentence.text() returns whole { parts_stay_whole(changes, whole, sentence.ending) }
-  }
-
-  if sms.fits(brief) { [brief] } else { sms.pack(sentences, closing(settlement)) }
-}
-
-proof fn parts_stay_whole(text: [u8], sentence: [u8], part: [u8]) {
-  claim if text.contains(sentence) and sentence.ends_with(part) { text.contains(part) }
-}
-
-fn in_full(settlement: Settlement) -> Text {
-  // A customer is told that nothing changed only if that's so.
-  claim result.starts_with("No outage")
-    == every outcome in settlement.outcomes { outcome.extension.extended == outcome.extension.sold }
-
-  // Every change is in the notice.
+fn Notice.of(settlement: Settlement) -> Notice {
+  // It mentions every bundle that has changed, and no other.
   claim every at, outcome in settlement.outcomes {
     number = numbers_by_name(settlement.outcomes)[at]
-    if describe_change(outcome, number, first_year(settlement)) is some(sentence) {
-      result.contains(sentence)
-    }
+    mention = Mention { outcome, number, implied_year: first_year(settlement) }
+    outcome.extension.is_as_sold() or result.mentions.has(mention)
   }
 
-  claim if settlement.is_still_down { result.ends_with(" Repairs are still going on.") }
+  claim every mention in result.mentions {
+    settlement.outcomes.has(mention.outcome) and not mention.outcome.extension.is_as_sold()
+  }
+
+  claim if settlement.is_still_down { result.closing == "Repairs are still going on." }
 
   implied_year = first_year(settlement)
   numbers = numbers_by_name(settlement.outcomes)
-  var changes = List<Text>()
+  var mentions = List<Mention>()
   for at, outcome in settlement.outcomes {
-    // The list is empty only while no bundle has moved.
-    invariant changes.is_empty() == every i in 0..at {
-      settlement.outcomes[i].extension.extended == settlement.outcomes[i].extension.sold
+    if outcome.extension.has_changed() {
+      mentions.push(Mention { outcome, number: numbers[at], implied_year })
     }
-
-    invariant every i in 0..at {
-      if describe_change(settlement.outcomes[i], numbers[i], implied_year) is some(sentence) {
-        changes.has(sentence)
-      }
-    }
-
-    if describe_change(outcome, numbers[at], implied_year) is some(change) { changes.push(change) }
   }
 
-  notice = if changes.is_empty() {
-    nothing_lost(settlement.town)
-  } else {
-    "{apology(settlement.town)} {changes.join(" ")}"
-  }
-
-  sms.with_closing(notice, closing(settlement))
-}
-
-fn apology(town: Str) -> Text { "Sorry for the outage in {town}." }
-
-fn nothing_lost(town: Str) -> Text {
-  "No outage in {town} cost you bundle time, so your expiry stays the same."
-}
-
-fn closing(settlement: Settlement) -> Str? {
-  if settlement.is_still_down { "Repairs are still going on." } else { none }
+  closing: Str? = if settlement.is_still_down { "Repairs are still going on." } else { none }
+  Notice { town: settlement.town, mentions, closing }
 }
 
 // The year in which the customer's first bundle started. The outage came between that start and
@@ -134,22 +100,53 @@ fn numbers_by_name(outcomes: [Outcome]) -> List<Int> {
   numbers
 }
 
-fn describe_change(outcome: Outcome, number: Int, implied_year: Int?) -> Text? {
-  // A bundle is left out only if neither its start nor its expiry has moved.
-  claim (result is none)
-    == (outcome.extension.extended.start == outcome.extension.sold.start
-      and outcome.extension.extended.end == outcome.extension.sold.end)
-  claim if result is some(sentence) { sentence.starts_with(outcome.bundle.name) }
-  claim if result is some(sentence) { sentence.contains(lasts_until(outcome, implied_year)) }
+fn Notice.in_full(self) -> Text {
+  // A customer is told that nothing changed only if that's so.
+  claim result.starts_with("No outage") == @mentions.is_empty()
 
-  extension = outcome.extension
-  if extension.extended == extension.sold { return none }
+  claim every mention in @mentions { result.contains(mention.in_full()) }
+  claim if @closing is some(closing) { result.ends_with(" {closing}") }
 
-  var sentence = numbered(outcome.bundle.name, number)
+  if @mentions.is_empty() { return sms.with_closing(nothing_lost(@town), @closing) }
+  changes = @mentions.map(mention => mention.in_full()).join(" ")
+  sms.with_closing("{apology(@town)} {changes}", @closing)
+}
+
+fn Notice.shortened(self) -> List<Text> {
+  claim result.size > 0 and every text in result { text.char_count() <= 160 }
+  claim every mention in @mentions { mention.in_brief().is_sent_in(result) }
+
+  if @mentions.is_empty() { return [sms.cut(nothing_lost(@town))] }
+
+  sentences = @mentions.map(mention => mention.in_brief())
+  changes = sentences.map(sentence => sentence.text()).join(" ")
+  brief = sms.with_closing("{apology(@town)} {changes}", @closing)
+  prove every sentence in sentences { changes.contains(sentence.ending) } by {
+    if sentence.text() returns whole { parts_stay_whole(changes, whole, sentence.ending) }
+  }
+
+  if sms.fits(brief) { [brief] } else { sms.pack(sentences, @closing) }
+}
+
+proof fn parts_stay_whole(text: [u8], sentence: [u8], part: [u8]) {
+  claim if text.contains(sentence) and sentence.ends_with(part) { text.contains(part) }
+}
+
+fn apology(town: Str) -> Text { "Sorry for the outage in {town}." }
+
+fn nothing_lost(town: Str) -> Text {
+  "No outage in {town} cost you bundle time, so your expiry stays the same."
+}
+
+fn Mention.in_full(self) -> Text {
+  claim result.starts_with(@outcome.bundle.name) and result.contains(@lasts_until())
+
+  extension = @outcome.extension
+  var sentence = @label()
   sentence.add(" ")
   is_delayed = extension.extended.start != extension.sold.start
   if is_delayed {
-    sentence.add("now starts {short_time(extension.extended.start, implied_year)}")
+    sentence.add("now starts {short_time(extension.extended.start, @implied_year)}")
   }
 
   if extension.lost_minutes > 0 {
@@ -159,7 +156,7 @@ fn describe_change(outcome: Outcome, number: Int, implied_year: Int?) -> Text? {
 
   // A bundle can keep the expiry of a delay that it no longer has.
   sentence.add(if is_delayed or extension.lost_minutes > 0 { " and" } else { "now" })
-  sentence.add(" {lasts_until(outcome, implied_year)}")
+  sentence.add(" {@lasts_until()}")
   if extension.allowances.first() is some(allowance) {
     days = extension.allowances.size.with_noun("extra day", "extra days")
     sentence.add(", with {allowance.mb} MB a day for {days}")
@@ -168,42 +165,20 @@ fn describe_change(outcome: Outcome, number: Int, implied_year: Int?) -> Text? {
   "{sentence}."
 }
 
-// Just the name and the expiry of each bundle that has changed.
-fn brief_changes(settlement: Settlement) -> List<Sentence> {
-  claim every at, outcome in settlement.outcomes {
-    number = numbers_by_name(settlement.outcomes)[at]
-    outcome.extension.extended == outcome.extension.sold
-      or result.has(brief_change(outcome, number, first_year(settlement)))
-  }
+// Just its name and its expiry.
+fn Mention.in_brief(self) -> Sentence {
+  claim result.subject.starts_with(@outcome.bundle.name)
+  claim result.ending.starts_with(@lasts_until())
 
-  implied_year = first_year(settlement)
-  numbers = numbers_by_name(settlement.outcomes)
-  var sentences = List<Sentence>()
-  for at, outcome in settlement.outcomes {
-    if outcome.extension.extended != outcome.extension.sold {
-      sentences.push(brief_change(outcome, numbers[at], implied_year))
-    }
-  }
-
-  sentences
+  Sentence { subject: @label(), ending: "{@lasts_until()}." }
 }
 
-fn brief_change(outcome: Outcome, number: Int, implied_year: Int?) -> Sentence {
-  claim result.subject.starts_with(outcome.bundle.name)
-  claim result.ending.starts_with(lasts_until(outcome, implied_year))
-
-  Sentence {
-    subject: numbered(outcome.bundle.name, number),
-    ending: "{lasts_until(outcome, implied_year)}.",
-  }
+fn Mention.label(self) -> Text {
+  if @number > 1 { "{@outcome.bundle.name} #{@number}" } else { @outcome.bundle.name }
 }
 
-fn lasts_until(outcome: Outcome, implied_year: Int?) -> Text {
-  "lasts until {short_expiry(outcome.extension.extended.end, implied_year)}"
-}
-
-fn numbered(name: Str, number: Int) -> Text {
-  if number > 1 { "{name} #{number}" } else { name }
+fn Mention.lasts_until(self) -> Text {
+  "lasts until {short_expiry(@outcome.extension.extended.end, @implied_year)}"
 }
 
 pub fn duration(total_minutes: Int) -> Text {

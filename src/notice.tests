@@ -11,7 +11,9 @@ fn settled(town: Str, bundles: [Str], outage: Str) -> Settlement {
   settle(customers[0], outages, samples.night, LastExpiries.empty())
 }
 
-fn notice_for(bundles: [Str], outage: Str) -> Text { in_full(settled("Virac", bundles, outage)) }
+fn notice_for(bundles: [Str], outage: Str) -> Text {
+  Notice.of(settled("Virac", bundles, outage)).in_full()
+}
 
 test "a notice gives the time returned, the expiry and the allowances" {
   expect notice_for(["Surf,hours,72,500,2026-11-01 08:00,"], "2026-11-01 10:00,2026-11-02 11:05")

@@ -19,14 +19,14 @@ fn notice_line(text: Str) -> Text { "  Notice: {text}\n" }
 
 fn describe(outcome: Outcome) -> Text {
   // The entry of a bundle that has changed ends with a line for each of its restored allowances.
-  claim if outcome.extension.extended != outcome.extension.sold {
+  claim if not outcome.extension.is_as_sold() {
     result.bytes.ends_with(
       outcome.extension.allowances.flat_map(allowance => allowance_line(allowance).bytes)
     )
   }
 
   extension = outcome.extension
-  if extension.extended == extension.sold {
+  if not extension.has_changed() {
     return "  {title(outcome.bundle)}: unchanged, expires {format(extension.sold.end)}\n"
   }
 
