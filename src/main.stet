@@ -144,6 +144,9 @@ fn print_results(settlements: [Settlement], table: Table?, last_run: LastRun?, i
 }
 
 // A misspelled town would otherwise leave its customers with nothing, and nobody would know.
+//
+// A log line puts quotes around a name that isn't one plain word. The first warning is left to do
+// that, but the second has to give the town just as the bundles spell it, so it's `unquoted_line`.
 fn warn(unmatched: towns.Unmatched) {
   for town in unmatched.without_customers {
     Log.line("extend-bundles: warning: {town} has outages but no customers")

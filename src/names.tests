@@ -2,6 +2,7 @@
 import ./customers
 import ./outages { Outages }
 import ./samples { bundles_header, outages_header, span }
+import ./towns
 
 // Every character with this Unicode property, but for those that no name may hold.
 fn chars_with(property: Str) -> List<Char> {
@@ -48,9 +49,9 @@ fn with_second_row(customer: Str, town: Str) -> Text {
 test "a town is the same however its spaces and invisible characters differ, in either file" {
   plain = outage_in("San Jose")
   for town in look_alikes() {
-    expect plain.in_town(town).spans == [span("01 10:00", "01 12:00")]
-    expect plain.towns_other_than([town]).is_empty()
-    expect outage_in(town).in_town("San Jose").spans == [span("01 10:00", "01 12:00")]
+    expect plain.in_town(town).downtime.spans == [span("01 10:00", "01 12:00")]
+    expect towns.unmatched(plain, [town]).without_customers.is_empty()
+    expect outage_in(town).in_town("San Jose").downtime.spans == [span("01 10:00", "01 12:00")]
     expect with_second_row("San Jose", town) == "1 customer"
   }
 }
@@ -64,6 +65,6 @@ test "a customer who only looks like another is refused" {
 
 test "names that look different stay apart" {
   name = each("SanJose", "San José", "San Jose 2", "San-Jose")
-  expect outage_in("San Jose").in_town(name).spans.is_empty()
+  expect outage_in("San Jose").in_town(name).downtime.spans.is_empty()
   expect with_second_row(name, "San Jose") == "2 customers"
 }

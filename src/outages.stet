@@ -9,49 +9,47 @@ import ./sheet { Time }
 const max_outage_days = 180
 
 // A blank end means that the town is still down.
-data Report { town: Name, start: Time, end: Time? }
+data OutageRow { town: Name, start: Time, end: Time? }
 
-Report is csv.Csv
+OutageRow is csv.Csv
 
-data Reported {
-  name: Text,
-  spans: List<Span> = [],
-  finished_starts: List<Int> = [],
-  blank_lines: Map<Int, Int> = Map(),  // For each start, the first line with it and a blank end.
-}
+// One row as it was accepted, with any blank end filled in.
+data Outage { span: Span, is_finished: Bool, line: Int }
 
-data Town { name: Text, downtime: Downtime }
+// One town's rows, in the file's order.
+data TownRows { name: Text, outages: List<Outage> = [] }
 
-// Each town is under its `town_key`.
-pub type Outages { towns: Map<Text, Town>, still_down: Set<Text>, unaffected: Downtime }
-  claim @unaffected.spans.size == 0
+// What a town's rows add up to. Its name is spelled as it was first reported.
+pub data Town { name: Text, downtime: Downtime, is_still_down: Bool }
+
+// Each town is under its `town_key`, and `unreported` stands in for any that has no rows.
+pub type Outages { pub readonly towns: Map<Text, Town>, unreported: Town }
+  claim @unreported.downtime.spans.size == 0 and not @unreported.is_still_down
 
 pub spec fn Outages.is_down(self, key: Text, minute: Int) -> Bool {
   @towns.get(key) is some(town) and covers(town.downtime.spans, minute)
 }
 
-pub fn Outages.has_reports(self, key: Str) -> Bool { @towns.has(key) }
+pub spec fn Outages.is_still_down(self, key: Text) -> Bool {
+  @towns.get(key) is some(town) and town.is_still_down
+}
 
 // One of the reports that have been read has the town with this key down in this minute.
 spec fn is_reported(key: Text, minute: Int, down_until: Time?) -> Bool {
-  any csv.Reader.decode<Report> returned report {
-    town_key(report.town) == key
-      and (report.end else down_until) is some(end)
-      and report.start.minute <= minute < end.minute
+  any csv.Reader.decode<OutageRow> returned row {
+    town_key(row.town) == key
+      and (row.end else down_until) is some(end)
+      and row.start.minute <= minute < end.minute
   }
 }
 
 spec fn has_blank_end(key: Text) -> Bool {
-  any csv.Reader.decode<Report> returned report {
-    town_key(report.town) == key and report.end is none
-  }
+  any csv.Reader.decode<OutageRow> returned row { town_key(row.town) == key and row.end is none }
 }
 
 spec fn has_row(key: Text, start: Int, is_finished: Bool) -> Bool {
-  any csv.Reader.decode<Report> returned report {
-    town_key(report.town) == key
-      and report.start.minute == start
-      and (report.end is not none) == is_finished
+  any csv.Reader.decode<OutageRow> returned row {
+    town_key(row.town) == key and row.start.minute == start and (row.end is not none) == is_finished
   }
 }
 
@@ -68,19 +66,19 @@ pub fn Outages.parse(text: Str, down_until: Time? = none) -> Outages {
 
   claim if succeeds {
     every key: Text {
-      result.has_reports(key)
-        == any csv.Reader.decode<Report> returned report { town_key(report.town) == key }
+      result.towns.has(key)
+        == any csv.Reader.decode<OutageRow> returned row { town_key(row.town) == key }
     }
   }
 
   claim if succeeds {
-    every key: Text { result.still_down.has(key) == has_blank_end(key) }
+    every key: Text { result.is_still_down(key) == has_blank_end(key) }
   }
 
   // No one row, whatever is mistyped in it, gives away more than 180 days.
   claim if succeeds {
-    every csv.Reader.decode<Report> returned report {
-      (report.end else down_until) is some(end) and end.minute - report.start.minute <= 180 * 1440
+    every csv.Reader.decode<OutageRow> returned row {
+      (row.end else down_until) is some(end) and end.minute - row.start.minute <= 180 * 1440
     }
   }
 
@@ -93,37 +91,57 @@ pub fn Outages.parse(text: Str, down_until: Time? = none) -> Outages {
     }
   }
 
-  reports = read_reports(text, down_until)
-  refuse_stale_rows(reports)
-  var towns = Map<Text, Town>(), still_down = Set<Text>()
-  for key, reported in reports {
+  rows_by_town = read_rows(text, down_until)
+  refuse_stale_rows(rows_by_town)
+  var towns = Map<Text, Town>()
+  for key, rows in rows_by_town {
     invariant every each: Text {
-      towns.has(each) == (reports.has(each) and not _rest.has(each))
-    }
-
-    invariant every each: Text {
-      still_down.has(each) == (towns.has(each) and not reports[each].blank_lines.is_empty())
+      towns.has(each) == (rows_by_town.has(each) and not _rest.has(each))
     }
 
     invariant every each, town in towns {
-      every minute: Int {
-        covers(town.downtime.spans, minute) == covers(reports[each].spans, minute)
+      town.is_still_down == rows_by_town[each].has_blank_end() and every minute: Int {
+        covers(town.downtime.spans, minute) == rows_by_town[each].covers(minute)
       }
     }
 
-    towns[key] = Town { name: reported.name, downtime: Downtime.of(reported.spans) }
-    if not reported.blank_lines.is_empty() { still_down.add(key) }
+    towns[key] = Town.of(rows)
   }
 
-  Outages { towns, still_down, unaffected: Downtime.of([]) }
+  Outages { towns, unreported: Town.of(TownRows { name: "" }) }
 }
 
-// Each town's reports, under its key.
-fn read_reports(text: Str, down_until: Time?) -> Map<Text, Reported> {
+spec fn TownRows.covers(self, minute: Int) -> Bool {
+  any outage in @outages { outage.span.start <= minute < outage.span.end }
+}
+
+spec fn TownRows.has_blank_end(self) -> Bool {
+  any outage in @outages { not outage.is_finished }
+}
+
+spec fn TownRows.has_row(self, start: Int, is_finished: Bool) -> Bool {
+  any outage in @outages {
+    outage.span.start == start and outage.is_finished == is_finished
+  }
+}
+
+fn Town.of(rows: TownRows) -> Town {
+  claim every minute: Int { covers(result.downtime.spans, minute) == rows.covers(minute) }
+  claim result.is_still_down == rows.has_blank_end()
+
+  Town {
+    name: rows.name,
+    downtime: Downtime.of(rows.outages.map(outage => outage.span)),
+    is_still_down: rows.outages.any(outage => not outage.is_finished),
+  }
+}
+
+// Each town's rows, under its key.
+fn read_rows(text: Str, down_until: Time?) -> Map<Text, TownRows> {
   claim if succeeds {
     every key: Text {
       every minute: Int {
-        (result.get(key) is some(town) and covers(town.spans, minute))
+        (result.get(key) is some(rows) and rows.covers(minute))
           == is_reported(key, minute, down_until)
       }
     }
@@ -131,91 +149,96 @@ fn read_reports(text: Str, down_until: Time?) -> Map<Text, Reported> {
 
   claim if succeeds {
     every key: Text {
-      result.has(key)
-        == any csv.Reader.decode<Report> returned report { town_key(report.town) == key }
+      result.has(key) == any csv.Reader.decode<OutageRow> returned row { town_key(row.town) == key }
     }
   }
 
   claim if succeeds {
     every key: Text {
-      (result.get(key) is some(town) and not town.blank_lines.is_empty()) == has_blank_end(key)
+      (result.get(key) is some(rows) and rows.has_blank_end()) == has_blank_end(key)
     }
   }
 
   claim if succeeds {
-    every csv.Reader.decode<Report> returned report {
-      result.get(town_key(report.town)) is some(town)
-        and if report.end is none {
-          town.blank_lines.has(report.start.minute)
-        } else {
-          town.finished_starts.has(report.start.minute)
-        }
+    every csv.Reader.decode<OutageRow> returned row {
+      result.get(town_key(row.town)) is some(rows)
+        and rows.has_row(row.start.minute, is_finished: row.end is not none)
     }
   }
 
-  var reports = Map<Text, Reported>()
-  sheet.each_row<Report>(text, (report, line) => {
-    end = (report.end else down_until) else fail sheet.invalid(line, "end: {Time.misfit}")
-
-    if end.minute <= report.start.minute {
-      fail sheet.invalid(line, "the outage must end after it starts")
-    }
-
-    if end.minute - report.start.minute > max_outage_days * minutes_per_day {
-      fail sheet.invalid(line, "an outage can't be longer than {max_outage_days} days")
-    }
-
-    span = Span { start: report.start.minute, end: end.minute }
-    edit town = reports.get_or_insert(town_key(report.town), Reported { name: report.town })
-    town.spans.push(span)
-    if report.end is none {
-      _ = town.blank_lines.get_or_insert(span.start, line)
-    } else {
-      town.finished_starts.push(span.start)
-    }
+  var rows_by_town = Map<Text, TownRows>()
+  sheet.each_row<OutageRow>(text, (row, line) => {
+    outage = row.accept(line, down_until)
+    edit rows = rows_by_town.get_or_insert(town_key(row.town), TownRows { name: row.town })
+    rows.outages.push(outage)
   })
 
-  reports
+  rows_by_town
+}
+
+fn OutageRow.accept(self, line: Int, down_until: Time?) -> Outage {
+  // With no time to take for a blank, the end is a time like any other. The reader can't tell,
+  // since the column is optional, so the blank is refused here in the words that it has for a bad
+  // time.
+  end = (@end else down_until) else fail sheet.invalid(line, "end: {Time.misfit}")
+
+  if end.minute <= @start.minute {
+    fail sheet.invalid(line, "the outage must end after it starts")
+  }
+
+  if end.minute - @start.minute > max_outage_days * minutes_per_day {
+    fail sheet.invalid(line, "an outage can't be longer than {max_outage_days} days")
+  }
+
+  Outage {
+    span: Span { start: @start.minute, end: end.minute },
+    is_finished: @end is not none,
+    line,
+  }
 }
 
 // A blank end that's left in after its outage has finished would go on earning time.
-fn refuse_stale_rows(reports: Map<Text, Reported>) {
-  claim succeeds == every _, town in reports {
-    every start in town.finished_starts { not town.blank_lines.has(start) }
-  }
+fn refuse_stale_rows(rows_by_town: Map<Text, TownRows>) {
+  claim succeeds == every _, rows in rows_by_town { not rows.has_stale_row() }
 
-  var lines = List<Int>()
-  for _, town in reports {
-    for start in town.finished_starts {
-      if town.blank_lines.get(start) is some(line) { lines.push(line) }
-    }
-  }
-
-  if lines.min() is some(line) {
+  if rows_by_town.filter_map((_, rows) => rows.first_stale_line()).min() is some(line) {
     problem = "end is blank, but another row with this town and start has an end"
     fail sheet.invalid(line, "{problem}, so one of the two must go")
   }
 }
 
-pub fn Outages.in_town(self, town: Str) -> read Downtime {
-  claim every minute: Int {
-    covers(result.spans, minute) == @is_down(town_key(town), minute)
+spec fn TownRows.has_stale_row(self) -> Bool {
+  any outage in @outages {
+    outage.is_finished and @has_row(outage.span.start, is_finished: false)
+  }
+}
+
+fn TownRows.first_stale_line(self) -> Int? {
+  claim (result is not none) == @has_stale_row()
+
+  var first_blank_lines = Map<Int, Int>()  // Each is under its row's start.
+  for outage in @outages {
+    if not outage.is_finished {
+      _ = first_blank_lines.get_or_insert(outage.span.start, outage.line)
+    }
   }
 
-  found = @towns.get(town_key(town)) else return @unaffected
-  found.downtime
+  var lines = List<Int>()
+  for outage in @outages {
+    if outage.is_finished and first_blank_lines.get(outage.span.start) is some(line) {
+      lines.push(line)
+    }
+  }
+
+  lines.min()
 }
 
-pub fn Outages.is_still_down(self, town: Str) -> Bool {
-  claim result == @still_down.has(town_key(town))
+pub fn Outages.in_town(self, name: Str) -> read Town {
+  claim every minute: Int {
+    covers(result.downtime.spans, minute) == @is_down(town_key(name), minute)
+  }
 
-  // Working out a key for every customer takes time, which most runs can save.
-  not @still_down.is_empty() and @still_down.has(town_key(town))
-}
+  claim result.is_still_down == @is_still_down(town_key(name))
 
-// The towns that have outages and aren't among these, spelled as they were first reported.
-pub fn Outages.towns_other_than(self, towns: [Text]) -> List<Text> {
-  var keys = Set<Text>()
-  for town in towns { keys.add(town_key(town)) }
-  @towns.filter_map((key, town) => if keys.has(key) { none } else { town.name })
+  @towns.get(town_key(name)) else @unreported
 }

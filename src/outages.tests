@@ -13,9 +13,9 @@ test "reports are gathered by town, however its name is typed" {
     2026-11-01 09:00, 2026-11-01 09:30, Virac, flood
     2026-11-01 11:00, 2026-11-01 13:00, PARAN\u{303}AQUE, power
     """)
-  expect outages.in_town("parañaque").spans == [span("01 10:00", "01 13:00")]
-  expect outages.in_town("Virac").spans == [span("01 09:00", "01 09:30")]
-  expect outages.in_town("Naga").spans.is_empty()
+  expect outages.in_town("parañaque").downtime.spans == [span("01 10:00", "01 13:00")]
+  expect outages.in_town("Virac").downtime.spans == [span("01 09:00", "01 09:30")]
+  expect outages.in_town("Naga").downtime.spans.is_empty()
 }
 
 test "a file needs its header, but no rows" {
@@ -68,7 +68,7 @@ test "a row is refused only if it's longer than 180 days by itself, wherever and
     {town},{calendar.format(start)},{calendar.format(start + minutes)}
     """
   if minutes <= 180 * 1440 {
-    spans = Outages.parse(text).in_town(town).spans
+    spans = Outages.parse(text).in_town(town).downtime.spans
     expect spans.any(down => down.start <= start and start + minutes <= down.end)
   } else {
     expect refusal(text) == "an outage can't be longer than 180 days, on line 3"
@@ -83,10 +83,11 @@ test "a blank end is taken as the time given, and rows that have an end are unto
     Naga,2026-11-01 19:00,2026-11-05 21:00
     """
   outages = Outages.parse(text, Time { minute: at("03 08:00") })
-  expect outages.in_town("Virac").spans
+  expect outages.in_town("Virac").downtime.spans
     == [span("01 14:00", "03 08:00"), span("04 09:00", "04 10:00")]
-  expect outages.in_town("Naga").spans == [span("01 19:00", "05 21:00")]
-  expect ["virac", "Naga", "Bato"].map(town => outages.is_still_down(town)) == [true, false, false]
+  expect outages.in_town("Naga").downtime.spans == [span("01 19:00", "05 21:00")]
+  expect ["virac", "Naga", "Bato"].map(town => outages.in_town(town).is_still_down)
+    == [true, false, false]
 }
 
 test "an outage with a blank end has the same limits on its length" {

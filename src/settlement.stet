@@ -26,7 +26,7 @@ pub fn settle(
   claim if succeeds {
     result.customer == customer.id
       and result.town == customer.town
-      and result.is_still_down == outages.is_still_down(customer.town)
+      and result.is_still_down == outages.in_town(customer.town).is_still_down
   }
 
   // Each bundle of each queue comes out once, in order.
@@ -40,7 +40,7 @@ pub fn settle(
     result.outcomes.map(outcome => outcome.extension) == customer.queues.flat_map(
       queue => queue.extend(
         night,
-        outages.in_town(customer.town),
+        outages.in_town(customer.town).downtime,
         expiries.promises(customer.id, queue),
       )
     )
@@ -52,12 +52,12 @@ pub fn settle(
       outcome.is_due(
         expiries.promise(customer.id, outcome.bundle.id),
         night,
-        outages.in_town(customer.town).spans,
+        outages.in_town(customer.town).downtime.spans,
       )
     }
   }
 
-  downtime = outages.in_town(customer.town)
+  town = outages.in_town(customer.town)
   var outcomes = List<Outcome>()
   for done, queue in customer.queues {
     // The outcomes so far are those of the queues that are done.
@@ -66,12 +66,12 @@ pub fn settle(
     invariant outcomes.map(outcome => outcome.extension) == customer.queues[..done].flat_map(
       each => each.extend(
         night,
-        outages.in_town(customer.town),
+        outages.in_town(customer.town).downtime,
         expiries.promises(customer.id, each),
       )
     )
 
-    extensions = queue.extend(night, downtime, expiries.promises(customer.id, queue)) catch e {
+    extensions = queue.extend(night, town.downtime, expiries.promises(customer.id, queue)) catch e {
       fail Invalid { message: "{purchase(customer.id, e.bundle)} would end after the year 9999" }
     }
 
@@ -86,6 +86,10 @@ pub fn settle(
     }
   }
 
-  is_still_down = outages.is_still_down(customer.town)
-  Settlement { customer: customer.id, town: customer.town, is_still_down, outcomes }
+  Settlement {
+    customer: customer.id,
+    town: customer.town,
+    is_still_down: town.is_still_down,
+    outcomes,
+  }
 }

@@ -14,7 +14,7 @@ pub data Unmatched {
 pub fn unmatched(outages: Outages, towns: [Text]) -> Unmatched {
   // Every customer's town either has an outage row or is listed.
   claim every town in towns {
-    outages.has_reports(town_key(town)) != result.without_outages.has(town_key(town))
+    outages.towns.has(town_key(town)) != result.without_outages.has(town_key(town))
   }
 
   // None is listed twice, and each has the customers that it's said to.
@@ -23,8 +23,9 @@ pub fn unmatched(outages: Outages, towns: [Text]) -> Unmatched {
   }
 
   var headcounts = count_customers(towns)
-  without_customers = outages.towns_other_than(headcounts.map((_, each) => each.town))
-  headcounts.retain((key, _) => not outages.has_reports(key))
+  without_customers =
+    outages.towns.filter_map((key, town) => if headcounts.has(key) { none } else { copy town.name })
+  headcounts.retain((key, _) => not outages.towns.has(key))
   Unmatched { without_customers, without_outages: headcounts }
 }
 
