@@ -14,21 +14,23 @@ data AllowanceRow { customer: Name, bundle: Name, from: Time, until: Time, mb: A
 
 AllowanceRow is csv.Csv
 
-// Returns the terms of each purchase in the expiries, under its customer and its id.
-pub fn parse(text: Str, expiries: LastExpiries) -> Map<(Text, Text), Terms> {
+// Returns the terms of each purchase, in the order of the expiries. A second map of the purchases
+// would make a large run about 5% slower.
+pub fn parse(text: Str, expiries: LastExpiries) -> List<Terms> {
   // The last row is whole, and not just the start of one.
   claim if succeeds { text.ends_with("\n") }
 
   // Each purchase has the times of its expiry row.
   claim if succeeds {
-    every key: (Text, Text) { result.get(key)?.period == expiries.entries.get(key)?.period }
+    result.size == expiries.entries.size
+      and every at, terms in result { terms.period == expiries.entries.value_at(at).period }
   }
 
   // Every row is recorded as it's written, under its own purchase.
   claim if succeeds {
     every csv.Reader.decode<AllowanceRow> returned row {
-      result.get((row.customer, row.bundle)) is some(terms)
-        and terms.allowances.get(row.from.minute) is some(allowance)
+      expiries.entries.position((row.customer, row.bundle)) is some(at)
+        and result[at].allowances.get(row.from.minute) is some(allowance)
         and allowance.day.start == row.from.minute
         and allowance.day.end == row.until.minute
         and allowance.mb == row.mb
@@ -37,24 +39,25 @@ pub fn parse(text: Str, expiries: LastExpiries) -> Map<(Text, Text), Terms> {
 
   // No allowance is recorded that wasn't read, or that doesn't fit its purchase's times.
   claim if succeeds {
-    every key, terms in result {
+    every at, terms in result {
       every from, allowance in terms.allowances {
         is_day_of(terms.period, from, allowance.day.end)
           and any csv.Reader.decode<AllowanceRow> returned row {
-            row.customer == key.0 and row.bundle == key.1 and row.from.minute == from
+            expiries.entries.position((row.customer, row.bundle)) == at and row.from.minute == from
           }
       }
     }
   }
 
   sheet.refuse_if_cut_short(text)
-  var told = periods_only(expiries)
+  var told = expiries.entries.map((_, entry) => Terms.without_allowances(entry.period))
   sheet.each_row<AllowanceRow>(text, (row, line) => {
     if row.until.minute <= row.from.minute { fail sheet.invalid(line, "until must be after from") }
 
-    edit terms = told.get((row.customer, row.bundle))
+    at = expiries.entries.position((row.customer, row.bundle))
       else fail sheet.invalid(line, "{purchase(row.customer, row.bundle)} has no expiry row")
 
+    edit terms = told[at]
     if terms.allowances.has(row.from.minute) {
       problem = "{purchase(row.customer, row.bundle)} already has an allowance from {row.from}"
       fail sheet.invalid(line, problem)
@@ -65,13 +68,6 @@ pub fn parse(text: Str, expiries: LastExpiries) -> Map<(Text, Text), Terms> {
     terms.add(Allowance { day: Span { start: row.from.minute, end: row.until.minute }, mb: row.mb })
   })
 
-  told
-}
-
-fn periods_only(expiries: LastExpiries) -> Map<(Text, Text), Terms> {
-  var told = Map<(Text, Text), Terms>()
-  told.reserve(expiries.entries.size)
-  for key, entry in expiries.entries { told[key] = Terms.without_allowances(entry.period) }
   told
 }
 

@@ -9,10 +9,12 @@ import ./sheet { Invalid, purchase }
 import ./terms { Terms }
 import ./window { Window }
 
-// Each purchase is under its customer and its id.
-pub type LastRun { told: Map<(Text, Text), Terms> }
+// `told` has each purchase's terms, in the order of the expiries.
+pub type LastRun { expiries: LastExpiries, told: List<Terms> }
+  claim @told.size == @expiries.entries.size
+
   // No allowance is believed that a run with these times couldn't have given.
-  claim every _, terms in @told {
+  claim every terms in @told {
     every _, each in terms.allowances { is_day_of(terms.period, each.day.start, each.day.end) }
   }
 
@@ -23,17 +25,18 @@ pub type Refusal = in_expiries(Invalid) | in_allowances(Invalid)
 // which of several mistakes is named, and that includes allowances that can't be read at all, so
 // those are only asked for when their turn comes.
 pub fn LastRun.of<E>(
-  expiries: LastExpiries,
+  take expiries: LastExpiries,
   settlements: [Settlement],
   night: Window,
   read_allowances: fn() -> Text fails E,
 ) -> LastRun {
   // There's no last run until all of it has been read and checked.
   claim if succeeds {
-    check_sales(expiries, settlements) returned _
-      and last_allowances.parse(_, expiries) returned result.told
-      and check_counts(expiries, result.told) returned _
-      and check_nights(expiries, settlements, night) returned _
+    identical(result.expiries, old expiries)
+      and check_sales(result.expiries, settlements) returned _
+      and last_allowances.parse(_, result.expiries) returned result.told
+      and check_counts(result.expiries, result.told) returned _
+      and check_nights(result.expiries, settlements, night) returned _
   }
 
   check_sales(expiries, settlements) catch e { fail Refusal.in_expiries(e) }
@@ -41,10 +44,12 @@ pub fn LastRun.of<E>(
   told = last_allowances.parse(text, expiries) catch e { fail Refusal.in_allowances(e) }
   check_counts(expiries, told) catch e { fail Refusal.in_expiries(e) }
   check_nights(expiries, settlements, night) catch e { fail Refusal.in_expiries(e) }
-  LastRun { told }
+  LastRun { expiries, told }
 }
 
-pub fn LastRun.terms(self, customer: Str, id: Str) -> read Terms? { @told.get((customer, id)) }
+pub fn LastRun.terms(self, customer: Str, id: Str) -> read Terms? {
+  @told[try @expiries.entries.position((customer, id))]
+}
 
 // Refuses an expiry row that isn't about one of these purchases, as it was sold.
 fn check_sales(expiries: LastExpiries, settlements: [Settlement]) {
@@ -111,16 +116,18 @@ fn difference_in_sale(entry: Entry, extension: Extension) -> Text? {
 }
 
 // An allowance that's missing from its table would be granted again.
-fn check_counts(expiries: LastExpiries, told: Map<(Text, Text), Terms>) {
-  claim succeeds == every key, entry in expiries.entries {
-    told.get(key)?.allowances.size == entry.restored_days
+fn check_counts(expiries: LastExpiries, told: [Terms]) {
+  require told.size == expiries.entries.size
+  claim succeeds == every at, terms in told {
+    expiries.entries.value_at(at).restored_days == terms.allowances.size
   }
 
-  for key, entry in expiries.entries {
-    count = told[key].allowances.size
-    if entry.restored_days != count {
-      rows = count.with_noun("allowance row", "allowance rows")
-      problem = "restored_days is {entry.restored_days}, but {purchase(key.0, key.1)} has {rows}"
+  for at, terms in told {
+    entry = expiries.entries.value_at(at)
+    if entry.restored_days != terms.allowances.size {
+      (customer, id) = expiries.entries.key_at(at)
+      rows = terms.allowances.size.with_noun("allowance row", "allowance rows")
+      problem = "restored_days is {entry.restored_days}, but {purchase(customer, id)} has {rows}"
       fail sheet.invalid(entry.line, problem)
     }
   }

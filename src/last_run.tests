@@ -10,11 +10,11 @@ const first_day = "0917,Surf2,2026-11-03 08:00,2026-11-04 08:00,1024"
 const second_day = "0917,Surf2,2026-11-04 08:00,2026-11-05 02:00,1024"
 
 // Takes the steps that need no bundles. The rest are tried in scenes/last_run_refusals.tests.
-fn read_tables(expiry_rows: [Str], allowance_rows: [Str]) -> Map<(Text, Text), Terms> {
+fn read_tables(expiry_rows: [Str], allowance_rows: [Str]) -> LastRun {
   expiries = LastExpiries.parse(as_printed(expiries_header, expiry_rows))
   told = last_allowances.parse(as_printed(allowances_header, allowance_rows), expiries)
   check_counts(expiries, told)
-  told
+  LastRun { expiries, told }
 }
 
 fn refusal(expiries: [Str], allowances: [Str]) -> Text {
@@ -23,7 +23,7 @@ fn refusal(expiries: [Str], allowances: [Str]) -> Text {
 }
 
 test "allowances go to their own customer's purchase, in whatever order they come" {
-  told = read_tables(
+  last_run = read_tables(
     [surf.replace("0917", "0918"), surf],
     [
       second_day,
@@ -32,7 +32,7 @@ test "allowances go to their own customer's purchase, in whatever order they com
       first_day,
     ],
   )
-  surf_terms = told[("0917", "Surf2")]
+  surf_terms = last_run.terms("0917", "Surf2") else panic("it has an expiry row")
   expect surf_terms.period == span("01 08:00", "05 02:00")
   expect surf_terms.allowances == Map.of_pairs([
     (Int(at("03 08:00")), data_for("03 08:00", "04 08:00", 1024)),
