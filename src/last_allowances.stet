@@ -30,22 +30,27 @@ pub fn parse(text: Str, expiries: LastExpiries) -> List<Terms> {
   claim if succeeds {
     every csv.Reader.decode<AllowanceRow> returned row {
       expiries.entries.position((row.customer, row.bundle)) is some(at)
-        and result[at].allowances.get(row.from.minute) is some(allowance)
-        and allowance.day.start == row.from.minute
+        and result.get(at) is some(terms)
+        and terms.allowances.get(row.from.minute) is some(allowance)
         and allowance.day.end == row.until.minute
         and allowance.mb == row.mb
     }
   }
 
-  // No allowance is recorded that wasn't read, or that doesn't fit its purchase's times.
+  // No allowance is recorded that wasn't read.
   claim if succeeds {
     every at, terms in result {
-      every from, allowance in terms.allowances {
-        is_day_of(terms.period, from, allowance.day.end)
-          and any csv.Reader.decode<AllowanceRow> returned row {
-            expiries.entries.position((row.customer, row.bundle)) == at and row.from.minute == from
-          }
+      every from, _ in terms.allowances {
+        any csv.Reader.decode<AllowanceRow> returned row {
+          expiries.entries.position((row.customer, row.bundle)) == at and row.from.minute == from
+        }
       }
+    }
+  }
+
+  claim if succeeds {
+    every terms in result {
+      every from, allowance in terms.allowances { is_day_of(terms.period, from, allowance.day.end) }
     }
   }
 

@@ -108,7 +108,8 @@ pub fn Outages.parse(text: Str, down_until: Time? = none) -> Outages {
     towns[key] = Town.of(rows)
   }
 
-  Outages { towns, unreported: Town.of(TownRows { name: "" }) }
+  unreported = Town { name: "", downtime: Downtime.of([]), is_still_down: false }
+  Outages { towns, unreported }
 }
 
 spec fn TownRows.covers(self, minute: Int) -> Bool {
@@ -217,14 +218,22 @@ fn TownRows.first_stale_line(self) -> Int? {
   claim (result is not none) == @has_stale_row()
 
   var first_blank_lines = Map<Int, Int>()  // Each is under its row's start.
-  for outage in @outages {
+  for at, outage in @outages {
+    invariant every start: Int {
+      first_blank_lines.has(start)
+        == any done in @outages[..at] { done.span.start == start and not done.is_finished }
+    }
+
     if not outage.is_finished {
       _ = first_blank_lines.get_or_insert(outage.span.start, outage.line)
     }
   }
 
   var lines = List<Int>()
-  for outage in @outages {
+  for at, outage in @outages {
+    invariant (lines.size > 0)
+      == any done in @outages[..at] { done.is_finished and first_blank_lines.has(done.span.start) }
+
     if outage.is_finished and first_blank_lines.get(outage.span.start) is some(line) {
       lines.push(line)
     }

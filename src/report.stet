@@ -39,7 +39,14 @@ fn describe(outcome: Outcome) -> Text {
   var lines = "  {title(outcome.bundle)}: {change}\n"
   lines.add("    was  {period(extension.sold)}\n")
   lines.add("    now  {period(extension.extended)}\n")
-  for allowance in extension.allowances { lines.add(allowance_line(allowance)) }
+  spec heading = lines
+  for at, allowance in extension.allowances {
+    invariant lines.bytes
+      == heading.bytes + extension.allowances[..at].flat_map(each => allowance_line(each).bytes)
+
+    lines.add(allowance_line(allowance))
+  }
+
   lines
 }
 
