@@ -3,8 +3,8 @@
 import ./calendar { minutes_per_day, start_of_day }
 import ./downtime { Downtime, Span }
 import ./plan { Megabytes, Plan }
-import ./service { is_usable, rank_is_ordered, time_after_using, usable_minutes }
-import ./window { Window, rank_counts_open_minutes }
+import ./service { is_usable, none_is_usable, time_after_using }
+import ./window { Window, rank_counts_open_minutes, rank_is_ordered }
 
 // The data that's restored for one added day.
 pub data Allowance { day: Span, mb: Megabytes }
@@ -138,12 +138,4 @@ fn for_days_with_service(
   }
 
   allowances
-}
-
-proof fn none_is_usable(window: Window, outages: [Span], from: Int, to: Int) {
-  require usable_minutes(window, outages, from, to) == 0
-  claim every minute in from..to { not is_usable(window, outages, minute) }
-  decreases max(to - from, 0)
-
-  if from < to { none_is_usable(window, outages, from, to - 1) }
 }

@@ -6,8 +6,11 @@ import ./allowance {
 import ./calendar { minutes_per_day }
 import ./downtime { Downtime, Span, covers }
 import ./plan { Plan }
-import ./service { count_with_service, rank_is_ordered, time_after_using, usable_minutes }
-import ./window { Window }
+import ./service {
+  count_with_service, time_after_using, usable_minutes, usable_minutes_are_open,
+  usable_minutes_grow,
+}
+import ./window { Window, rank_is_ordered }
 
 pub data Extension {
   sold: Span,
@@ -181,32 +184,6 @@ pub fn extend(
   }
 
   Extension { sold, extended: Span { start, end }, sold_minutes, lost_minutes, allowances }
-}
-
-pub proof fn usable_minutes_grow(
-  window: Window,
-  outages: [Span],
-  from: Int,
-  earlier: Int,
-  later: Int,
-) {
-  claim if earlier <= later {
-    usable_minutes(window, outages, from, earlier) <= usable_minutes(window, outages, from, later)
-  }
-
-  decreases max(later - earlier, 0)
-
-  if earlier < later {
-    usable_minutes_grow(window, outages, from, earlier, later - 1)
-  }
-}
-
-proof fn usable_minutes_are_open(window: Window, outages: [Span], from: Int, to: Int) {
-  require from <= to
-  claim usable_minutes(window, outages, from, to) <= window.rank(to) - window.rank(from)
-  decreases to - from
-
-  if from < to { usable_minutes_are_open(window, outages, from, to - 1) }
 }
 
 proof fn open_minutes_are_used_or_lost(

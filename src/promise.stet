@@ -1,9 +1,9 @@
 // What a customer was told stands, even if the reports have shrunk since.
 import ./allowance { added_days_hold_nights, is_day_of, restored_allowances }
 import ./downtime { Downtime, Span }
-import ./extension { Extension, extend, usable_minutes_grow }
+import ./extension { Extension, extend }
 import ./plan { Plan }
-import ./service { usable_minutes }
+import ./service { usable_minutes, usable_minutes_grow }
 import ./window { Window }
 
 // What the last run said of a bundle.

@@ -2,12 +2,12 @@
 // its own tables.
 import ./allowance { Allowance, are_for_days_with_service, end_of_sold_days }
 import ./downtime { Downtime, Span, covers }
-import ./extension { Extension, extend, minutes_lost, usable_minutes_grow }
+import ./extension { Extension, extend, minutes_lost }
 import ./plan { Plan }
 import ./promise { Promise, is_due, is_earned }
 import ./queue { Queue }
-import ./service { is_usable, rank_is_ordered, usable_minutes }
-import ./window { Window }
+import ./service { has_no_more_minutes, is_usable, usable_minutes, usable_minutes_grow }
+import ./window { Window, rank_is_ordered }
 
 // More reports never bring an expiry forward, even if the run with fewer isn't given as the last.
 pub proof fn more_reports_never_shorten(
@@ -100,27 +100,6 @@ proof fn ends_no_sooner(
 
   has_no_more_minutes(window, fewer, more, told.extended.start, now.extended.start, has_minutes_at)
   usable_minutes_grow(window, fewer, told.extended.start, has_minutes_at, told.extended.end - step)
-}
-
-proof fn has_no_more_minutes(
-  window: Window,
-  fewer: [Span],
-  more: [Span],
-  from: Int,
-  later: Int,
-  to: Int,
-) {
-  require every minute: Int {
-    not is_usable(window, more, minute) or is_usable(window, fewer, minute)
-  }
-
-  require from <= later
-  claim usable_minutes(window, more, later, to) <= usable_minutes(window, fewer, from, to)
-  decreases max(to - later, 0)
-
-  if later < to {
-    has_no_more_minutes(window, fewer, more, from, later, to - 1)
-  }
 }
 
 // Whatever hits a night bundle's nights, adding or removing daytime outages changes nothing for it.

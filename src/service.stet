@@ -52,10 +52,6 @@ pub fn time_after_using(window: Window, downtime: Downtime, from: Int, minutes: 
   end
 }
 
-pub proof fn rank_is_ordered(window: Window, earlier: Int, later: Int) {
-  claim if earlier <= later { window.rank(earlier) <= window.rank(later) }
-}
-
 // While there's service, every open minute is usable.
 pub proof fn count_with_service(window: Window, outages: [Span], from: Int, now: Int, to: Int) {
   require from <= now <= to
@@ -74,4 +70,60 @@ proof fn count_without_service(window: Window, outages: [Span], from: Int, now: 
   decreases to - now
 
   if now < to { count_without_service(window, outages, from, now, to - 1) }
+}
+
+pub proof fn usable_minutes_grow(
+  window: Window,
+  outages: [Span],
+  from: Int,
+  earlier: Int,
+  later: Int,
+) {
+  claim if earlier <= later {
+    usable_minutes(window, outages, from, earlier) <= usable_minutes(window, outages, from, later)
+  }
+
+  decreases max(later - earlier, 0)
+
+  if earlier < later {
+    usable_minutes_grow(window, outages, from, earlier, later - 1)
+  }
+}
+
+pub proof fn usable_minutes_are_open(window: Window, outages: [Span], from: Int, to: Int) {
+  require from <= to
+  claim usable_minutes(window, outages, from, to) <= window.rank(to) - window.rank(from)
+  decreases to - from
+
+  if from < to { usable_minutes_are_open(window, outages, from, to - 1) }
+}
+
+pub proof fn none_is_usable(window: Window, outages: [Span], from: Int, to: Int) {
+  require usable_minutes(window, outages, from, to) == 0
+  claim every minute in from..to { not is_usable(window, outages, minute) }
+  decreases max(to - from, 0)
+
+  if from < to { none_is_usable(window, outages, from, to - 1) }
+}
+
+// With no earlier start and no more service, there are no more usable minutes.
+pub proof fn has_no_more_minutes(
+  window: Window,
+  fewer: [Span],
+  more: [Span],
+  from: Int,
+  later: Int,
+  to: Int,
+) {
+  require every minute: Int {
+    not is_usable(window, more, minute) or is_usable(window, fewer, minute)
+  }
+
+  require from <= later
+  claim usable_minutes(window, more, later, to) <= usable_minutes(window, fewer, from, to)
+  decreases max(to - later, 0)
+
+  if later < to {
+    has_no_more_minutes(window, fewer, more, from, later, to - 1)
+  }
 }

@@ -44,6 +44,10 @@ pub proof fn rank_counts_open_minutes(window: Window, minute: Int) {
   claim window.rank(minute + 1) == window.rank(minute) + if window.is_open(minute) { 1 } else { 0 }
 }
 
+pub proof fn rank_is_ordered(window: Window, earlier: Int, later: Int) {
+  claim if earlier <= later { window.rank(earlier) <= window.rank(later) }
+}
+
 fn Window.rank_of(self, minute: Int) -> Int {
   claim result == @rank(minute)
 
