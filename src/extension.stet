@@ -36,15 +36,15 @@ pub fn Extension.has_changed(self) -> Bool {
 // It has the usable minutes that it would have had with no outage, and wouldn't if it ended one
 // step sooner. A midnight bundle's step is a day, so only it can end up with more.
 pub spec fn Extension.is_fair(self, plan: Plan, window: Window, outages: [Span]) -> Bool {
-  promised = usable_minutes(window, [], @sold.start, @sold.end)
+  owed = usable_minutes(window, [], @sold.start, @sold.end)
   usable = usable_minutes(window, outages, @extended.start, @extended.end)
   step = if plan.kind == :midnight { 1440 } else { 1 }
 
-  @sold_minutes == promised
-    and usable >= promised
-    and (usable == promised or plan.kind == :midnight)
+  @sold_minutes == owed
+    and usable >= owed
+    and (usable == owed or plan.kind == :midnight)
     and @extended.end.floor_mod(step) == 0
-    and usable_minutes(window, outages, @extended.start, @extended.end - step) < promised
+    and usable_minutes(window, outages, @extended.start, @extended.end - step) < owed
 }
 
 // If it has a daily allowance, that's restored once for each added day with service.

@@ -1,4 +1,4 @@
-// What a bundle promises when it's sold, before any outage.
+// What a bundle is sold with, before any outage.
 import ./calendar { minutes_per_day, minutes_per_hour, start_of_day }
 import ./downtime { Span }
 import ./window { Window, all_day }

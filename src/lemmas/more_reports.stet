@@ -20,14 +20,16 @@ pub proof fn more_reports_never_shorten(
     not covers(fewer.spans, minute) or covers(more.spans, minute)
   }
 
-  claim if queue.extend(night, fewer, promises) returns told
-      and queue.extend(night, more, promises) returns now {
-    every at in 0..queue.bundles.size { told[at].extended.end <= now[at].extended.end }
+  claim if queue.extend(night, fewer, promises) returns with_fewer
+      and queue.extend(night, more, promises) returns with_more {
+    every at in 0..queue.bundles.size { with_fewer[at].extended.end <= with_more[at].extended.end }
   }
 
-  if queue.extend(night, fewer, promises) returns told
-      and queue.extend(night, more, promises) returns now {
-    queue_ends_no_sooner(queue, night, fewer, more, promises, told, now, queue.bundles.size)
+  if queue.extend(night, fewer, promises) returns with_fewer
+      and queue.extend(night, more, promises) returns with_more {
+    queue_ends_no_sooner(
+      queue, night, fewer, more, promises, with_fewer, with_more, queue.bundles.size,
+    )
   }
 }
 
@@ -37,8 +39,8 @@ proof fn queue_ends_no_sooner(
   fewer: Downtime,
   more: Downtime,
   promises: [Promise?],
-  told: [Extension],
-  now: [Extension],
+  with_fewer: [Extension],
+  with_more: [Extension],
   count: Int,
 ) {
   require every minute: Int {
@@ -46,18 +48,19 @@ proof fn queue_ends_no_sooner(
   }
 
   require promises.size == queue.bundles.size
-  require queue.extend(night, fewer, promises) returns first and first == told
-  require queue.extend(night, more, promises) returns second and second == now
+  require queue.extend(night, fewer, promises) returns first and first == with_fewer
+  require queue.extend(night, more, promises) returns second and second == with_more
   require 0 <= count <= queue.bundles.size
   claim every at in 0..count {
-    told[at].sold == now[at].sold and told[at].extended.end <= now[at].extended.end
+    with_fewer[at].sold == with_more[at].sold
+      and with_fewer[at].extended.end <= with_more[at].extended.end
   }
 
   decreases count
 
   if count > 0 {
     at = count - 1
-    queue_ends_no_sooner(queue, night, fewer, more, promises, told, now, at)
+    queue_ends_no_sooner(queue, night, fewer, more, promises, with_fewer, with_more, at)
     plan = queue.bundles[at].plan
     ends_no_sooner(
       plan,
@@ -65,8 +68,8 @@ proof fn queue_ends_no_sooner(
       fewer.spans,
       more.spans,
       promises[at],
-      told[at],
-      now[at],
+      with_fewer[at],
+      with_more[at],
     )
   }
 }
@@ -78,24 +81,34 @@ pub proof fn ends_no_sooner(
   fewer: [Span],
   more: [Span],
   promise: Promise?,
-  told: Extension,
-  now: Extension,
+  with_fewer: Extension,
+  with_more: Extension,
 ) {
   require every minute: Int {
     not is_usable(window, more, minute) or is_usable(window, fewer, minute)
   }
 
-  require is_due(told, promise, plan, window, fewer) and is_due(now, promise, plan, window, more)
-  require told.sold == now.sold and told.extended.start <= now.extended.start
-  claim told.extended.end <= now.extended.end
+  require is_due(with_fewer, promise, plan, window, fewer)
+    and is_due(with_more, promise, plan, window, more)
+  require with_fewer.sold == with_more.sold
+    and with_fewer.extended.start <= with_more.extended.start
+  claim with_fewer.extended.end <= with_more.extended.end
 
   step = if plan.kind == :midnight { 1440 } else { 1 }
-  has_minutes_at = if now.is_fair(plan, window, more) {
-    now.extended.end
+  has_minutes_at = if with_more.is_fair(plan, window, more) {
+    with_more.extended.end
   } else {
-    now.extended.end - 1 - (now.extended.end - 1).floor_mod(step)
+    with_more.extended.end - 1 - (with_more.extended.end - 1).floor_mod(step)
   }
 
-  has_no_more_minutes(window, fewer, more, told.extended.start, now.extended.start, has_minutes_at)
-  usable_minutes_grow(window, fewer, told.extended.start, has_minutes_at, told.extended.end - step)
+  has_no_more_minutes(
+    window, fewer, more, with_fewer.extended.start, with_more.extended.start, has_minutes_at,
+  )
+  usable_minutes_grow(
+    window,
+    fewer,
+    with_fewer.extended.start,
+    has_minutes_at,
+    with_fewer.extended.end - step,
+  )
 }
