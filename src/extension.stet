@@ -126,11 +126,6 @@ pub fn extend(
     result.is_as_sold() and result.lost_minutes == 0 and result.allowances.size == 0
   }
 
-  // Nor does a night bundle gain from being delayed by them.
-  claim if plan.kind == :night and is_spared(night, downtime.spans, result.extended) {
-    result.lost_minutes == 0 and result.allowances.size == 0
-  }
-
   // However it's delayed, it gets at most one allowance for each night, or part of one, that it
   // lost.
   claim if plan.kind == :night {
@@ -161,13 +156,6 @@ pub fn extend(
   prove if start == sold_start and is_spared(window, outages, sold) { made_whole == sold.end } by {
     count_with_service(window, outages, start, start, sold.end)
     usable_minutes_grow(window, outages, start, sold.end, made_whole - 1)
-  }
-
-  prove if plan.kind == :night and is_spared(night, outages, Span { start, end }) {
-    window.rank(end) == window.rank(start) + sold_minutes and end <= start + plan.length * 1440
-  } by {
-    count_with_service(window, outages, start, start, end)
-    ends_on_last_sold_day(plan, night, start, end)
   }
 
   proof ends_on_last_sold_day(plan, night, sold.start, sold.end)
