@@ -92,6 +92,11 @@ test "each customer has one notice, quoted as CSV needs" with scenarios {
 
 fn indented(lines: [Str]) -> Text { lines.map(line => "    {line}\n").join("") }
 
+test "README.md shows an entry of the example's report" {
+  entry = example_report.split_text("\n\n").get(1) else panic("there's a second customer")
+  expect readme.contains("\n\n{indented(entry.lines())}\n")
+}
+
 test "the two days in README.md give the changes that it shows" with scenarios {
   first = down_until("03 08:00")
   with_files(daily_example_outages, example_bundles, () => {
