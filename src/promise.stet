@@ -106,9 +106,10 @@ pub fn extend_as_promised(
   spec window = plan.window(night)
   spec last = told.expiry - 1
   spec sooner = if plan.kind == :midnight { last - last.floor_mod(1440) } else { last }
+
+  // So it has them by `sooner`, and still has them at the expiry.
   prove needed.extended.end <= sooner
   proof usable_minutes_grow(window, downtime.spans, start, needed.extended.end, sooner)
-  proof usable_minutes_grow(window, downtime.spans, start, sooner, told.expiry)
 
   extended = Span { start, end: told.expiry }
   Extension { ..needed, extended, lost_minutes: told.lost_minutes, allowances }

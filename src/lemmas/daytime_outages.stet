@@ -33,6 +33,8 @@ pub proof fn daytime_outages_make_no_difference(
     window = plan.window(night)
     ends_no_sooner(plan, window, one.spans, other.spans, none, first, second)
     ends_no_sooner(plan, window, other.spans, one.spans, none, second, first)
+
+    // Both end together, and the same minutes are usable or lost on the way.
     loses_the_same(window, one.spans, other.spans, first.sold_minutes, start, first.extended.end)
     if plan.daily_mb is some(mb) {
       (from, end) = (end_of_sold_days(plan, start), first.extended.end)
