@@ -149,7 +149,8 @@ fn Account.add(edit self, row: Row, line: Int) {
   // A second row for a bundle never replaces the first, or merges with it.
   claim if (old @purchases).has(row.id()) { fails }
 
-  if town_key(row.town) != town_key(@town) {
+  // Most rows spell the town as the first did, and working out a key takes time.
+  if row.town != @town and town_key(row.town) != town_key(@town) {
     fail sheet.invalid(line, "{row.customer} can't be in both {@town} and {row.town}")
   }
 

@@ -81,6 +81,7 @@ fn by_purchase(settlements: [Settlement]) -> Map<(Str, Str), read Extension> {
   claim every key, extension in result { has_purchase(settlements, key.0, key.1, extension) }
 
   var extensions = Map<(Str, Str), read Extension>()
+  extensions.reserve(settlements.sum(settlement => settlement.outcomes.size))
   for settlement in settlements {
     for outcome in settlement.outcomes {
       extensions[(settlement.customer, outcome.bundle.id)] = outcome.extension
